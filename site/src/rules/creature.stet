@@ -1,0 +1,84 @@
+// Something that has risen from a word.
+import ./errand { Errand, Pose, Side, cycle }
+import ./ox { Sown }
+import ./sheet { Point }
+import ./vocabulary { Kind }
+import ./way { Way }
+
+// How many ticks it takes to rise from a word, or to sink back into it.
+pub const rising_ticks = 100
+
+// How many ticks it takes to grow old, or young.
+pub const lifetime = 5400
+
+const shroud_speed = 2.2
+
+pub type Course = errand(Errand) | following(Pose)
+
+// A creature has no direction of its own. It has only its word, whose furrow has one.
+pub type Creature {
+  pub readonly id: Int,
+  pub readonly origin: Sown,
+  pub readonly course: Course,
+  pub readonly age: Int,
+  pub readonly risen: Int = 0,
+}
+
+// Those from mirrored furrows are born old.
+pub fn Creature.new(id: Int, origin: Sown, course: Course) -> Creature {
+  Creature { id, origin, course, age: if origin.way() == :forward { 0 } else { lifetime } }
+}
+
+pub fn Creature.way(self) -> Way { @origin.way() }
+
+// A shroud has no kind.
+pub fn Creature.kind(self) -> Kind? {
+  if @origin.word.sense is :noun(kind, _) { kind } else { none }
+}
+
+pub fn Creature.pose(self) -> Pose {
+  match @course {
+    :errand(errand) => errand.pose()
+    :following(pose) => pose
+  }
+}
+
+pub fn Creature.is_up(self) -> Bool { @risen >= rising_ticks }
+
+pub fn Creature.rise(edit self) { @risen += 1 }
+
+pub fn Creature.sink(edit self) { @risen -= 1 }
+
+pub fn Creature.begin(edit self, errand: Errand) { @course = :errand(errand) }
+
+// Lives for one tick. A shroud makes for `station`, which is its place in the ox's procession.
+pub fn Creature.live(edit self, station: Point) {
+  spec is_mirrored = (old @origin.start.row).floor_mod(2) == 1
+
+  // The furrow decides which way the film runs, and whether the creature ages or grows young.
+  claim identical(@origin, old @origin)
+  claim if old @course is :errand(errand) {
+    identical(@course, :errand(errand.played(if is_mirrored { :backward } else { :forward })))
+  }
+
+  claim @age == (old @age + (if is_mirrored { -1 } else { 1 })).clamp(0, lifetime)
+
+  way = @way()
+  @age = (@age + way.sign).clamp(0, lifetime)
+  @course = match @course {
+    :errand(errand) => :errand(errand.played(way))
+    :following(pose) => :following(follow(pose, station, way))
+  }
+}
+
+fn follow(pose: Pose, station: Point, way: Way) -> Pose {
+  gap = pose.place.distance(station)
+  place = pose.place.toward(station, min(0.06, shroud_speed / max(gap, 1.0)))
+  across = (place.x - pose.place.x) * F64(way.sign)
+  Pose {
+    place,
+    facing: if across == 0.0 { pose.facing } else { Side.of(across) },
+    act: :walking,
+    beat: (pose.beat + way.sign).floor_mod(cycle),
+  }
+}

@@ -1,0 +1,109 @@
+import ./creature { Creature }
+import ./errand { Side }
+import ./way { Way }
+
+fn small_field() -> Field { Field(Sheet { columns: 30, rows: 8 }, 1) }
+
+fn run(edit field: Field, strides: Int) {
+  for _ in 0..strides * ticks_a_stride { field.tick() }
+}
+
+fn born_of(field: Field, text: Str) -> List<Creature> {
+  field.village.creatures.filter(creature => creature.origin.word.text == text)
+}
+
+test "a noun sprouts when its last letter is cut, and its furrow decides its way" {
+  var field = small_field()
+
+  // CROWS, takes columns 23 to 28, and the ploughshare is ten strides behind the ox.
+  run(edit field, 38)
+  expect field.village.creatures.is_empty()
+  run(edit field, 1)
+  expect born_of(field, "CROWS,").map(crow => crow.way()) == List.filled(7, Way.forward)
+  expect field.village.creatures.size == 7
+
+  run(edit field, 20)
+  expect born_of(field, "SHEEP,").map(sheep => sheep.way()) == List.filled(5, Way.backward)
+}
+
+test "a stone makes the same crows come up backward" {
+  var field = small_field()
+  _ = field.drop_stone(Cell { row: 0, column: 24 })
+  run(edit field, 50)
+  expect born_of(field, "CROWS,").map(crow => crow.way()) == List.filled(7, Way.backward)
+}
+
+test "an unknown word follows the ox, and faces away if its furrow was mirrored" {
+  (strides, way) = each((0, Way.forward), (110, Way.backward))
+  var field = Field(Sheet { columns: 100, rows: 8 }, 1)
+  run(edit field, strides)
+  field.dictate("Zebedee")
+  run(edit field, 70)
+
+  [shroud] = born_of(field, "ZEBEDEE") else panic("one shroud should have risen")
+  gap = field.ox.plough.place().x - shroud.pose().place.x
+  expect shroud.kind() is none and shroud.way() == way
+  expect 100.0 < gap * F64(way.sign) < 200.0
+  expect (shroud.pose().facing == Side.of(gap)) == (way == :forward)
+}
+
+test "those who live backward undo the very plots that the others have done" {
+  var field = Field(Sheet { columns: 60, rows: 14 }, 1)
+  var done = List<Point>(), undone = List<Point>()
+  for _ in 0..6000 {
+    field.tick()
+    for creature in field.village.creatures {
+      :errand(errand) = creature.course else continue
+      if not errand.is_over(creature.way()) { continue }
+      plot = errand.plot_left() else continue
+      expect plot.is_done == (creature.way() == :forward)
+      if plot.is_done {
+        done.push(plot.place)
+      } else if done.has(plot.place) {
+        undone.push(plot.place)
+      }
+    }
+  }
+
+  expect undone.size >= 5
+}
+
+test "hundreds crowd a full sheet, and nothing piles up as it rolls on" {
+  set_time_limit(120s)
+  var field = Field(Sheet { columns: 118, rows: 16 }, 1)
+  run(edit field, 3700)
+  expect field.village.top >= 17
+  expect 200 <= field.village.creatures.size <= 450
+  expect field.village.words.size <= 350 and field.village.commons.idle.size <= 250
+}
+
+type Meddling = wait(u8) | stone(u8, u8) | sentence(Text) | crows
+
+test "whatever a visitor does, the ox goes on and each plot has one keeper" (
+  steps: List<Meddling>,
+) {
+  set_time_limit(120s)
+  var field = small_field()
+  for step in steps {
+    match step {
+      :wait(strides) => run(edit field, strides % 40)
+      :stone(row, column) =>
+        _ = field.drop_stone(Cell { row: field.village.top + row % 8, column: column % 30 })
+      :sentence(text) => field.dictate(text) catch _ { continue }
+      :crows => field.dictate("nine crows") catch _ { continue }
+    }
+  }
+
+  row = field.ox.plough.row
+  run(edit field, 70)
+  expect field.ox.plough.row > row
+
+  var places = field.village.commons.idle.map(plot => Cell.at(plot.place))
+  for creature in field.village.creatures {
+    if creature.course is :errand(errand) and errand.film.plot is some(plot) {
+      places.push(Cell.at(plot.place))
+    }
+  }
+
+  expect Set.of(places).size == places.size
+}

@@ -1,0 +1,94 @@
+// The words in the ground, and everyone who has risen from them.
+import ./commons { Commons, Pasture }
+import ./creature { Course, Creature }
+import ./errand { Pose }
+import ./ox { Sown }
+import ./sheet { Point }
+
+pub type Village {
+  // The first row that's on the sheet.
+  pub readonly top: Int = 0,
+  pub readonly words: List<Sown> = [],
+  pub readonly creatures: List<Creature> = [],
+  pub readonly commons: Commons,
+  pub readonly now: Int = 0,
+  born_count: Int = 0,
+}
+  // Every creature traces to a word that's still on the sheet.
+  claim every creature in @creatures { is_rooted(creature, @words, @top) }
+
+spec fn is_rooted(creature: Creature, words: [Sown], top: Int) -> Bool {
+  words.has(creature.origin) and creature.origin.start.row >= top
+}
+
+pub fn Village.new(seed: Int) -> Village { Village { commons: Commons(seed) } }
+
+pub fn Village.sow(edit self, sown: Sown) { @words.push(sown) }
+
+// Raises whatever is in the word that the ploughshare finishes at this stride.
+pub fn Village.sprout(edit self, stride: Int, field: Pasture) {
+  sown = @words.last_where(word => word.ripe_at() == stride and word.start.row >= @top) else return
+  for _ in 0..brood_size(sown) {
+    course: Course = match sown.word.sense {
+      :noun(kind, _) => :errand(
+        @commons.errand_for(kind, sown.way(), sown.middle(), field.around(sown.start), @now)
+      )
+      else => :following(Pose { place: sown.middle(), facing: :right, act: :walking })
+    }
+
+    @born_count += 1
+    @creatures.push(Creature(@born_count, sown, course))
+  }
+}
+
+fn brood_size(sown: Sown) -> Int {
+  match sown.word.sense {
+    :quiet => 0
+    :noun(_, count) => count
+    :unknown => 1
+  }
+}
+
+// Everyone lives for a tick, apart from those whose words are above `kept_row`, who sink back into
+// them. `station` gives each place in the ox's procession.
+pub fn Village.tick(edit self, kept_row: Int, field: Pasture, station: fn(Int) -> Point) {
+  @now += 1
+  var followers = 0
+  for edit creature in @creatures {
+    if creature.origin.start.row < kept_row {
+      creature.sink()
+      if creature.risen < 0 and creature.course is :errand(errand) { @commons.take_back(errand) }
+    } else if not creature.is_up() {
+      creature.rise()
+    } else {
+      find_work(edit creature, edit @commons, field, @now)
+      creature.live(station(followers))
+      if creature.kind() is none { followers += 1 }
+    }
+  }
+
+  @creatures.retain(creature => creature.risen >= 0)
+}
+
+fn find_work(edit creature: Creature, edit commons: Commons, field: Pasture, now: Int) {
+  claim identical(creature.origin, old creature.origin)
+
+  kind = creature.kind() else return
+  :errand(last) = creature.course else return
+  if not last.is_over(creature.way()) { return }
+
+  commons.take_back(last)
+  pasture = field.around(creature.origin.start)
+  creature.begin(commons.errand_for(kind, creature.way(), last.pose().place, pasture, now))
+}
+
+// Rolls the top row off the sheet, unless someone who rose from it is still about. Its words are
+// kept for one more roll, so that they can be seen to slide away.
+pub fn Village.roll(edit self) -> Bool {
+  if @creatures.any(creature => creature.origin.start.row == @top) { return false }
+
+  @words.retain(sown => sown.start.row >= @top)
+  @commons.forget_above(@top)
+  @top += 1
+  true
+}
