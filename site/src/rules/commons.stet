@@ -34,7 +34,7 @@ fn Pasture.has(self, place: Point) -> Bool {
 pub type Commons {
   // The plots that nobody is working.
   pub readonly idle: List<Plot> = [],
-  staked: List<Cell> = [],
+  pub readonly staked: List<Cell> = [],
   rng: Rng,
 }
 
@@ -56,7 +56,7 @@ pub fn Commons.errand_for(
   }
 
   site = plot?.place else @any_cell(pasture).middle()
-  onward = site.toward(@any_cell(pasture).middle(), 0.5)
+  onward = site.toward(@any_cell(pasture).middle(), 0.25)
   Errand(way, Route { here, site, onward }, plot, habits.speed(kind))
 }
 

@@ -44,7 +44,10 @@ pub fn Field.tick(edit self) {
   }
 
   @village.tick(kept_row, pasture, place => station(@ox, place))
-  if @village.now % ticks_a_stride == 0 and not @is_ox_waiting() {
+  if @village.now % ticks_a_stride != 0 { return }
+
+  @village.hold_meetings()
+  if not @is_ox_waiting() {
     if @ox.stride() is some(sown) { @village.sow(sown) }
     @village.sprout(@ox.strides, pasture)
   }

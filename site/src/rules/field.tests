@@ -106,4 +106,21 @@ test "whatever a visitor does, the ox goes on and each plot has one keeper" (
   }
 
   expect Set.of(places).size == places.size
+  top = field.village.top
+  expect places.count(cell => cell.row >= top)
+    == field.village.commons.staked.count(cell => cell.row >= top)
+}
+
+test "twins who meet stand still for a while, and then are a word" {
+  var field = Field(Sheet { columns: 60, rows: 14 }, 1)
+  while field.village.meetings.is_empty() { field.tick() }
+  pair = copy field.village.meetings[0]
+  expect not field.village.creatures.any(
+    other => other.id == pair.one.id or other.id == pair.other.id
+  )
+
+  run(edit field, 30)
+  expect field.village.meetings.has(pair) and field.village.lain_count == 0
+  run(edit field, 3)
+  expect field.village.lain == [pair] and not field.village.meetings.has(pair)
 }

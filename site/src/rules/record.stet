@@ -29,7 +29,7 @@ pub const opening = "Here are counted seven crows, five sheep, three reapers and
 
 // The parish has forgotten what its names mean, so they rise in shrouds.
 table fillings(blank: Str) -> Str {
-  "#"  => "two three three four four five five six seven nine"
+  "#"  => "two three four five six seven eight nine ten twelve"
   "N"  => "Agnes Tobias Hester Jethro Mercy Silas Tabitha Enoch Dorcas Abel Keziah Obed"
   "P"  => "reaper lamplighter woodcutter mason shepherd parson widow"
   "W"  => "reapers woodcutters masons laundresses children shepherds"

@@ -2,20 +2,31 @@
 import ./commons { Commons, Pasture }
 import ./creature { Course, Creature }
 import ./errand { Pose }
+import ./meeting { Meeting, are_twins, find_pair, nobody_meets }
 import ./ox { Sown }
-import ./sheet { Point }
+import ./sheet { Cell, Point }
 
 pub type Village {
   // The first row that's on the sheet.
   pub readonly top: Int = 0,
   pub readonly words: List<Sown> = [],
   pub readonly creatures: List<Creature> = [],
+  // Twins who are regarding each other or lying down, and twins who have become a word.
+  pub readonly meetings: List<Meeting> = [],
+  pub readonly lain: List<Meeting> = [],
+  pub readonly lain_count: Int = 0,
   pub readonly commons: Commons,
   pub readonly now: Int = 0,
   born_count: Int = 0,
 }
   // Every creature traces to a word that's still on the sheet.
   claim every creature in @creatures { is_rooted(creature, @words, @top) }
+  claim every pair in @meetings {
+    is_rooted(pair.one, @words, @top) and is_rooted(pair.other, @words, @top)
+  }
+  // Only twins ever stop for each other, or lie down together.
+  claim every pair in @meetings { are_twins(pair.one, pair.other) }
+  claim every pair in @lain { are_twins(pair.one, pair.other) }
 
 spec fn is_rooted(creature: Creature, words: [Sown], top: Int) -> Bool {
   words.has(creature.origin) and creature.origin.start.row >= top
@@ -57,7 +68,7 @@ pub fn Village.tick(edit self, kept_row: Int, field: Pasture, station: fn(Int) -
   for edit creature in @creatures {
     if creature.origin.start.row < kept_row {
       creature.sink()
-      if creature.risen < 0 and creature.course is :errand(errand) { @commons.take_back(errand) }
+      if creature.risen < 0 { give_up_plot(creature, edit @commons) }
     } else if not creature.is_up() {
       creature.rise()
     } else {
@@ -82,11 +93,43 @@ fn find_work(edit creature: Creature, edit commons: Commons, field: Pasture, now
   creature.begin(commons.errand_for(kind, creature.way(), last.pose().place, pasture, now))
 }
 
+fn give_up_plot(creature: Creature, edit commons: Commons) {
+  if creature.course is :errand(errand) { commons.take_back(errand) }
+}
+
+// Stops every pair of twins who have met, and lays to rest those who have looked long enough.
+pub fn Village.hold_meetings(edit self) {
+  // No twins are left walking past each other, and nobody goes missing.
+  claim nobody_meets(@creatures)
+  claim @headcount() + 2 * @lain_count == old @headcount() + 2 * old @lain_count
+
+  if @meetings.first() is some(pair) and pair.has_lain_down(@now) {
+    @lain.push(@meetings.remove(0))
+    @lain_count += 1
+  }
+
+  while find_pair(@creatures) is some((earlier, later)) {
+    other = @creatures.remove(later)
+    one = @creatures.remove(earlier)
+    give_up_plot(one, edit @commons)
+    give_up_plot(other, edit @commons)
+    @meetings.push(Meeting { one, other, met_at: @now })
+  }
+}
+
+pub fn Village.headcount(self) -> Int { @creatures.size + 2 * @meetings.size }
+
 // Rolls the top row off the sheet, unless someone who rose from it is still about. Its words are
 // kept for one more roll, so that they can be seen to slide away.
 pub fn Village.roll(edit self) -> Bool {
   if @creatures.any(creature => creature.origin.start.row == @top) { return false }
+  if @meetings.any(
+    pair => pair.one.origin.start.row == @top or pair.other.origin.start.row == @top
+  ) {
+    return false
+  }
 
+  @lain.retain(pair => Cell.at(pair.place()).row >= @top)
   @words.retain(sown => sown.start.row >= @top)
   @commons.forget_above(@top)
   @top += 1

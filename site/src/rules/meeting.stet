@@ -1,0 +1,75 @@
+// When a creature meets its backward twin, both stop, regard each other, and lie down as a word.
+import ./creature { Creature }
+import ./errand { full_progress }
+import ./reading { bare }
+import ./sheet { Point }
+
+pub const regarding_ticks = 150
+pub const lying_ticks = 110
+
+// Twins meet when they're this close, across and down.
+const reach_across = 36.0
+const reach_down = 8.0
+
+// Twins are the same thing, living opposite ways. For shrouds, that means the same spelling.
+pub fn are_twins(one: Creature, other: Creature) -> Bool {
+  one.way() != other.way()
+    and one.kind() == other.kind()
+    and (one.kind() is not none or bare(one.origin.word.text) == bare(other.origin.word.text))
+}
+
+// Nobody looks up while half risen, or with a piece of work half done.
+fn is_at_leisure(creature: Creature) -> Bool {
+  :errand(errand) = creature.course else return creature.is_up()
+  creature.is_up() and (errand.film.plot is none or not (0 < errand.progress() < full_progress))
+}
+
+fn are_close(one: Point, other: Point) -> Bool {
+  (one.y - other.y).abs() <= reach_down and (one.x - other.x).abs() <= reach_across
+}
+
+pub fn do_meet(one: Creature, other: Creature) -> Bool {
+  are_twins(one, other)
+    and is_at_leisure(one)
+    and is_at_leisure(other)
+    and are_close(one.pose().place, other.pose().place)
+}
+
+// The positions of the first two creatures that meet, with the earlier first.
+pub fn find_pair(creatures: [Creature]) -> (Int, Int)? {
+  claim match result {
+    some((one, other)) =>
+      0 <= one < other < creatures.size and do_meet(creatures[one], creatures[other])
+    none => nobody_meets(creatures)
+  }
+
+  // Most pairs are far apart, so that's tested first, from places that are worked out once.
+  places = creatures.map(creature => creature.pose().place)
+  for other in 0..creatures.size {
+    for one in 0..other {
+      if are_close(places[one], places[other]) and do_meet(creatures[one], creatures[other]) {
+        return (one, other)
+      }
+    }
+  }
+
+  none
+}
+
+pub spec fn nobody_meets(creatures: [Creature]) -> Bool {
+  every other in 0..creatures.size {
+    every one in 0..other { not do_meet(creatures[one], creatures[other]) }
+  }
+}
+
+// Two who have left the village's life, and never move again.
+pub data Meeting { one: Creature, other: Creature, met_at: Int }
+
+pub fn Meeting.place(self) -> Point { @one.pose().place.toward(@other.pose().place, 0.5) }
+
+pub fn Meeting.has_lain_down(self, now: Int) -> Bool {
+  now >= @met_at + regarding_ticks + lying_ticks
+}
+
+// The word that they lie down as.
+pub fn Meeting.word(self) -> Text { @one.kind()?.one else bare(@one.origin.word.text) }

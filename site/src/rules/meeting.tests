@@ -1,0 +1,60 @@
+import ./errand { Errand, Plot, Pose, Route }
+import ./ox { Sown }
+import ./sheet { Cell }
+
+fn sown(text: Str, row: Int) -> Sown {
+  Sown {
+    serial: 1,
+    word: reading.read_sentence(text)[0],
+    start: Cell { row, column: 0 },
+    begun_at: 0,
+  }
+}
+
+fn risen(
+  text: Str,
+  row: Int,
+  x: F64,
+  y: F64 = 0.0,
+  ticks: Int = creature.rising_ticks,
+) -> Creature {
+  pose = Pose { place: Point(x, y), facing: :right, act: :walking }
+  var made = Creature(1, sown(text, row), :following(pose))
+  for _ in 0..ticks { made.rise() }
+  made
+}
+
+test "a crow meets only a crow from a mirrored furrow, who is up and near" {
+  crow = risen("crow", 0, 0.0)
+  expect do_meet(crow, risen("rooks", 3, 30.0))
+  expect not do_meet(crow, risen("crow", 2, 30.0))
+  expect not do_meet(crow, risen("sheep", 1, 30.0))
+  expect not do_meet(crow, risen("crow", 1, 50.0))
+  expect not do_meet(crow, risen("crow", 1, 0.0, y: 38.0))
+  expect not do_meet(crow, risen("crow", 1, 30.0, ticks: 50))
+}
+
+test "shrouds are twins if they're spelled alike" {
+  expect do_meet(risen("Agnes,", 0, 0.0), risen("agnes", 1, 9.0))
+  expect not do_meet(risen("Agnes", 0, 0.0), risen("Abel", 1, 9.0))
+}
+
+test "a reaper doesn't look up from half-cut wheat" {
+  here = Point(0.0, 0.0)
+  plot = Plot { chore: :reap, place: here, side: :right, is_done: false }
+  var reaper = risen("reaper", 0, 0.0)
+  reaper.begin(Errand(:forward, Route { here, site: here, onward: here }, plot, 1.0))
+  twin = risen("reaper", 1, 9.0)
+
+  for _ in 0..150 { reaper.live(here) }
+  expect not do_meet(reaper, twin)
+  for _ in 0..150 { reaper.live(here) }
+  expect do_meet(reaper, twin)
+}
+
+test "twins lie down as the word for one of them" {
+  expect Meeting { one: risen("geese,", 0, 0.0), other: risen("swan", 1, 0.0), met_at: 0 }.word()
+    == "goose"
+  expect Meeting { one: risen("Obed.", 0, 0.0), other: risen("Obed", 1, 0.0), met_at: 0 }.word()
+    == "obed"
+}
