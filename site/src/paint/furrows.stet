@@ -1,0 +1,122 @@
+// Paints the blueprint, the words in its furrows, and the ox that cuts them.
+import browser
+import unicode
+import ../art/lettering { can_letter, letter_height, lettered }
+import ../art/sketch { Sketch }
+import ../art/team
+import ../rules/field { Field }
+import ../rules/ox { Sown, share_lag }
+import ../rules/sheet { Point, column_width, ground, row_height }
+import ../rules/way { Way }
+import ./pen { Ink, Pen }
+
+// Each row has its ground line, its ticks, its number, and an arrow for the way that it runs.
+pub fn paint_ruling(edit pen: Pen, field: Field) {
+  width = field.sheet.width()
+  for row in max(field.village.top - 1, 0)..=field.last_row() {
+    way = Way.of_row(row)
+    pen.go_to(Point(0.0, ground(row)))
+    pen.dip(:rule, opacity: if row < field.ox.plough.row { 0.34 } else { 0.16 }, width: 0.7)
+    pen.stamp("ruling {width}", () => ruling(field.sheet.columns))
+
+    number = "{(row + 1) % 1000}"
+    pen.dip(Ink.of(way), opacity: if row == field.ox.plough.row { 1.0 } else { 0.45 }, width: 1.1)
+    pen.go_to(Point(-8.0 - 7.0 * F64(number.size), ground(row) + 4.0), across: 0.7, down: 0.7)
+    pen.stamp(number, () => lettered(number))
+    pen.go_to(Point(width + 15.0, ground(row) + 7.0), across: F64(way.sign) * 0.8, down: 0.8)
+    pen.stamp("the arrow", arrow)
+  }
+}
+
+fn ruling(columns: Int) -> Sketch {
+  var sketch = Sketch {}
+  sketch.line([(0, 0), (F64(columns) * column_width, 0)])
+  for column in 0..=columns by 5 {
+    x = F64(column) * column_width
+    sketch.line([(x, if column % 10 == 0 { -4.0 } else { -2.0 }), (x, 0)])
+  }
+
+  sketch
+}
+
+fn arrow() -> Sketch {
+  var sketch = Sketch {}
+  sketch.line([(-8, 0), (8, 0)])
+  sketch.line([(3, -3), (8, 0), (3, 3)])
+  sketch
+}
+
+// The corner that a word's letters hang from. A mirrored word runs leftward from it.
+pub fn word_corner(sown: Sown) -> Point {
+  sown.start.middle().moved(-F64(sown.way().sign) * column_width / 2.0, 3.0)
+}
+
+pub fn paint_words(edit pen: Pen, field: Field) {
+  for sown in field.village.words {
+    cut = field.ox.strides - sown.begun_at - share_lag
+    if cut <= 0 { continue }
+
+    opacity = if sown.word.sense == :quiet { 0.42 } else { 0.8 }
+    paint_word(edit pen, sown, Ink.of(sown.way()), opacity, letters: cut)
+  }
+}
+
+pub fn paint_word(
+  edit pen: Pen,
+  sown: Sown,
+  ink: Ink,
+  opacity: F64,
+  letters: Int = Int.max_value(),
+) {
+  pen.go_to(word_corner(sown), across: F64(sown.way().sign))
+  pen.dip(ink, opacity: opacity, width: if sown.word.is_typed { 1.7 } else { 0.95 }, fill: ink)
+  if letters < sown.word.width {
+    paint_text(edit pen, unicode.first_graphemes(sown.word.text, letters))
+  } else {
+    paint_text(edit pen, sown.word.text)
+  }
+}
+
+pub fn paint_text(edit pen: Pen, text: Str) {
+  pen.stamp(text, () => lettered(text))
+  if text.bytes.all(byte => byte is 'A'..='Z' | ',' | '.' | ';') { return }
+
+  pen.context.font = "12px sans-serif"
+  var x = column_width / 2.0
+  for letter in unicode.graphemes(text) {
+    if not can_letter(letter) {
+      pen.context.fill_text(letter, x, letter_height, max_width: column_width)
+    }
+
+    x += column_width
+  }
+}
+
+// The ox and the plough are each stretched between two points of the trail, so that they
+// foreshorten and swing round at a turn.
+pub fn paint_team(edit pen: Pen, field: Field) {
+  behind = 1.0 - field.stride_share()
+  (nose, tail) = (field.ox.place_ago(behind), field.ox.place_ago(behind + 6.2))
+  share = field.ox.place_ago(behind + F64(share_lag) - 0.8)
+  middle = nose.toward(tail, 0.5)
+  ox_facing = foreshortened((nose.x - tail.x) / 62.0)
+  plough_facing =
+    foreshortened((field.ox.place_ago(behind + 6.0).x - field.ox.place_ago(behind + 12.0).x) / 60.0)
+
+  pen.glow(middle.moved(0.0, -20.0), 130.0, "170 210 255", 0.3)
+  pen.dip(:white, width: 1.2)
+  pen.go_to(share, across: plough_facing)
+  pen.stamp("the plough", team.plough)
+
+  var chain = Sketch {}
+  chain.line([(share.x + 22.0 * plough_facing, share.y - 12.0), (middle.x, middle.y - 22.0)])
+  pen.go_home()
+  pen.draw(chain)
+
+  pen.dip(:paper, width: 0.7, fill: :white)
+  pen.go_to(middle, across: ox_facing)
+  for layer in team.ox_layers((F64(field.ox.strides) - behind) / 6.0) { pen.draw(layer) }
+}
+
+// Even head on, an ox has some width.
+fn foreshortened(facing: F64) -> F64 { max(facing.abs(), 0.3).copysign(facing) }

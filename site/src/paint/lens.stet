@@ -1,0 +1,48 @@
+// How the sheet is fitted into the canvas.
+import ../rules/sheet { Point, Sheet, column_width, row_height }
+
+// The room round the sheet, which has the furrows' numbers in it.
+pub const margin = 34.0
+const headroom = 22.0
+
+// Sizes are in CSS pixels. `scroll` is how far the sheet has rolled, in its own units.
+pub data Lens { sheet: Sheet, width: F64, height: F64, scroll: F64 = 0.0 }
+
+// The sheet that fills a canvas of this size. A large screen gets larger letters, and not more.
+pub fn sheet_for(width: F64, height: F64) -> Sheet {
+  scale = max((width * height / 860_000.0).sqrt(), 0.9)
+  columns = (width / scale - 2.0 * margin) / column_width
+  rows = (height / scale - headroom) / row_height
+  Sheet {
+    columns: columns.to_int_clamped(sheet.fewest_columns, sheet.most_columns),
+    rows: rows.to_int_clamped(sheet.fewest_rows, sheet.most_rows),
+  }
+}
+
+pub fn Lens.scale(self) -> F64 {
+  min(@width / (@sheet.width() + 2.0 * margin), @height / (@sheet.height() + headroom))
+}
+
+// Where a point of the field is on the canvas.
+pub fn Lens.on_canvas(self, point: Point) -> Point {
+  Point(
+    @width / 2.0 + (point.x - @sheet.width() / 2.0) * @scale(),
+    (point.y - @scroll + headroom) * @scale(),
+  )
+}
+
+pub fn Lens.in_field(self, pixel: Point) -> Point {
+  Point(
+    (pixel.x - @width / 2.0) / @scale() + @sheet.width() / 2.0,
+    pixel.y / @scale() + @scroll - headroom,
+  )
+}
+
+test "the whole sheet shows, with letters that can be read, and a pixel maps back to its point" {
+  (width, height) = each((340.0, 400.0), (1280.0, 660.0), (3840.0, 2000.0), (800.0, 300.0))
+  lens = Lens { sheet: sheet_for(width, height), width, height, scroll: 76.0 }
+  corner = Point(lens.sheet.width(), 76.0 + lens.sheet.height())
+  pixel = lens.on_canvas(corner)
+  expect pixel.x <= width and pixel.y <= height + 0.001 and lens.scale() >= 0.9
+  expect lens.in_field(pixel).distance(corner) < 0.001
+}

@@ -1,0 +1,13 @@
+// Paints one frame of the field, from the back to the front.
+import ../rules/field { Field }
+import ../rules/sheet { Point }
+import ./furrows
+import ./lens { Lens }
+import ./pen { Pen }
+
+pub fn paint_scene(edit pen: Pen, field: Field, lens: Lens) {
+  pen.begin(lens.on_canvas(Point(0.0, 0.0)), lens.scale())
+  furrows.paint_ruling(edit pen, field)
+  furrows.paint_words(edit pen, field)
+  furrows.paint_team(edit pen, field)
+}
