@@ -1,6 +1,7 @@
 // Paints one frame of the field, from the back to the front.
 import ../rules/field { Field }
 import ../rules/sheet { Point }
+import ./folk
 import ./furrows
 import ./lens { Lens }
 import ./pen { Pen }
@@ -9,5 +10,6 @@ pub fn paint_scene(edit pen: Pen, field: Field, lens: Lens) {
   pen.begin(lens.on_canvas(Point(0.0, 0.0)), lens.scale())
   furrows.paint_ruling(edit pen, field)
   furrows.paint_words(edit pen, field)
+  folk.paint_folk(edit pen, field.village)
   furrows.paint_team(edit pen, field)
 }

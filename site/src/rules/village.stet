@@ -39,12 +39,14 @@ pub fn Village.sow(edit self, sown: Sown) { @words.push(sown) }
 // Raises whatever is in the word that the ploughshare finishes at this stride.
 pub fn Village.sprout(edit self, stride: Int, field: Pasture) {
   sown = @words.last_where(word => word.ripe_at() == stride and word.start.row >= @top) else return
-  for _ in 0..brood_size(sown) {
+  count = brood_size(sown)
+  for index in 0..count {
+    // A brood rises from all along its word.
+    here = sown.start.middle().toward(sown.middle(), F64(2 * index + 1) / F64(count))
     course: Course = match sown.word.sense {
-      :noun(kind, _) => :errand(
-        @commons.errand_for(kind, sown.way(), sown.middle(), field.around(sown.start), @now)
-      )
-      else => :following(Pose { place: sown.middle(), facing: :right, act: :walking })
+      :noun(kind, _) =>
+        :errand(@commons.errand_for(kind, sown.way(), here, field.around(sown.start), @now))
+      else => :following(Pose { place: here, facing: :right, act: :walking })
     }
 
     @born_count += 1

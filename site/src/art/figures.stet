@@ -1,0 +1,26 @@
+// The drawing of each kind of creature.
+import ../rules/errand { Pose }
+import ../rules/vocabulary { Kind }
+import ./motion { Motion }
+import ./sketch { Sketch, wave }
+
+pub fn figure(kind: Kind?, pose: Pose) -> Sketch {
+  motion = Motion.of(pose)
+  match kind else return shroud(motion) {
+    else => shroud(motion)
+  }
+}
+
+fn shroud(motion: Motion) -> Sketch {
+  flutter = 1.2 * wave(2.0 * motion.phase)
+  var cloth = Sketch {}
+  cloth.blob([
+    (-12, flutter - 3.0), (-6, -9), (-3, -19), (1.5, -25), (5.5, -21), (5, -15), (6, -9), (5, -2),
+    (1.5, -3.0 - flutter), (-2, flutter - 1.5), (-6, -3.0 - flutter),
+  ])
+  cloth.curve([(4.5, -22), (2, -20), (4.5, -16.5)])
+  cloth.curve([(0.5, -15), (-0.5, -10), (-3.5, -5)])
+  var sketch = Sketch {}
+  sketch.add(cloth, at: (0, wave(motion.phase)))
+  sketch
+}
