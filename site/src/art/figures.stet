@@ -2,11 +2,21 @@
 import ../rules/errand { Pose }
 import ../rules/vocabulary { Kind }
 import ./motion { Motion }
+import ./people
 import ./sketch { Sketch, wave }
 
 pub fn figure(kind: Kind?, pose: Pose) -> Sketch {
   motion = Motion.of(pose)
   match kind else return shroud(motion) {
+    :reaper => people.reaper(motion)
+    :lamplighter => people.lamplighter(motion)
+    :mourner => people.mourner(motion)
+    :woodcutter => people.woodcutter(motion)
+    :mason => people.mason(motion)
+    :laundress => people.laundress(motion)
+    :child => people.child(motion)
+    :shepherd => people.shepherd(motion)
+    :parson => people.parson(motion)
     else => shroud(motion)
   }
 }

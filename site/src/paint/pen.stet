@@ -9,6 +9,7 @@ pub table Ink | color: Str {
   copper      | "#ffb784"
   rule        | "#79aee6"
   mint        | "#a5f5d2"
+  straw       | "#efe3a8"
   white       | "#ffffff"
   paper       | "#0c2548"
 }

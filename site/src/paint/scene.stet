@@ -3,6 +3,7 @@ import ../rules/field { Field }
 import ../rules/sheet { Point }
 import ./folk
 import ./furrows
+import ./ground
 import ./lens { Lens }
 import ./pen { Pen }
 
@@ -10,6 +11,7 @@ pub fn paint_scene(edit pen: Pen, field: Field, lens: Lens) {
   pen.begin(lens.on_canvas(Point(0.0, 0.0)), lens.scale())
   furrows.paint_ruling(edit pen, field)
   furrows.paint_words(edit pen, field)
+  ground.paint_plots(edit pen, field.village)
   folk.paint_folk(edit pen, field.village)
   furrows.paint_team(edit pen, field)
 }
