@@ -1,6 +1,8 @@
 // The drawing of each kind of creature.
 import ../rules/errand { Pose }
 import ../rules/vocabulary { Kind }
+import ./beasts
+import ./birds
 import ./motion { Motion }
 import ./people
 import ./sketch { Sketch, wave }
@@ -17,6 +19,18 @@ pub fn figure(kind: Kind?, pose: Pose) -> Sketch {
     :child => people.child(motion)
     :shepherd => people.shepherd(motion)
     :parson => people.parson(motion)
+    :sheep => beasts.sheep(motion)
+    :cow => beasts.cow(motion)
+    :horse => beasts.horse(motion)
+    :pig => beasts.pig(motion)
+    :dog => beasts.dog(motion)
+    :fox => beasts.fox(motion)
+    :cat => beasts.cat(motion)
+    :hare => beasts.hare(motion)
+    :crow => birds.crow(motion)
+    :bee => birds.bee(motion)
+    :goose => birds.goose(motion)
+    :hen => birds.hen(motion)
     else => shroud(motion)
   }
 }

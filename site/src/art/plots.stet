@@ -3,7 +3,8 @@
 import math { pi, tau }
 import ../rules/errand { prelude, work_frames }
 import ../rules/habits { Chore }
-import ./sketch { Sketch, mix, ramp, wave }
+import ./pickings
+import ./sketch { Sketch, mix, ramp, turn_of, wave }
 
 pub fn share_done(progress: Int) -> F64 { max(F64(progress - prelude) / F64(work_frames), 0.0) }
 
@@ -19,14 +20,14 @@ pub fn plot_sketch(chore: Chore, progress: Int) -> Sketch {
     :blow => dandelion(work)
     :fence => hurdle(work)
     :pray => candle(work)
-    else => Sketch {}
+    :graze => pickings.grass(work)
+    :root => pickings.buried(pickings.turnip(), work)
+    :dig => pickings.buried(pickings.bone(), work)
+    :spill => pickings.jug(work)
+    :peck => pickings.seeds(work)
+    :open => pickings.flower(work)
+    :lay => pickings.nest(work)
   }
-}
-
-// How far one of several parts has got, if they're done in turn.
-fn turn_of(index: Int, count: Int, work: F64) -> F64 {
-  span = 0.7 / F64(count)
-  ramp(work, 0.15 + span * F64(index), 0.15 + span * F64(index + 1))
 }
 
 fn wheat(work: F64) -> Sketch {

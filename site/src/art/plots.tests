@@ -18,3 +18,14 @@ test "a backward mourner kneels at bare ground, then by a body, and leaves someo
   expect 4.0 < height(:mourn, prelude + 20) < 9.0
   expect height(:mourn, 0) > 18.0
 }
+
+test "a backward crow finds three empty holes, and leaves three seeds" {
+  expect plot_sketch(:peck, full_progress).strokes.count(stroke => stroke.is_solid) == 0
+  expect plot_sketch(:peck, 0).strokes.count(stroke => stroke.is_solid) == 3
+}
+
+test "every chore makes a difference that can be seen" {
+  for chore in Chore.all {
+    expect plot_sketch(chore, 0) != plot_sketch(chore, full_progress)
+  }
+}

@@ -101,3 +101,9 @@ pub fn mix(from: F64, to: F64, share: F64) -> F64 { from + (to - from) * share }
 
 // A sine wave that repeats at each whole number.
 pub fn wave(turns: F64) -> F64 { (turns * tau).sin() }
+
+// How far one of several parts has got, if they're done in turn.
+pub fn turn_of(index: Int, count: Int, work: F64) -> F64 {
+  span = 0.7 / F64(count)
+  ramp(work, 0.15 + span * F64(index), 0.15 + span * F64(index + 1))
+}
