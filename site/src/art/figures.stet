@@ -6,10 +6,12 @@ import ./birds
 import ./motion { Motion }
 import ./people
 import ./sketch { Sketch, wave }
+import ./things
 
 pub fn figure(kind: Kind?, pose: Pose) -> Sketch {
   motion = Motion.of(pose)
-  match kind else return shroud(motion) {
+  known = kind else return shroud(motion)
+  match known {
     :reaper => people.reaper(motion)
     :lamplighter => people.lamplighter(motion)
     :mourner => people.mourner(motion)
@@ -31,7 +33,16 @@ pub fn figure(kind: Kind?, pose: Pose) -> Sketch {
     :bee => birds.bee(motion)
     :goose => birds.goose(motion)
     :hen => birds.hen(motion)
-    else => shroud(motion)
+    :church => things.church(motion)
+    :cottage => things.cottage(motion)
+    :mill => things.mill(motion)
+    :bell => things.bell(motion)
+    :clock => things.clock(motion)
+    :moon => things.moon(motion)
+    :oak => things.oak(motion)
+    :cloud => things.cloud(motion)
+    :sheaf => things.sheaf(motion)
+    :lantern => things.lantern(motion)
   }
 }
 

@@ -38,7 +38,7 @@ pub table chore_of(kind: Kind) -> Chore? {
   :crow                              => :peck
   :bee                               => :open
   :hen                               => :lay
-  :church or :cottage or :mill or :bell or :clock or :moon or :oak or :cloud => none
+  else                               => none
 }
 
 // What a kind does when it has no chore, living forward and living backward.
@@ -52,6 +52,8 @@ pub table pastime(kind: Kind) -> (Str, Str) {
   :moon         => ("shedding stars", "gathering its stars")
   :oak          => ("dropping its leaves", "picking up its leaves")
   :cloud        => ("raining", "raining upward")
+  :sheaf        => ("spilling its grain", "unspilling its grain")
+  :lantern      => ("throwing sparks", "catching its sparks")
   else          => ("strolling", "strolling backward")
 }
 

@@ -34,7 +34,7 @@ table fillings(blank: Str) -> Str {
   "P"  => "reaper lamplighter woodcutter mason shepherd parson widow"
   "W"  => "reapers woodcutters masons laundresses children shepherds"
   "B"  => "sheep lambs cows horses pigs dogs cats hares geese hens rooks foxes"
-  "T"  => "church cottage mill clock moon oak bell"
+  "T"  => "church cottage mill clock moon oak bell sheaf lantern"
   "H"  => "church cottage mill"
   else => ""
 }

@@ -32,6 +32,8 @@ pub table Kind | one: Str      | many: Str      | others: Str {
   moon         | "moon"        | "moons"        | "night"
   oak          | "oak"         | "oaks"         | "tree elm"
   cloud        | "cloud"       | "clouds"       | "rain storm"
+  sheaf        | "sheaf"       | "sheaves"      | "wheat corn barley seed"
+  lantern      | "lantern"     | "lanterns"     | "lamp candle"
 }
 
 // What a word does once it's in the ground.
