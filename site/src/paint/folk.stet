@@ -6,13 +6,11 @@ import ../art/morph { morph }
 import ../art/sketch { Sketch, mix, ramp }
 import ../rules/creature { Creature, lifetime, rising_ticks }
 import ../rules/errand { Pose, Side }
-import ../rules/meeting { Meeting, lying_ticks, regarding_ticks }
+import ../rules/meeting { Meeting, lain_scale, lying_ticks, regarding_ticks }
 import ../rules/sheet { Cell, Point, column_width, ground }
 import ../rules/village { Village }
 import ./furrows { paint_text, word_corner }
 import ./pen { Ink, Pen }
-
-const lain_scale = 0.66
 
 pub fn paint_folk(edit pen: Pen, village: Village) {
   for pair in village.lain { paint_lain_word(edit pen, pair, village.now) }

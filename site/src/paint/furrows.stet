@@ -56,7 +56,7 @@ pub fn paint_words(edit pen: Pen, field: Field) {
     cut = field.ox.strides - sown.begun_at - share_lag
     if cut <= 0 { continue }
 
-    opacity = if sown.word.sense == :quiet { 0.42 } else { 0.8 }
+    opacity = if sown.word.sense == :quiet { 0.5 } else { 0.95 }
     paint_word(edit pen, sown, Ink.of(sown.way()), opacity, letters: cut)
   }
 }

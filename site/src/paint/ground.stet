@@ -1,22 +1,28 @@
 // Paints the plots, both those that lie idle and those that are being worked.
 import ../art/plots { lamplight, lantern_at, plot_sketch, share_done }
 import ../art/sketch { mix, ramp }
+import ../rules/commons { neglect_ticks }
 import ../rules/errand { Plot, full_progress }
 import ../rules/village { Village }
 import ./pen { Pen }
 
 pub fn paint_plots(edit pen: Pen, village: Village) {
-  for plot in village.commons.idle { paint_plot(edit pen, plot, plot.progress(), village.now) }
+  for plot in village.commons.idle {
+    fading = ramp(F64(plot.left_at + neglect_ticks - village.now), 0.0, 90.0)
+    paint_plot(edit pen, plot, plot.progress(), fading * appearing(plot, village.now))
+  }
+
   for creature in village.creatures {
     if creature.course is :errand(errand) and errand.film.plot is some(plot) {
-      paint_plot(edit pen, plot, errand.progress(), village.now)
+      paint_plot(edit pen, plot, errand.progress(), appearing(plot, village.now))
     }
   }
 }
 
-// A plot fades in when it's staked out, and brightens while it's changing.
-fn paint_plot(edit pen: Pen, plot: Plot, progress: Int, now: Int) {
-  presence = ramp(F64(now - plot.staked_at), 0.0, 90.0)
+fn appearing(plot: Plot, now: Int) -> F64 { ramp(F64(now - plot.staked_at), 0.0, 90.0) }
+
+// A plot brightens while it's changing.
+fn paint_plot(edit pen: Pen, plot: Plot, progress: Int, presence: F64) {
   light = if plot.chore == :light { lamplight(share_done(progress)) } else { 0.0 }
   if light > 0.0 {
     lantern = plot.place.moved(plot.side.sign * lantern_at.0, lantern_at.1)
@@ -26,7 +32,7 @@ fn paint_plot(edit pen: Pen, plot: Plot, progress: Int, now: Int) {
   attention = ramp(F64(min(progress, full_progress - progress)), 0.0, 20.0)
   pen.dip(
     :straw,
-    opacity: presence * mix(0.5, 1.0, attention),
+    opacity: presence * mix(0.58, 1.0, attention),
     width: 0.8,
     fill: if light > 0.5 { :straw } else { :paper },
   )

@@ -66,7 +66,7 @@ pub fn Pen.begin(edit self, origin: Point, scale: F64) {
   @context.text_align = :center
 }
 
-pub fn Pen.dip(self, ink: Ink, opacity: F64 = 1.0, width: F64 = 0.9, fill: Ink = :paper) {
+pub fn Pen.dip(self, ink: Ink, opacity: F64 = 1.0, width: F64 = 0.8, fill: Ink = :paper) {
   @context.stroke_style = ink.color
   @context.fill_style = fill.color
   @context.global_alpha = opacity

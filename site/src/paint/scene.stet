@@ -10,8 +10,10 @@ import ./pen { Pen }
 pub fn paint_scene(edit pen: Pen, field: Field, lens: Lens) {
   pen.begin(lens.on_canvas(Point(0.0, 0.0)), lens.scale())
   furrows.paint_ruling(edit pen, field)
-  furrows.paint_words(edit pen, field)
   ground.paint_plots(edit pen, field.village)
   folk.paint_folk(edit pen, field.village)
+
+  // The words go over the crowd, so that nobody can hide one by standing on it.
+  furrows.paint_words(edit pen, field)
   furrows.paint_team(edit pen, field)
 }

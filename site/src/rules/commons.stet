@@ -2,7 +2,7 @@
 import random { Rng }
 import ./errand { Errand, Plot, Route }
 import ./habits { Chore }
-import ./sheet { Cell, Point, column_width, ground, row_height }
+import ./sheet { Cell, Point, column_width }
 import ./vocabulary { Kind }
 import ./way { Way }
 
@@ -10,7 +10,11 @@ import ./way { Way }
 const roaming_columns = 30
 
 // Plots are this many columns apart, so that they don't overlap.
-const plot_spacing = 7
+const plot_spacing = 5
+const staking_tries = 3
+
+// A plot that nobody has come back to for this many ticks returns to waste, and makes room.
+pub const neglect_ticks = 1200
 
 // The part of the field that a creature may go to. Both ends are included.
 pub data Pasture { first_row: Int, last_row: Int, first_column: Int, last_column: Int }
@@ -32,7 +36,7 @@ fn Pasture.has(self, place: Point) -> Bool {
 }
 
 pub type Commons {
-  // The plots that nobody is working.
+  // The plots that nobody is working, with the one that was left longest ago first.
   pub readonly idle: List<Plot> = [],
   pub readonly staked: List<Cell> = [],
   rng: Rng,
@@ -52,11 +56,13 @@ pub fn Commons.errand_for(
   var plot: Plot? = none
   if habits.chore_of(kind) is some(chore) {
     plot = @take_up(chore, way, pasture)
-    if plot is none { plot = @stake(chore, way, pasture, now) }
+    for _ in 0..staking_tries {
+      if plot is none { plot = @stake(chore, way, pasture, now) }
+    }
   }
 
   site = plot?.place else @any_cell(pasture).middle()
-  onward = site.toward(@any_cell(pasture).middle(), 0.25)
+  onward = Point(site.toward(@any_cell(pasture).middle(), 0.25).x, site.y)
   Errand(way, Route { here, site, onward }, plot, habits.speed(kind))
 }
 
@@ -85,8 +91,16 @@ fn Commons.stake(edit self, chore: Chore, way: Way, pasture: Pasture, now: Int) 
   Plot { chore, place, side, is_done: way == :backward, staked_at: now }
 }
 
-pub fn Commons.take_back(edit self, finished: Errand) {
-  if finished.plot_left() is some(plot) { @idle.push(plot) }
+pub fn Commons.take_back(edit self, finished: Errand, now: Int) {
+  if finished.plot_left() is some(plot) { @idle.push(Plot { ..plot, left_at: now }) }
+}
+
+pub fn Commons.forget_neglected(edit self, now: Int) {
+  while @idle.first() is some(oldest) and now - oldest.left_at >= neglect_ticks {
+    plot = @idle.remove(0)
+    stake = Cell.at(plot.place.moved(plot.side.sign * column_width, 0.0))
+    @staked.retain(cell => cell != stake)
+  }
 }
 
 pub fn Commons.forget_above(edit self, row: Int) {

@@ -4,7 +4,7 @@
 // last to the first, and its pose and the state of its plot both come from the frame alone. That's
 // why its crows fly tail first, and why what it does is exactly an undoing.
 import ./habits { Chore }
-import ./sheet { Point }
+import ./sheet { Point, ground, row_height }
 import ./way { Way }
 
 // Every gait repeats after this many frames, and every walk is a whole number of repeats.
@@ -25,7 +25,14 @@ pub fn Side.of(across: F64) -> Side {
 }
 
 // The worker stands at `place`, and the wheat, the lamp or the grave is on one side of it.
-pub data Plot { chore: Chore, place: Point, side: Side, is_done: Bool, staked_at: Int = 0 }
+pub data Plot {
+  chore: Chore,
+  place: Point,
+  side: Side,
+  is_done: Bool,
+  staked_at: Int = 0,
+  left_at: Int = 0,
+}
 
 pub fn Plot.progress(self) -> Int {
   if @is_done { full_progress } else { 0 }
@@ -72,12 +79,19 @@ pub fn Film.pose(self, frame: Int) -> Pose {
 
 fn walk(from: Point, to: Point, frame: Int, frames: Int, act: Act) -> Pose {
   Pose {
-    place: from.toward(to, F64(frame) / F64(frames)),
+    place: terraced(from.toward(to, F64(frame) / F64(frames))),
     facing: Side.of(to.x - from.x),
     act,
     beat: frame % cycle,
     lift: min(F64(min(frame, frames - frame)) / 40.0, 1.0),
   }
+}
+
+// Walkers keep to the ground lines and step quickly over the words between, to leave them legible.
+fn terraced(place: Point) -> Point {
+  rows = (place.y - ground(0)) / row_height
+  crossed = ((rows - rows.floor() - 0.5) * 3.0 + 0.5).clamp(0.0, 1.0)
+  Point(place.x, ground(0) + (rows.floor() + crossed) * row_height)
 }
 
 fn frames_to_walk(from: Point, to: Point, speed: F64) -> u16 {

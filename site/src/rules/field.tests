@@ -124,3 +124,14 @@ test "twins who meet stand still for a while, and then are a word" {
   run(edit field, 3)
   expect field.village.lain == [pair] and not field.village.meetings.has(pair)
 }
+
+test "a neglected plot is given up, so that a third of a crowd still has work" {
+  var field = Field(Sheet { columns: 90, rows: 14 }, 2)
+  run(edit field, 1200)
+  now = field.village.now
+  expect field.village.commons.idle.all(plot => now - plot.left_at < 1200)
+  busy = field.village.creatures.count(
+    one => one.course is :errand(errand) and errand.film.plot is not none
+  )
+  expect busy * 3 > field.village.creatures.size
+}

@@ -2,13 +2,16 @@
 import ./creature { Creature }
 import ./errand { full_progress }
 import ./reading { bare }
-import ./sheet { Point }
+import ./sheet { Cell, Point, column_width }
 
 pub const regarding_ticks = 150
 pub const lying_ticks = 110
 
+// The word that twins become is smaller than those in the furrows.
+pub const lain_scale = 0.66
+
 // Twins meet when they're this close, across and down.
-const reach_across = 36.0
+const reach_across = 32.0
 const reach_down = 8.0
 
 // Twins are the same thing, living opposite ways. For shrouds, that means the same spelling.
@@ -73,3 +76,11 @@ pub fn Meeting.has_lain_down(self, now: Int) -> Bool {
 
 // The word that they lie down as.
 pub fn Meeting.word(self) -> Text { @one.kind()?.one else bare(@one.origin.word.text) }
+
+// Two words in one place couldn't be read, so the later takes the place of the earlier.
+pub fn Meeting.covers(self, earlier: Meeting) -> Bool {
+  room =
+    F64(@word().char_count() + earlier.word().char_count() + 1) * column_width * lain_scale / 2.0
+  Cell.at(@place()).row == Cell.at(earlier.place()).row
+    and (@place().x - earlier.place().x).abs() < room
+}

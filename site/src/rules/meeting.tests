@@ -1,6 +1,6 @@
 import ./errand { Errand, Plot, Pose, Route }
 import ./ox { Sown }
-import ./sheet { Cell }
+import ./sheet { Cell, ground }
 
 fn sown(text: Str, row: Int) -> Sown {
   Sown {
@@ -15,7 +15,7 @@ fn risen(
   text: Str,
   row: Int,
   x: F64,
-  y: F64 = 0.0,
+  y: F64 = ground(0),
   ticks: Int = creature.rising_ticks,
 ) -> Creature {
   pose = Pose { place: Point(x, y), facing: :right, act: :walking }
@@ -30,7 +30,7 @@ test "a crow meets only a crow from a mirrored furrow, who is up and near" {
   expect not do_meet(crow, risen("crow", 2, 30.0))
   expect not do_meet(crow, risen("sheep", 1, 30.0))
   expect not do_meet(crow, risen("crow", 1, 50.0))
-  expect not do_meet(crow, risen("crow", 1, 0.0, y: 38.0))
+  expect not do_meet(crow, risen("crow", 1, 0.0, y: ground(1)))
   expect not do_meet(crow, risen("crow", 1, 30.0, ticks: 50))
 }
 
@@ -40,7 +40,7 @@ test "shrouds are twins if they're spelled alike" {
 }
 
 test "a reaper doesn't look up from half-cut wheat" {
-  here = Point(0.0, 0.0)
+  here = Point(0.0, ground(0))
   plot = Plot { chore: :reap, place: here, side: :right, is_done: false }
   var reaper = risen("reaper", 0, 0.0)
   reaper.begin(Errand(:forward, Route { here, site: here, onward: here }, plot, 1.0))

@@ -66,11 +66,12 @@ fn brood_size(sown: Sown) -> Int {
 // them. `station` gives each place in the ox's procession.
 pub fn Village.tick(edit self, kept_row: Int, field: Pasture, station: fn(Int) -> Point) {
   @now += 1
+  @commons.forget_neglected(@now)
   var followers = 0
   for edit creature in @creatures {
     if creature.origin.start.row < kept_row {
       creature.sink()
-      if creature.risen < 0 { give_up_plot(creature, edit @commons) }
+      if creature.risen < 0 { give_up_plot(creature, edit @commons, @now) }
     } else if not creature.is_up() {
       creature.rise()
     } else {
@@ -90,13 +91,13 @@ fn find_work(edit creature: Creature, edit commons: Commons, field: Pasture, now
   :errand(last) = creature.course else return
   if not last.is_over(creature.way()) { return }
 
-  commons.take_back(last)
+  commons.take_back(last, now)
   pasture = field.around(creature.origin.start)
   creature.begin(commons.errand_for(kind, creature.way(), last.pose().place, pasture, now))
 }
 
-fn give_up_plot(creature: Creature, edit commons: Commons) {
-  if creature.course is :errand(errand) { commons.take_back(errand) }
+fn give_up_plot(creature: Creature, edit commons: Commons, now: Int) {
+  if creature.course is :errand(errand) { commons.take_back(errand, now) }
 }
 
 // Stops every pair of twins who have met, and lays to rest those who have looked long enough.
@@ -106,15 +107,17 @@ pub fn Village.hold_meetings(edit self) {
   claim @headcount() + 2 * @lain_count == old @headcount() + 2 * old @lain_count
 
   if @meetings.first() is some(pair) and pair.has_lain_down(@now) {
-    @lain.push(@meetings.remove(0))
+    done = @meetings.remove(0)
+    @lain.retain(earlier => not done.covers(earlier))
+    @lain.push(done)
     @lain_count += 1
   }
 
   while find_pair(@creatures) is some((earlier, later)) {
     other = @creatures.remove(later)
     one = @creatures.remove(earlier)
-    give_up_plot(one, edit @commons)
-    give_up_plot(other, edit @commons)
+    give_up_plot(one, edit @commons, @now)
+    give_up_plot(other, edit @commons, @now)
     @meetings.push(Meeting { one, other, met_at: @now })
   }
 }
