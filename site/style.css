@@ -2,14 +2,28 @@
 
 @palette { color: #79aee6 }
 
+/* These match the inks in src/paint/pen.stet. */
+:root {
+  --chalk: #dcefff;
+  --copper: #ffb784;
+  --mint: #a5f5d2;
+  --faint: #9dbde2;
+  --rule: #79aee659;
+  --radius: 2px;
+  --font-size: 14px;
+  --font-sans: "Iowan Old Style", "Palatino Linotype", Palatino, Georgia, serif;
+  --font-heading: var(--font-sans);
+}
+
 body {
   background: #06142b;
 }
 
 main {
   display: grid;
-  grid-template: minmax(0, 1fr) / minmax(0, 1fr);
+  grid-template: minmax(20rem, 1fr) 10rem / minmax(0, 1fr);
   height: 100dvh;
+  color: var(--chalk);
 }
 
 /* The canvas is clear, and this is the blueprint under it, lit from one corner by the moon. */
@@ -19,5 +33,79 @@ main {
   background:
     linear-gradient(90deg, #79aee60f 1px, transparent 1px) center / 100px 100px,
     linear-gradient(90deg, #79aee608 1px, transparent 1px) center / 20px 20px,
-    radial-gradient(130% 130% at 68% 12%, #153a6c, #0c2548 50%, #06142b);
+    radial-gradient(130% 130% at 68% 12%, #143766, #0c2548 50%, #06142b);
 }
+
+.title-block {
+  display: grid;
+  grid-template-columns: minmax(0, 5fr) minmax(0, 6fr) minmax(0, 7fr);
+  margin: 0 0.5rem 0.5rem;
+  border: 3px double var(--rule);
+  background: #081b38;
+
+  > section {
+    display: grid;
+    align-content: space-between;
+    gap: 0.25rem;
+    padding: 0.625rem 1rem;
+  }
+
+  > section + section {
+    border-left: 1px solid var(--rule);
+  }
+
+  p {
+    color: var(--faint);
+    line-height: 1.3;
+  }
+
+  button:not(.primary),
+  input {
+    border-color: var(--rule);
+    background: transparent;
+  }
+
+  button:not(.primary):hover,
+  button[aria-pressed="true"] {
+    background: #79aee640;
+  }
+}
+
+h1 {
+  font-size: clamp(1rem, 1.45vw, 1.4rem);
+  font-weight: 400;
+  letter-spacing: 0.12em;
+  text-transform: uppercase;
+  white-space: nowrap;
+}
+
+.mirrored {
+  display: inline-block;
+  color: var(--copper);
+  scale: -1 1;
+}
+
+.legend ul {
+  display: grid;
+  grid-template-columns: 1fr 1fr;
+  margin: 0;
+  padding: 0;
+  list-style: none;
+  white-space: nowrap;
+}
+
+.legend li {
+  margin: 0;
+}
+
+.legend b {
+  display: inline-block;
+  min-width: 3ch;
+  font-variant-numeric: lining-nums tabular-nums;
+  text-align: right;
+}
+
+.forward { color: var(--chalk) }
+.backward { color: var(--copper) }
+.shrouded { color: var(--faint) }
+.lain { color: var(--mint) }

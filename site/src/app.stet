@@ -2,6 +2,7 @@ import browser
 import ./paint/pen { Pen }
 import ./paint/scene { paint_scene }
 import ./parish
+import ./title_block { TitleBlock }
 
 // A hidden tab gets no frames, so a longer gap than this counts as this.
 const longest_frame_ms = 250.0
@@ -28,5 +29,6 @@ view Page() {
       aria-label="A white ox ploughs furrow {@plough.row + 1}, {@plough.way().heading}."
       on.mount={await animate(element)}
     ></canvas>
+    <TitleBlock/>
   </main>
 }

@@ -3,9 +3,14 @@ import ./paint/lens { Lens, sheet_for }
 import ./rules/field { Field, ticks_a_second }
 import ./rules/sheet { row_height }
 
+const hurried_pace = 4.0
+
 // The first sheet is replaced as soon as the canvas has been measured.
 pub var world = Field(sheet_for(0.0, 0.0), 0)
 pub var camera = Lens { sheet: sheet_for(0.0, 0.0), width: 0.0, height: 0.0 }
+
+pub var is_paused = Window.matches_media("(prefers-reduced-motion: reduce)")
+pub var is_hurried = false
 
 // Ticks that are due and haven't been run.
 var ticks_owed = 0.0
@@ -27,9 +32,18 @@ fn lay_new_sheet() {
   @camera = Lens { ..@camera, sheet, scroll: 0.0 }
 }
 
+pub fn toggle_pause() { @is_paused = not @is_paused }
+
+pub fn toggle_hurry() {
+  @is_hurried = not @is_hurried
+  if @is_hurried { @is_paused = false }
+}
+
 pub fn advance(seconds: F64) {
+  if @is_paused { return }
+
   // Rounding to the nearest tick keeps a 60 Hz screen at one tick in every frame.
-  @ticks_owed += seconds * F64(ticks_a_second)
+  @ticks_owed += seconds * F64(ticks_a_second) * (if @is_hurried { hurried_pace } else { 1.0 })
   while @ticks_owed >= 0.5 {
     @ticks_owed -= 1.0
     @world.tick()
