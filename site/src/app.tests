@@ -1,13 +1,13 @@
-import test_tabs { BrowserTab, css, open_blank_tab, open_tab, wait }
+import test_tabs { BrowserTab, TestColor, css, open_blank_tab, open_tab, wait }
 
 with test_tabs
 
 const field = css("#field")
 
-// At this size the sheet is 120 columns by 16 rows, and a unit of it is exactly a pixel.
+// At this size the sheet is 129 columns by 16 rows, and a unit of it is exactly a pixel.
 fn open_field() -> BrowserTab {
   tab = open_blank_tab()
-  tab.resize(1268, 800)
+  tab.resize(1358, 790)
   tab.set_frame_rate(4)
   tab.visit("/")
   wait(1s)
@@ -16,6 +16,23 @@ fn open_field() -> BrowserTab {
 
 fn census(tab: BrowserTab) -> List<Int> {
   tab.texts(css(".legend b")).map(text => text.to_int() else panic("the census has only numbers"))
+}
+
+fn news(tab: BrowserTab) -> Text { tab.texts(css("#news"))[0] }
+
+// The pixel where a cell meets the ground, until the sheet rolls. Furrows are numbered from 1.
+fn pixel(furrow: Int, column: Int) -> (F64, F64) { (F64(39 + 10 * column), F64(8 + 38 * furrow)) }
+
+fn click_cell(tab: BrowserTab, furrow: Int, column: Int) {
+  (x, y) = pixel(furrow, column)
+  tab.point_at(field, x, y)
+  tab.pointer_down()
+  tab.pointer_up()
+}
+
+fn has_stone(tab: BrowserTab, furrow: Int, column: Int) -> Bool {
+  (x, y) = pixel(furrow, column)
+  tab.color_at(field, x - 5.0, y - 3.0) == TestColor { r: 0x79, g: 0xae, b: 0xe6, a: 255 }
 }
 
 test "the page opens on a village, and the ox turns at the end of its furrow" {
@@ -57,4 +74,41 @@ test "someone who wants less motion gets a still field" {
   tab.set_reduced_motion(true)
   tab.visit("/")
   expect tab.is_visible("Go on")
+}
+
+test "a click drops a stone, and the ox turns there" {
+  tab = open_field()
+  expect not has_stone(tab, 9, 50)
+  click_cell(tab, 9, 50)
+  expect news(tab).starts_with("The ox will turn early in furrow 9, and ")
+  wait(2s)
+  expect has_stone(tab, 9, 50) and tab.name_of(field).contains("furrow 9,")
+  wait(3s)
+  expect tab.name_of(field).contains("furrow 10,")
+}
+
+test "a stone on ploughed ground rolls down to the ox's path, even during a pause" {
+  tab = open_field()
+  tab.click("Pause")
+  click_cell(tab, 3, 5)
+  wait(1s)
+  expect has_stone(tab, 10, 5) and news(tab).contains("furrow 10,")
+}
+
+test "more stones in one place roll on down, until one rolls off the sheet" {
+  tab = open_field()
+  for furrow in [13, 15] {
+    click_cell(tab, 13, 60)
+    expect news(tab).contains("furrow {furrow},")
+  }
+
+  click_cell(tab, 13, 60)
+  expect news(tab) == "The ox won't pass that way, so the stone rolls off the sheet."
+}
+
+test "the button drops a stone just ahead of the ox" {
+  tab = open_field()
+  tab.click("Drop a stone")
+  wait(3s)
+  expect tab.name_of(field).contains("furrow 10,")
 }

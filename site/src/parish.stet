@@ -1,13 +1,24 @@
 // The page's state, and everything that changes it.
 import ./paint/lens { Lens, sheet_for }
+import ./paint/pencil { Fall, Survey }
 import ./rules/field { Field, ticks_a_second }
-import ./rules/sheet { row_height }
+import ./rules/ox { count_reversed }
+import ./rules/sheet { Cell, Point, row_height }
 
 const hurried_pace = 4.0
 
 // The first sheet is replaced as soon as the canvas has been measured.
 pub var world = Field(sheet_for(0.0, 0.0), 0)
 pub var camera = Lens { sheet: sheet_for(0.0, 0.0), width: 0.0, height: 0.0 }
+
+pub var survey = Survey {}
+pub var latest_stone: Fall? = none
+
+// Where the mouse is over the canvas, in pixels.
+pub var pointer: Point? = none
+
+pub var news =
+  "Click the field to drop a stone. The ox will turn early, and every later word will shift."
 
 pub var is_paused = Window.matches_media("(prefers-reduced-motion: reduce)")
 pub var is_hurried = false
@@ -30,6 +41,22 @@ fn lay_new_sheet() {
   while fresh.ox.plough.row < sheet.rows / 4 * 2 or fresh.ox.plough.line < 16 { fresh.tick() }
   @world = fresh
   @camera = Lens { ..@camera, sheet, scroll: 0.0 }
+  @survey = Survey { plan: @world.plan() }
+}
+
+pub fn point_at(pixel: Point?) { @pointer = pixel }
+
+pub fn drop_stone(from: Point) {
+  former = @world.plan()
+  cell = @world.drop_stone(Cell.at(from)) else {
+    @news = "The ox won't pass that way, so the stone rolls off the sheet."
+    return
+  }
+
+  @latest_stone = Fall { from, to: cell }
+  @survey = Survey { plan: @world.plan(), former }
+  reversed = count_reversed(@survey.former, @survey.plan).with_noun("word", "words")
+  @news = "The ox will turn early in furrow {cell.row + 1}, and {reversed} on this sheet will now sprout the other way."
 }
 
 pub fn toggle_pause() { @is_paused = not @is_paused }
@@ -40,13 +67,21 @@ pub fn toggle_hurry() {
 }
 
 pub fn advance(seconds: F64) {
+  @survey.seconds += seconds
+  if edit @latest_stone is some(fall) { fall.seconds += seconds }
   if @is_paused { return }
 
   // Rounding to the nearest tick keeps a 60 Hz screen at one tick in every frame.
   @ticks_owed += seconds * F64(ticks_a_second) * (if @is_hurried { hurried_pace } else { 1.0 })
   while @ticks_owed >= 0.5 {
     @ticks_owed -= 1.0
-    @world.tick()
-    @camera.scroll += (F64(@world.village.top) * row_height - @camera.scroll) * 0.05
+    tick()
   }
+}
+
+fn tick() {
+  top = @world.village.top
+  @world.tick()
+  if @world.village.top != top { @survey.plan = @world.plan() }
+  @camera.scroll += (F64(top) * row_height - @camera.scroll) * 0.05
 }

@@ -28,6 +28,9 @@ view Legend() {
 view Controls() {
   <section class="controls" aria-label="Controls">
     <div class="row">
+      <button on.click={parish.drop_stone(parish.world.cell_ahead().middle())}>
+        <Icon name={icons.hexagon}/>"Drop a stone"
+      </button>
       <button on.click={parish.toggle_pause()}>
         if parish.is_paused {
           <Icon name={icons.play}/>"Go on"
@@ -39,5 +42,6 @@ view Controls() {
         <Icon name={icons.fast_forward}/>"Hurry"
       </button>
     </div>
+    <p id="news" role="status">{parish.news}</p>
   </section>
 }

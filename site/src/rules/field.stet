@@ -31,6 +31,16 @@ pub fn Field.dictate(edit self, sentence: Str) { @ox.dictate(sentence) }
 
 pub fn Field.drop_stone(edit self, dropped: Cell) -> Cell? { @ox.drop_stone(dropped, @last_row()) }
 
+// A cell that the ox will come to soon, for a stone that's dropped without being aimed.
+pub fn Field.cell_ahead(self) -> Cell {
+  cell = @ox.plough.cell_ahead(12)
+  if 3 <= cell.column < @sheet.columns - 3 {
+    cell
+  } else {
+    Cell { row: cell.row + 1, column: @sheet.columns / 2 }
+  }
+}
+
 // Stones can send the ox down faster than the sheet rolls, and it then waits at the bottom.
 fn Field.is_ox_waiting(self) -> Bool { @ox.plough.row >= @last_row() }
 
