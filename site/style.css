@@ -110,3 +110,27 @@ h1 {
 .backward { color: var(--copper) }
 .shrouded { color: var(--faint) }
 .lain { color: var(--mint) }
+
+.controls form {
+  display: grid;
+  grid-template-columns: minmax(0, 1fr) auto;
+  gap: 0.5rem;
+}
+
+.controls .row {
+  --gap: 0.5rem;
+
+  flex-wrap: nowrap;
+
+  button {
+    flex: auto;
+    white-space: nowrap;
+  }
+}
+
+/* Its height is fixed, so that the buttons stay put as the news changes. */
+#news {
+  height: 2.7em;
+  overflow-y: auto;
+  font-style: italic;
+}

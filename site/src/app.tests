@@ -112,3 +112,33 @@ test "the button drops a stone just ahead of the ox" {
   wait(3s)
   expect tab.name_of(field).contains("furrow 10,")
 }
+
+const sentence = "A sentence for the ox"
+
+test "a typed sentence is ploughed next, and its unknown words rise in shrouds" {
+  tab = open_field()
+  tab.type(sentence, "and so on")
+  tab.press_in(sentence, "enter")
+  tab.type(sentence, "and so Xu Yi Zo met two cows and so on and so on")
+  tab.click("Plough it")
+  expect news(tab) == "The ox has your sentence. Up will come 2 cows and 3 shrouds."
+  expect tab.value(sentence) == ""
+
+  // By now the record's last word has sprouted, and none of the typed ones has.
+  wait(3s)
+  before = census(tab)
+  wait(5s)
+  after = census(tab)
+  expect after[2] == before[2] + 3
+  expect after[0] == before[0] + 5 - (after[3] - before[3]) / 2
+}
+
+test "a sentence that's refused is explained, and left to be mended" {
+  tab = open_field()
+  tab.click("Plough it")
+  expect news(tab).starts_with("Type a few words first")
+  tab.type(sentence, "a".repeat(29))
+  tab.click("Plough it")
+  expect news(tab) == "The ox can't plough a word of more than 28 letters."
+  expect tab.value(sentence) == "a".repeat(29)
+}

@@ -1,8 +1,10 @@
 // The page's state, and everything that changes it.
 import ./paint/lens { Lens, sheet_for }
 import ./paint/pencil { Fall, Survey }
+import ./rules/captions
 import ./rules/field { Field, ticks_a_second }
 import ./rules/ox { count_reversed }
+import ./rules/reading { read_sentence }
 import ./rules/sheet { Cell, Point, row_height }
 
 const hurried_pace = 4.0
@@ -57,6 +59,18 @@ pub fn drop_stone(from: Point) {
   @survey = Survey { plan: @world.plan(), former }
   reversed = count_reversed(@survey.former, @survey.plan).with_noun("word", "words")
   @news = "The ox will turn early in furrow {cell.row + 1}, and {reversed} on this sheet will now sprout the other way."
+}
+
+// Returns whether the ox took the sentence.
+pub fn dictate(sentence: Str) -> Bool {
+  @world.dictate(sentence) catch refusal {
+    @news = captions.refused(refusal)
+    return false
+  }
+
+  @survey = Survey { plan: @world.plan() }
+  @news = captions.forecast(read_sentence(sentence))
+  true
 }
 
 pub fn toggle_pause() { @is_paused = not @is_paused }

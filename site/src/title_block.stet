@@ -26,7 +26,19 @@ view Legend() {
 }
 
 view Controls() {
+  var sentence = ""
+
   <section class="controls" aria-label="Controls">
+    <form on.submit={if parish.dictate(@sentence) { @sentence = "" }}>
+      <input
+        aria-label="A sentence for the ox"
+        placeholder="Nine geese chase the parson…"
+        maxlength="140"
+        autocomplete="off"
+        value={edit @sentence}
+      />
+      <button class="primary">"Plough it"</button>
+    </form>
     <div class="row">
       <button on.click={parish.drop_stone(parish.world.cell_ahead().middle())}>
         <Icon name={icons.hexagon}/>"Drop a stone"
