@@ -15,6 +15,7 @@
   --font-heading: var(--font-sans);
 }
 
+html,
 body {
   background: #06142b;
 }
@@ -23,6 +24,7 @@ main {
   display: grid;
   grid-template: minmax(20rem, 1fr) 10rem / minmax(0, 1fr);
   height: 100dvh;
+  background: none;
   color: var(--chalk);
 }
 
@@ -62,7 +64,7 @@ main {
 
   button:not(.primary),
   input {
-    border-color: var(--rule);
+    border: 1px solid var(--rule);
     background: transparent;
   }
 
@@ -133,4 +135,51 @@ h1 {
   height: 2.7em;
   overflow-y: auto;
   font-style: italic;
+}
+
+.title-block > .detail {
+  grid-template: minmax(0, 1fr) auto / 10.5rem minmax(0, 1fr);
+  gap: 0 0.875rem;
+  min-height: 0;
+  padding: 0 0.75rem 0 0;
+}
+
+#detail {
+  grid-row: span 2;
+  width: 100%;
+  height: 100%;
+  border-right: 1px solid var(--rule);
+  background: #0f2c55;
+  contain: size;
+}
+
+.caption {
+  padding-top: 0.625rem;
+  overflow-y: auto;
+  overflow-wrap: anywhere;
+
+  h2 {
+    font-size: 1.05rem;
+    font-weight: 400;
+  }
+
+  .doing {
+    margin-bottom: 0.375rem;
+    color: var(--chalk);
+    font-style: italic;
+  }
+}
+
+.prompt {
+  display: flex;
+  align-items: center;
+  justify-content: space-between;
+  gap: 0.5rem;
+  padding-bottom: 0.5rem;
+  color: var(--faint);
+  line-height: 1.15;
+
+  button {
+    flex: none;
+  }
 }

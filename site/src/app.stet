@@ -1,13 +1,19 @@
+// The Backward Furrow. This file has the field's canvas, its frame loop and its pointer.
 import browser
+import ./detail
 import ./paint/pen { Pen }
 import ./paint/pencil { paint_aim }
 import ./paint/scene { paint_scene }
+import ./paint/tracing { paint_trace }
 import ./parish
 import ./rules/sheet { Point }
 import ./title_block { TitleBlock }
 
 // A hidden tab gets no frames, so a longer gap than this counts as this.
 const longest_frame_ms = 250.0
+
+// Where the mouse is over the canvas, in pixels.
+var pointer: Point? = none
 
 fn animate(canvas: HTMLCanvasElement) {
   var field_pen = Pen(canvas.get_context("2d") else return)
@@ -17,24 +23,48 @@ fn animate(canvas: HTMLCanvasElement) {
     parish.fit_canvas(F64(canvas.client_width), F64(canvas.client_height))
     parish.advance(min(now - last_frame, longest_frame_ms) / 1000.0)
     last_frame = now
-    paint_scene(edit field_pen, parish.world, parish.camera, parish.survey, parish.latest_stone)
-    if parish.pointer is some(pixel) {
-      paint_aim(edit field_pen, parish.world, parish.camera.in_field(pixel))
-    }
+    paint(edit field_pen)
   }
 }
 
+fn paint(edit field_pen: Pen) {
+  field_pen.begin(parish.camera.on_canvas(Point(0.0, 0.0)), parish.camera.scale())
+  paint_scene(edit field_pen, parish.world, parish.survey, parish.latest_stone)
+  if detail.subject is some(seen) {
+    paint_trace(edit field_pen, parish.world.village, seen.creature)
+  }
+
+  if @pointer is some(pixel) {
+    paint_aim(edit field_pen, parish.world, parish.camera.in_field(pixel))
+  }
+}
+
+fn hover(event: PointerEvent) {
+  if event.touch { return }
+
+  pixel = Point(event.x, event.y)
+  @pointer = pixel
+  _ = detail.watch_at(parish.camera.in_field(pixel))
+}
+
+// A finger can't hover, so a tap on a creature traces it, and a tap anywhere else drops a stone.
+fn press(event: PointerEvent) {
+  point = parish.camera.in_field(Point(event.x, event.y))
+  if not (event.touch and detail.watch_at(point)) { parish.drop_stone(point) }
+}
+
 view Page() {
-  live plough = parish.world.ox.plough
+  live row = parish.world.ox.plough.row
+  live way = parish.world.ox.plough.way()
 
   <main class="dark">
     <canvas
       id="field"
       role="img"
-      aria-label="A white ox ploughs furrow {@plough.row + 1}, {@plough.way().heading}."
-      on.click={parish.drop_stone(parish.camera.in_field(Point(event.x, event.y)))}
-      on.pointermove={if not event.touch { parish.point_at(Point(event.x, event.y)) }}
-      on.pointerleave={parish.point_at(none)}
+      aria-label="A white ox ploughs furrow {@row + 1}, {@way.heading}."
+      on.click={press(event)}
+      on.pointermove={hover(event)}
+      on.pointerleave={@pointer = none}
       on.mount={await animate(element)}
     ></canvas>
     <TitleBlock/>

@@ -142,3 +142,63 @@ test "a sentence that's refused is explained, and left to be mended" {
   expect news(tab) == "The ox can't plough a word of more than 28 letters."
   expect tab.value(sentence) == "a".repeat(29)
 }
+
+fn caption(tab: BrowserTab) -> List<Text> { tab.texts(css(".caption h2, .caption .origin")) }
+
+test "pointing at a word traces its creature, and lights the word in its furrow's ink" {
+  tab = open_field()
+  tab.type(sentence, "Z".repeat(28))
+  tab.click("Plough it")
+  wait(12s)
+
+  // The word begins within a dozen columns of the 22nd, so it covers this one.
+  (x, y) = pixel(9, 45)
+  tab.point_at(field, x, y + 10.0)
+  wait(500ms)
+  expect caption(tab)
+    == ["A shroud, living forward", "From “{"z".repeat(28)}” in furrow 9, ploughed left to right."]
+  expect tab.color_at(field, x, y + 1.0) == TestColor { r: 0xdc, g: 0xef, b: 0xff, a: 255 }
+}
+
+test "after a stone, the same word is mirrored and its creature lives backward" {
+  tab = open_field()
+  click_cell(tab, 9, 45)
+  tab.type(sentence, "Z".repeat(28))
+  tab.click("Plough it")
+  wait(14s)
+
+  (x, y) = pixel(10, 40)
+  tab.point_at(field, x, y + 10.0)
+  wait(500ms)
+  expect caption(tab) == [
+    "A shroud, living backward",
+    "From “{"z".repeat(28)}” in furrow 10, ploughed right to left.",
+  ]
+  expect tab.is_visible("following the ox, with its back turned")
+  expect tab.color_at(field, x, y + 1.0) == TestColor { r: 0xff, g: 0xb7, b: 0x84, a: 255 }
+
+  // A mirrored Z's dark diagonal starts at the top left of its column.
+  expect tab.color_at(field, x - 2.0, y + 5.0).r + 100 < tab.color_at(field, x + 1.0, y + 5.0).r
+}
+
+test "Another moves on to someone who lives the other way" {
+  tab = open_field()
+  was_forward = caption(tab)[0].ends_with("forward")
+  tab.click("Another")
+  expect caption(tab)[0].ends_with(if was_forward { "backward" } else { "forward" })
+}
+
+test "a finger traces a word, and drops a stone on bare ground" {
+  tab = open_field()
+  tab.type(sentence, "Z".repeat(28))
+  tab.click("Plough it")
+  wait(9s)
+
+  (x, y) = pixel(9, 45)
+  tab.finger_down(field, x, y + 10.0)
+  tab.finger_up()
+  expect caption(tab)[0] == "A shroud, living forward" and not news(tab).contains("turn early")
+  tab.finger_down(field, x, pixel(13, 45).1)
+  tab.finger_up()
+  expect news(tab).contains("turn early in furrow 13")
+}

@@ -16,9 +16,6 @@ pub var camera = Lens { sheet: sheet_for(0.0, 0.0), width: 0.0, height: 0.0 }
 pub var survey = Survey {}
 pub var latest_stone: Fall? = none
 
-// Where the mouse is over the canvas, in pixels.
-pub var pointer: Point? = none
-
 pub var news =
   "Click the field to drop a stone. The ox will turn early, and every later word will shift."
 
@@ -45,8 +42,6 @@ fn lay_new_sheet() {
   @camera = Lens { ..@camera, sheet, scroll: 0.0 }
   @survey = Survey { plan: @world.plan() }
 }
-
-pub fn point_at(pixel: Point?) { @pointer = pixel }
 
 pub fn drop_stone(from: Point) {
   former = @world.plan()

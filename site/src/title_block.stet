@@ -1,5 +1,6 @@
 // The strip below the field, which is laid out like the title block of a surveyor's drawing.
 import icons { Icon }
+import ./detail { Detail }
 import ./parish
 import ./rules/census { Census }
 
@@ -7,6 +8,7 @@ pub view TitleBlock() {
   <div class="title-block">
     <Legend/>
     <Controls/>
+    <Detail/>
   </div>
 }
 

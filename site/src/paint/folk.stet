@@ -20,16 +20,17 @@ pub fn paint_folk(edit pen: Pen, village: Village) {
 
 fn size_of(creature: Creature) -> F64 { mix(0.8, 1.04, F64(creature.age) / F64(lifetime)) }
 
-fn paint_creature(edit pen: Pen, creature: Creature) {
+pub fn paint_creature(edit pen: Pen, creature: Creature) {
+  pose = creature.pose()
+  if not pen.can_see(pose.place) { return }
+
   pen.dip(Ink.of(creature.way()))
-  if creature.is_up() { return paint_figure(edit pen, creature, creature.pose()) }
+  if creature.is_up() { return paint_figure(edit pen, creature, pose) }
 
   sown = creature.origin
   letters = lettered(sown.word.text).scaled(F64(sown.way().sign), 1.0).moved_to(word_corner(sown))
   pen.go_home()
-  pen.draw(
-    morph(letters, in_place(creature, creature.pose()), F64(creature.risen) / F64(rising_ticks))
-  )
+  pen.draw(morph(letters, in_place(creature, pose), F64(creature.risen) / F64(rising_ticks)))
 }
 
 // Poses are rounded, so that a few thousand cached drawings serve for everyone.
@@ -46,7 +47,7 @@ fn in_place(creature: Creature, pose: Pose) -> Sketch {
   figure(creature.kind(), pose).scaled(pose.facing.sign * size, size).moved_to(pose.place)
 }
 
-fn paint_meeting(edit pen: Pen, pair: Meeting, now: Int) {
+pub fn paint_meeting(edit pen: Pen, pair: Meeting, now: Int) {
   ticks = F64(now - pair.met_at)
   lying = (ticks - F64(regarding_ticks)) / F64(lying_ticks)
   brightness = ramp(ticks, 0.0, 30.0) - ramp(lying, 0.5, 1.0)

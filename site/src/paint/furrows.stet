@@ -54,26 +54,16 @@ pub fn word_corner(sown: Sown) -> Point {
 pub fn paint_words(edit pen: Pen, field: Field) {
   for sown in field.village.words {
     cut = field.ox.strides - sown.begun_at - share_lag
-    if cut <= 0 { continue }
+    if cut <= 0 or not pen.can_see(sown.middle()) { continue }
 
-    opacity = if sown.word.sense == :quiet { 0.5 } else { 0.95 }
-    paint_word(edit pen, sown, Ink.of(sown.way()), opacity, letters: cut)
-  }
-}
-
-pub fn paint_word(
-  edit pen: Pen,
-  sown: Sown,
-  ink: Ink,
-  opacity: F64,
-  letters: Int = Int.max_value(),
-) {
-  pen.go_to(word_corner(sown), across: F64(sown.way().sign))
-  pen.dip(ink, opacity: opacity, width: if sown.word.is_typed { 1.7 } else { 0.95 }, fill: ink)
-  if letters < sown.word.width {
-    paint_text(edit pen, unicode.first_graphemes(sown.word.text, letters))
-  } else {
-    paint_text(edit pen, sown.word.text)
+    (word, ink) = (sown.word, Ink.of(sown.way()))
+    opacity = if word.sense == :quiet { 0.55 } else { 0.95 }
+    pen.dip(ink, opacity: opacity, width: if word.is_typed { 1.7 } else { 0.95 }, fill: ink)
+    pen.go_to(word_corner(sown), across: F64(sown.way().sign))
+    paint_text(
+      edit pen,
+      if cut < word.width { unicode.first_graphemes(word.text, cut) } else { word.text },
+    )
   }
 }
 

@@ -2,6 +2,7 @@
 import ../art/plots { lamplight, lantern_at, plot_sketch, share_done }
 import ../art/sketch { mix, ramp }
 import ../rules/commons { neglect_ticks }
+import ../rules/creature { Creature }
 import ../rules/errand { Plot, full_progress }
 import ../rules/village { Village }
 import ./pen { Pen }
@@ -12,10 +13,12 @@ pub fn paint_plots(edit pen: Pen, village: Village) {
     paint_plot(edit pen, plot, plot.progress(), fading * appearing(plot, village.now))
   }
 
-  for creature in village.creatures {
-    if creature.course is :errand(errand) and errand.film.plot is some(plot) {
-      paint_plot(edit pen, plot, errand.progress(), appearing(plot, village.now))
-    }
+  for creature in village.creatures { paint_plot_of(edit pen, creature, village.now) }
+}
+
+pub fn paint_plot_of(edit pen: Pen, creature: Creature, now: Int) {
+  if creature.course is :errand(errand) and errand.film.plot is some(plot) {
+    paint_plot(edit pen, plot, errand.progress(), appearing(plot, now))
   }
 }
 
@@ -23,6 +26,8 @@ fn appearing(plot: Plot, now: Int) -> F64 { ramp(F64(now - plot.staked_at), 0.0,
 
 // A plot brightens while it's changing.
 fn paint_plot(edit pen: Pen, plot: Plot, progress: Int, presence: F64) {
+  if not pen.can_see(plot.place) { return }
+
   light = if plot.chore == :light { lamplight(share_done(progress)) } else { 0.0 }
   if light > 0.0 {
     lantern = plot.place.moved(plot.side.sign * lantern_at.0, lantern_at.1)

@@ -43,10 +43,15 @@ pub type Pen {
   pub context: CanvasRenderingContext2D,
   origin: Point = Point(0.0, 0.0),
   scale: F64 = 1.0,
+  // How heavy its lines are, against the usual.
+  weight: F64,
+  far_corner: Point = Point(0.0, 0.0),
   cache: Map<Text, Paths> = Map(),
 }
 
-pub fn Pen.new(context: CanvasRenderingContext2D) -> Pen { Pen { context } }
+pub fn Pen.new(context: CanvasRenderingContext2D, weight: F64 = 1.0) -> Pen {
+  Pen { context, weight }
+}
 
 // Wipes the canvas, and fits it to the screen's pixels. `origin` and `scale` are in CSS pixels.
 pub fn Pen.begin(edit self, origin: Point, scale: F64) {
@@ -59,6 +64,7 @@ pub fn Pen.begin(edit self, origin: Point, scale: F64) {
 
   @origin = Point(origin.x * density, origin.y * density)
   @scale = scale * density
+  @far_corner = Point(F64(width), F64(height))
   @context.reset_transform()
   @context.clear_rect(0, 0, width, height)
   @context.line_cap = :round
@@ -66,11 +72,25 @@ pub fn Pen.begin(edit self, origin: Point, scale: F64) {
   @context.text_align = :center
 }
 
+// Half erases everything that has been drawn so far.
+pub fn Pen.fade(self) {
+  @context.reset_transform()
+  @dip(:paper, opacity: 0.62)
+  @context.fill_rect(0, 0, @far_corner.x, @far_corner.y)
+}
+
+// Whether something that's drawn about this place could reach the canvas.
+pub fn Pen.can_see(self, place: Point) -> Bool {
+  (x, y) = (@origin.x + place.x * @scale, @origin.y + place.y * @scale)
+  (across, down) = (150.0 * @scale, 75.0 * @scale)
+  -across < x < @far_corner.x + across and -down < y < @far_corner.y + down
+}
+
 pub fn Pen.dip(self, ink: Ink, opacity: F64 = 1.0, width: F64 = 0.8, fill: Ink = :paper) {
   @context.stroke_style = ink.color
   @context.fill_style = fill.color
   @context.global_alpha = opacity
-  @context.line_width = width
+  @context.line_width = width * @weight
 }
 
 // Moves the origin of what's drawn next to a place in the field. A negative `across` mirrors it.

@@ -1,15 +1,14 @@
 // Paints one frame of the field, from the back to the front.
+import ../rules/creature { Creature }
 import ../rules/field { Field }
-import ../rules/sheet { Point }
+import ../rules/village { Village }
 import ./folk
 import ./furrows
 import ./ground
-import ./lens { Lens }
 import ./pen { Pen }
 import ./pencil { Fall, Survey }
 
-pub fn paint_scene(edit pen: Pen, field: Field, lens: Lens, survey: Survey, latest_stone: Fall?) {
-  pen.begin(lens.on_canvas(Point(0.0, 0.0)), lens.scale())
+pub fn paint_scene(edit pen: Pen, field: Field, survey: Survey, latest_stone: Fall?) {
   furrows.paint_ruling(edit pen, field)
   pencil.paint_plan(edit pen, field, survey)
   pencil.paint_stones(edit pen, field.ox.plough.stones, latest_stone)
@@ -19,4 +18,15 @@ pub fn paint_scene(edit pen: Pen, field: Field, lens: Lens, survey: Survey, late
   // The words go over the crowd, so that nobody can hide one by standing on it.
   furrows.paint_words(edit pen, field)
   furrows.paint_team(edit pen, field)
+}
+
+// Dims a scene that has been painted, apart from one creature, with its plot or its twin.
+pub fn single_out(edit pen: Pen, village: Village, subject: Creature) {
+  pen.fade()
+  if village.meetings.first_where(pair => pair.has(subject.id)) is some(pair) {
+    return folk.paint_meeting(edit pen, pair, village.now)
+  }
+
+  ground.paint_plot_of(edit pen, subject, village.now)
+  folk.paint_creature(edit pen, subject)
 }

@@ -1,6 +1,9 @@
 // What the page says about the field.
+import ./creature { Creature }
+import ./habits
 import ./ox { Refusal, most_words_waiting }
-import ./reading { Word, longest_word }
+import ./reading { Word, bare, longest_word }
+import ./sighting { Sighting }
 import ./vocabulary { Kind }
 
 // What will come of a typed sentence.
@@ -26,4 +29,33 @@ pub fn refused(refusal: Refusal) -> Text {
     :long_word => "The ox can't plough a word of more than {longest_word} letters."
     :too_many_waiting => "The ox can only remember {most_words_waiting} words. Let it catch up."
   }
+}
+
+pub fn name(creature: Creature) -> Text {
+  noun = creature.kind()?.one else "shroud"
+  article = if "aeiou".has(noun[0]) { "An" } else { "A" }
+  "{article} {noun}, living {creature.way().name}"
+}
+
+pub fn origin(creature: Creature) -> Text {
+  sown = creature.origin
+  "From “{bare(sown.word.text)}” in furrow {sown.start.row + 1}, ploughed {sown.way().heading}."
+}
+
+pub fn doing(sighting: Sighting) -> Text {
+  creature = sighting.creature
+  if sighting.has_met_twin { return "regarding its twin, and lying down" }
+  if not creature.is_up() { return "half word and half drawing" }
+
+  (forward, backward) = wordings(creature)
+  if creature.way() == :forward { forward } else { backward }
+}
+
+fn wordings(creature: Creature) -> (Str, Str) {
+  kind = creature.kind() else return ("following the ox", "following the ox, with its back turned")
+  if creature.course is :errand(errand) and errand.film.plot is some(plot) {
+    return (plot.chore.doing, plot.chore.undoing)
+  }
+
+  habits.pastime(kind)
 }

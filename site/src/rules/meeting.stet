@@ -68,6 +68,8 @@ pub spec fn nobody_meets(creatures: [Creature]) -> Bool {
 // Two who have left the village's life, and never move again.
 pub data Meeting { one: Creature, other: Creature, met_at: Int }
 
+pub fn Meeting.has(self, id: Int) -> Bool { @one.id == id or @other.id == id }
+
 pub fn Meeting.place(self) -> Point { @one.pose().place.toward(@other.pose().place, 0.5) }
 
 pub fn Meeting.has_lain_down(self, now: Int) -> Bool {

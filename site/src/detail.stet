@@ -1,0 +1,81 @@
+// The enlarged view of one creature. It shows whoever is pointed at, and otherwise makes a tour.
+import browser
+import icons { Icon }
+import ./paint/pen { Pen }
+import ./paint/scene { paint_scene, single_out }
+import ./parish
+import ./rules/captions
+import ./rules/creature { Creature }
+import ./rules/sheet { Point }
+import ./rules/sighting { creature_at, find_creature, heart_of, next_to_watch }
+
+const magnification = 2.3
+
+// The tour stays this many ticks with one of its own choosing, and with one that was pointed at.
+const toured_ticks = 480
+const chosen_ticks = 1500
+
+var watched_id = 0
+var watched_until = 0
+
+pub live subject = find_creature(parish.world.village, @watched_id)
+
+fn watch(creature: Creature, ticks: Int) {
+  @watched_id = creature.id
+  @watched_until = parish.world.village.now + ticks
+}
+
+// Returns whether there's a creature, or a creature's word, at this point of the field.
+pub fn watch_at(point: Point) -> Bool {
+  watch(creature_at(parish.world.village, point) else return false, chosen_ticks)
+  true
+}
+
+pub fn watch_next() {
+  watch(next_to_watch(parish.world.village, @subject?.creature) else return, toured_ticks)
+}
+
+fn animate(canvas: HTMLCanvasElement) {
+  var detail_pen = Pen(canvas.get_context("2d") else return, weight: 0.7)
+  loop {
+    _ = await Window.next_frame()
+    if @subject is none or parish.world.village.now >= @watched_until { watch_next() }
+    paint(edit detail_pen, Point(F64(canvas.client_width) / 2.0, F64(canvas.client_height) / 2.0))
+  }
+}
+
+fn paint(edit detail_pen: Pen, middle: Point) {
+  focus = @subject.map(seen => heart_of(seen.creature)) else parish.world.ox.place_ago(3.0)
+  detail_pen.begin(middle.moved(-focus.x * magnification, -focus.y * magnification), magnification)
+  paint_scene(edit detail_pen, parish.world, parish.survey, parish.latest_stone)
+  if @subject is some(seen) {
+    single_out(edit detail_pen, parish.world.village, seen.creature)
+  }
+}
+
+pub view Detail() {
+  <section class="detail" aria-label="Detail">
+    <canvas
+      id="detail"
+      role="img"
+      aria-label="The creature, enlarged"
+      on.mount={await animate(element)}
+    ></canvas>
+    <div class="caption">
+      if @subject is some(seen) {
+        <h2 class={seen.creature.way().name}>{captions.name(seen.creature)}</h2>
+        <p class="doing">{captions.doing(seen)}</p>
+        <p class="origin">{captions.origin(seen.creature)}</p>
+      } else {
+        <h2>"Nobody is about"</h2>
+        <p>"The next noun will put that right."</p>
+      }
+    </div>
+    <div class="prompt">
+      <small>"Point at anyone to trace them."</small>
+      <button class="small" on.click={watch_next()}>
+        "Another"<Icon name={icons.chevron_right}/>
+      </button>
+    </div>
+  </section>
+}

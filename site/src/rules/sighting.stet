@@ -1,0 +1,58 @@
+// Picking one creature out of the crowd.
+import ./creature { Creature }
+import ./errand { work_frames }
+import ./sheet { Point, column_width }
+import ./village { Village }
+
+const pointing_reach = 15.0
+
+pub data Sighting { creature: Creature, has_met_twin: Bool }
+
+fn everyone(village: Village) -> List<Creature> {
+  village.creatures + village.meetings.flat_map(pair => [pair.one, pair.other])
+}
+
+pub fn find_creature(village: Village, id: Int) -> Sighting? {
+  if village.creatures.first_where(other => other.id == id) is some(creature) {
+    return Sighting { creature, has_met_twin: false }
+  }
+
+  pair = try village.meetings.first_where(twins => twins.has(id))
+  Sighting { creature: if pair.one.id == id { pair.one } else { pair.other }, has_met_twin: true }
+}
+
+pub fn heart_of(creature: Creature) -> Point { creature.pose().place.moved(0.0, -12.0) }
+
+// The creature that's at this point, or else one that rose from the word that's there.
+pub fn creature_at(village: Village, point: Point) -> Creature? {
+  crowd = everyone(village)
+  nearest = try crowd.min_by(creature => heart_of(creature).distance(point))
+  if heart_of(nearest).distance(point) <= pointing_reach { return nearest }
+
+  crowd.first_where(creature => {
+    middle = creature.origin.middle()
+    (point.x - middle.x).abs() <= F64(creature.origin.word.width) * column_width / 2.0
+      and 0.0 <= point.y - middle.y <= 14.0
+  })
+}
+
+// Someone who's about to start work. If possible, it's of another kind than the last one that was
+// watched, and lives the other way.
+pub fn next_to_watch(village: Village, last: Creature?) -> Creature? {
+  village.creatures.min_by(creature => {
+    is_alike =
+      last is some(seen) and (seen.way() == creature.way() or seen.kind() == creature.kind())
+    (creature.id == last?.id, is_alike, (frames_until_work(creature) - 130).abs())
+  })
+}
+
+fn frames_until_work(creature: Creature) -> Int {
+  never_works = 100_000
+  :errand(errand) = creature.course else return never_works
+  if errand.film.plot is none { return never_works }
+
+  match creature.way() {
+    :forward => errand.film.coming - errand.frame
+    :backward => errand.frame - errand.film.coming - work_frames
+  }
+}

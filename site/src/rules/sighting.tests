@@ -1,0 +1,49 @@
+import ./captions
+import ./field { Field }
+import ./sheet { Cell, Sheet }
+
+// The sheep are in the second furrow, on columns 19 to 24.
+fn young_village(ticks: Int) -> Village {
+  var field = Field(Sheet { columns: 30, rows: 12 }, 1)
+  for _ in 0..ticks { field.tick() }
+  field.village
+}
+
+test "pointing at a creature finds it, and pointing at bare ground finds nobody" {
+  village = young_village(1200)
+  for creature in village.creatures {
+    found = creature_at(village, heart_of(creature)) else panic("someone is there")
+    expect heart_of(found) == heart_of(creature)
+    expect find_creature(village, creature.id)?.creature == creature
+  }
+
+  expect creature_at(village, Cell { row: 11, column: 5 }.middle()) is none
+}
+
+test "pointing at a mirrored word finds one of its brood, and the caption says where it's from" {
+  village = young_village(480)
+  sheep = creature_at(village, Cell { row: 1, column: 19 }.middle().moved(0.0, 10.0))
+    else panic("the word has sprouted")
+  sighting = Sighting { creature: sheep, has_met_twin: false }
+  expect captions.name(sheep) == "A sheep, living backward"
+  expect captions.origin(sheep) == "From “sheep” in furrow 2, ploughed right to left."
+  expect captions.doing(sighting) == "half word and half drawing"
+}
+
+test "the next to be watched lives the other way" {
+  village = young_village(1200)
+  first = next_to_watch(village, none) else panic("the village has creatures")
+  expect next_to_watch(village, first)?.way() == first.way().opposite()
+}
+
+test "a caption says what a worker does, in the direction that it does it" {
+  var field = Field(Sheet { columns: 30, rows: 24 }, 1), said = Set<Text>()
+  field.dictate("{"and ".repeat(6)}crow a sheep {"nothing ".repeat(20)}")
+  for _ in 0..640 { field.tick() }
+  for creature in field.village.creatures {
+    said.add(captions.doing(Sighting { creature, has_met_twin: false }))
+  }
+
+  expect said.has("pulling seeds from the ground") and said.has("giving the grass back")
+  expect not said.has("putting seeds into the ground") and not said.has("cropping the grass")
+}
