@@ -183,3 +183,48 @@ h1 {
     flex: none;
   }
 }
+
+/* On a smaller screen the page scrolls, and the legend goes above the field. */
+@media (width < 66rem) {
+  main {
+    grid-template: auto max(19rem, 100svh - 17rem) 10rem / repeat(2, minmax(0, 1fr));
+    height: auto;
+  }
+
+  #field,
+  .legend {
+    grid-column: 1 / -1;
+  }
+
+  .title-block {
+    display: contents;
+  }
+
+  .legend {
+    order: -1;
+    border-bottom: 3px double var(--rule);
+  }
+
+  .legend ul {
+    grid-template-columns: repeat(auto-fit, minmax(9rem, 1fr));
+  }
+
+  .controls,
+  .detail {
+    border-top: 3px double var(--rule);
+  }
+}
+
+@media (width < 46rem) {
+  main {
+    grid-template: auto max(19rem, 100svh - 20rem) 11rem 11rem / minmax(0, 1fr);
+  }
+
+  .title-block > section + section {
+    border-left: 0;
+  }
+
+  .title-block > .detail {
+    grid-template-columns: 9rem minmax(0, 1fr);
+  }
+}

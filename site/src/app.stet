@@ -20,7 +20,8 @@ fn animate(canvas: HTMLCanvasElement) {
   var last_frame = await Window.next_frame()
   loop {
     now = await Window.next_frame()
-    parish.fit_canvas(F64(canvas.client_width), F64(canvas.client_height))
+    is_new_sheet = parish.fit_canvas(F64(canvas.client_width), F64(canvas.client_height))
+    if is_new_sheet { detail.watch_next() }
     parish.advance(min(now - last_frame, longest_frame_ms) / 1000.0)
     last_frame = now
     paint(edit field_pen)

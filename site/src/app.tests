@@ -202,3 +202,30 @@ test "a finger traces a word, and drops a stone on bare ground" {
   tab.finger_up()
   expect news(tab).contains("turn early in furrow 13")
 }
+
+test "a small resize keeps the sheet, and a phone's gets a new one with the typed words on it" {
+  tab = open_field()
+  tab.click("Pause")
+  tab.type(sentence, "Xu ".repeat(20))
+  tab.click("Plough it")
+  before = census(tab)
+  tab.resize(1200, 760)
+  wait(1s)
+  expect census(tab) == before
+
+  tab.resize(360, 740)
+  wait(1s)
+  expect news(tab).ends_with("has laid a new sheet.") and census(tab)[2] < 5
+  expect not tab.overflows_horizontally(css("html"))
+  tab.click("Go on")
+  wait(14s)
+  expect census(tab)[2] + census(tab)[3] >= 20
+}
+
+test "the page survives whatever is done to it" {
+  tab = open_blank_tab()
+  tab.resize(390, 800)
+  tab.set_frame_rate(2)
+  tab.visit("/")
+  tab.run_random_steps(30)
+}

@@ -25,12 +25,21 @@ pub var is_hurried = false
 // Ticks that are due and haven't been run.
 var ticks_owed = 0.0
 
-pub fn fit_canvas(width: F64, height: F64) {
-  if width == @camera.width and height == @camera.height { return }
+// Returns whether it had to lay a new sheet.
+pub fn fit_canvas(width: F64, height: F64) -> Bool {
+  is_unchanged = width == @camera.width and height == @camera.height
+  if is_unchanged or width * height == 0.0 { return false }
 
   is_first = @camera.width == 0.0
   @camera = Lens { ..@camera, width, height }
-  if is_first { lay_new_sheet() }
+  if not (is_first or @camera.needs_new_sheet()) { return false }
+
+  lay_new_sheet()
+  if not is_first {
+    @news = "The window has changed shape, so the surveyor has laid a new sheet."
+  }
+
+  true
 }
 
 // The ox has been at work a while, so that there's a village to see at once.
@@ -38,7 +47,9 @@ fn lay_new_sheet() {
   sheet = sheet_for(@camera.width, @camera.height)
   var fresh = Field(sheet, Random.below(1_000_000))
   while fresh.ox.plough.row < sheet.rows / 4 * 2 or fresh.ox.plough.line < 16 { fresh.tick() }
+  fresh.take_over_dictation(@world)
   @world = fresh
+  @latest_stone = none
   @camera = Lens { ..@camera, sheet, scroll: 0.0 }
   @survey = Survey { plan: @world.plan() }
 }

@@ -23,6 +23,14 @@ pub fn Lens.scale(self) -> F64 {
   min(@width / (@sheet.width() + 2.0 * margin), @height / (@sheet.height() + headroom))
 }
 
+// Whether the canvas has changed so much that the letters are too small, or half of it is bare.
+pub fn Lens.needs_new_sheet(self) -> Bool {
+  best = Lens { ..self, sheet: sheet_for(@width, @height) }
+  @scale() < 0.75 * best.scale() or @area_used() < 0.55 * best.area_used()
+}
+
+fn Lens.area_used(self) -> F64 { @sheet.width() * @sheet.height() * @scale().powi(2) }
+
 // Where a point of the field is on the canvas.
 pub fn Lens.on_canvas(self, point: Point) -> Point {
   Point(

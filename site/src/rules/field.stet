@@ -29,6 +29,8 @@ pub fn Field.plan(self) -> List<Sown> { @ox.plan(@last_row()) }
 
 pub fn Field.dictate(edit self, sentence: Str) { @ox.dictate(sentence) }
 
+pub fn Field.take_over_dictation(edit self, other: Field) { @ox.take_over_dictation(other.ox) }
+
 pub fn Field.drop_stone(edit self, dropped: Cell) -> Cell? { @ox.drop_stone(dropped, @last_row()) }
 
 // A cell that the ox will come to soon, for a stone that's dropped without being aimed.

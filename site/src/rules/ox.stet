@@ -79,8 +79,8 @@ pub fn Ox.dictate(edit self, sentence: Str) {
   @typed.append(words)
 }
 
-// What has been typed and not yet ploughed.
-pub fn Ox.dictation(self) -> Text { @typed.map(word => word.text).join(" ") }
+// Takes on the typed words that another ox hasn't ploughed yet.
+pub fn Ox.take_over_dictation(edit self, other: Ox) { @typed = other.typed }
 
 // Returns where the stone came to rest, or none if the ox won't pass below it by the last row.
 pub fn Ox.drop_stone(edit self, dropped: Cell, last_row: Int) -> Cell? {
