@@ -13,6 +13,8 @@ pub fn read_sentence(sentence: Str, is_typed: Bool = false) -> List<Word> {
   // A number waits through any adjectives for its noun, as in "seven black crows".
   var count: Brood? = none
   for piece in unicode.words(spaced(sentence)) {
+    if not is_legible(piece) { continue }
+
     name = bare(piece)
     var sense = vocabulary.sense_of(name)
     if sense is :noun(kind, usual) { sense = :noun(kind, count else usual) }
@@ -24,6 +26,15 @@ pub fn read_sentence(sentence: Str, is_typed: Bool = false) -> List<Word> {
   }
 
   words
+}
+
+// A pasted zero-width space would raise a shroud from a word that nobody could read.
+fn is_legible(piece: Str) -> Bool {
+  for letter in piece.chars {
+    if unicode.is_printable(letter) and not unicode.is_default_ignorable(letter) { return true }
+  }
+
+  false
 }
 
 // People leave out spaces, as in "crows,sheep", and phones curl their apostrophes.

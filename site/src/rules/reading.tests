@@ -30,3 +30,7 @@ test "every name of a kind raises that kind" {
 test "a word takes a cell for each letter, however it's encoded" {
   expect read_sentence("Zoe\u{308} wept.").map(word => word.width) == [3, 5]
 }
+
+test "a word that can't be seen isn't ploughed" {
+  expect senses("hen \u{200b} \u{7}") == [:noun(:hen, 1)]
+}
