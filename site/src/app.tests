@@ -145,11 +145,19 @@ test "a sentence that's refused is explained, and left to be mended" {
 
 fn caption(tab: BrowserTab) -> List<Text> { tab.texts(css(".caption h2, .caption .origin")) }
 
+// The detail turns to a typed word's creature by itself, so this gives pointing something to do.
+fn look_away(tab: BrowserTab) {
+  tab.click("Another")
+  expect not caption(tab)[0].contains("shroud")
+}
+
 test "pointing at a word traces its creature, and lights the word in its furrow's ink" {
   tab = open_field()
   tab.type(sentence, "Z".repeat(28))
   tab.click("Plough it")
   wait(12s)
+  expect caption(tab)[0] == "A shroud, living forward"
+  look_away(tab)
 
   // The word begins within a dozen columns of the 22nd, so it covers this one.
   (x, y) = pixel(9, 45)
@@ -166,6 +174,7 @@ test "after a stone, the same word is mirrored and its creature lives backward" 
   tab.type(sentence, "Z".repeat(28))
   tab.click("Plough it")
   wait(14s)
+  look_away(tab)
 
   (x, y) = pixel(10, 40)
   tab.point_at(field, x, y + 10.0)
@@ -193,6 +202,7 @@ test "a finger traces a word, and drops a stone on bare ground" {
   tab.type(sentence, "Z".repeat(28))
   tab.click("Plough it")
   wait(9s)
+  look_away(tab)
 
   (x, y) = pixel(9, 45)
   tab.finger_down(field, x, y + 10.0)

@@ -11,12 +11,16 @@ import ./rules/sighting { creature_at, find_creature, heart_of, next_to_watch }
 
 const magnification = 2.3
 
-// The tour stays this many ticks with one of its own choosing, and with one that was pointed at.
+// The tour stays this many ticks with one of its own choosing, and with one that a visitor chose.
 const toured_ticks = 480
 const chosen_ticks = 1500
 
+// The last ticks of a stay, by when the work that it came to see is over.
+const spare_ticks = 120
+
 var watched_id = 0
 var watched_until = 0
+var newest_id = 0
 
 pub live subject = find_creature(parish.world.village, @watched_id)
 
@@ -35,11 +39,31 @@ pub fn watch_next() {
   watch(next_to_watch(parish.world.village, @subject?.creature) else return, toured_ticks)
 }
 
+// The tour breaks off for the first thing to rise from a typed sentence, and it leaves someone a
+// little early if twins have just met.
+fn continue_tour() {
+  village = parish.world.village
+  if village.creatures.last() is some(newest) and newest.id != @newest_id and not newest.is_up() {
+    @newest_id = newest.id
+    is_watching_typed = @subject?.creature.origin.word.is_typed else false
+    if newest.origin.word.is_typed and not is_watching_typed { watch(newest, chosen_ticks) }
+  }
+
+  ticks_left = if @subject is none { 0 } else { @watched_until - village.now }
+  if ticks_left < spare_ticks
+      and village.meetings.last() is some(pair)
+      and village.now - pair.met_at < 30 {
+    watch(pair.one, toured_ticks)
+  } else if ticks_left <= 0 {
+    watch_next()
+  }
+}
+
 fn animate(canvas: HTMLCanvasElement) {
   var detail_pen = Pen(canvas.get_context("2d") else return, weight: 0.7)
   loop {
     _ = await Window.next_frame()
-    if @subject is none or parish.world.village.now >= @watched_until { watch_next() }
+    continue_tour()
     paint(edit detail_pen, Point(F64(canvas.client_width) / 2.0, F64(canvas.client_height) / 2.0))
   }
 }

@@ -22,7 +22,7 @@ fn size_of(creature: Creature) -> F64 { mix(0.8, 1.04, F64(creature.age) / F64(l
 
 pub fn paint_creature(edit pen: Pen, creature: Creature) {
   pose = creature.pose()
-  if not pen.can_see(pose.place) { return }
+  if creature.risen < 0 or not pen.can_see(pose.place) { return }
 
   pen.dip(Ink.of(creature.way()))
   if creature.is_up() { return paint_figure(edit pen, creature, pose) }

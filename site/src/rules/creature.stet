@@ -21,12 +21,14 @@ pub type Creature {
   pub readonly origin: Sown,
   pub readonly course: Course,
   pub readonly age: Int,
-  pub readonly risen: Int = 0,
+  // This is negative while the creature waits its turn to rise.
+  pub readonly risen: Int,
 }
 
 // Those from mirrored furrows are born old.
-pub fn Creature.new(id: Int, origin: Sown, course: Course) -> Creature {
-  Creature { id, origin, course, age: if origin.way() == :forward { 0 } else { lifetime } }
+pub fn Creature.new(id: Int, origin: Sown, course: Course, delay: u16 = 0) -> Creature {
+  age = if origin.way() == :forward { 0 } else { lifetime }
+  Creature { id, origin, course, age, risen: -Int(delay) }
 }
 
 pub fn Creature.way(self) -> Way { @origin.way() }

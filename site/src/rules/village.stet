@@ -6,6 +6,8 @@ import ./meeting { Meeting, are_twins, find_pair, nobody_meets }
 import ./ox { Sown }
 import ./sheet { Cell, Point }
 
+const ticks_between_births = 24
+
 pub type Village {
   // The first row that's on the sheet.
   pub readonly top: Int = 0,
@@ -41,7 +43,7 @@ pub fn Village.sprout(edit self, stride: Int, field: Pasture) {
   sown = @words.last_where(word => word.ripe_at() == stride and word.start.row >= @top) else return
   count = brood_size(sown)
   for index in 0..count {
-    // A brood rises from all along its word.
+    // A brood rises one by one, from all along its word.
     here = sown.start.middle().toward(sown.middle(), F64(2 * index + 1) / F64(count))
     course: Course = match sown.word.sense {
       :noun(kind, _) =>
@@ -50,7 +52,7 @@ pub fn Village.sprout(edit self, stride: Int, field: Pasture) {
     }
 
     @born_count += 1
-    @creatures.push(Creature(@born_count, sown, course))
+    @creatures.push(Creature(@born_count, sown, course, delay: u16(index * ticks_between_births)))
   }
 }
 
@@ -81,7 +83,7 @@ pub fn Village.tick(edit self, kept_row: Int, field: Pasture, station: fn(Int) -
     }
   }
 
-  @creatures.retain(creature => creature.risen >= 0)
+  @creatures.retain(creature => creature.risen >= 0 or creature.origin.start.row >= kept_row)
 }
 
 fn find_work(edit creature: Creature, edit commons: Commons, field: Pasture, now: Int) {
