@@ -41,7 +41,7 @@ main {
 
 .title-block {
   display: grid;
-  grid-template-columns: minmax(0, 5fr) minmax(0, 6fr) minmax(0, 7fr);
+  grid-template: minmax(0, 1fr) / minmax(0, 5fr) minmax(0, 6fr) minmax(0, 7fr);
   margin: 0 0.5rem 0.5rem;
   border: 3px double var(--rule);
   background: #081b38;
@@ -50,7 +50,7 @@ main {
     display: grid;
     align-content: space-between;
     gap: 0.25rem;
-    padding: 0.625rem 1rem;
+    padding: 0.5rem 1rem;
   }
 
   > section + section {

@@ -239,3 +239,16 @@ test "the page survives whatever is done to it" {
   tab.visit("/")
   tab.run_random_steps(30)
 }
+
+test "stones hurry the ox to the bottom, the sheet rolls, and clicks land on the new furrows" {
+  tab = open_field()
+  for (furrow, column) in [(9, 40), (11, 2), (13, 2), (15, 2)] { click_cell(tab, furrow, column) }
+  tab.click("Hurry")
+  wait(6s)
+  expect tab.name_of(field).contains("furrow 17,")
+
+  // Three fallow rows are kept below the ox, so the sheet has rolled by four.
+  click_cell(tab, 14, 70)
+  wait(1s)
+  expect news(tab).contains("furrow 18,") and has_stone(tab, 14, 70)
+}

@@ -63,8 +63,7 @@ pub fn drop_stone(from: Point) {
 
   @latest_stone = Fall { from, to: cell }
   @survey = Survey { plan: @world.plan(), former }
-  reversed = count_reversed(@survey.former, @survey.plan).with_noun("word", "words")
-  @news = "The ox will turn early in furrow {cell.row + 1}, and {reversed} on this sheet will now sprout the other way."
+  @news = captions.early_turn(cell.row, count_reversed(@survey.former, @survey.plan))
 }
 
 // Returns whether the ox took the sentence.

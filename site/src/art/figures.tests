@@ -19,3 +19,10 @@ test "every figure keeps to its own row, in every pose" {
     }
   }
 }
+
+test "a crow is drawn with its beak in front, and a seed in it when it's carrying" {
+  (empty, laden) = (drawn(Kind.crow, :walking, 0), drawn(Kind.crow, :carrying, 0))
+  [seed] =
+    laden.strokes.filter(stroke => not empty.strokes.has(stroke)) else panic("there's one seed")
+  expect seed.points.all(point => point.x > 9.0)
+}

@@ -23,6 +23,11 @@ pub fn forecast(words: [Word]) -> Text {
   "The ox has your sentence. Up will come {listed}."
 }
 
+pub fn early_turn(row: Int, reversed: Int) -> Text {
+  words = if reversed == 0 { "but no word" } else { "and {reversed.with_noun("word", "words")}" }
+  "The ox will turn early in furrow {row + 1}, {words} on this sheet will now sprout the other way."
+}
+
 pub fn refused(refusal: Refusal) -> Text {
   match refusal {
     :blank => "Type a few words first, such as “nine geese chase the parson”."
