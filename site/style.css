@@ -33,6 +33,7 @@ main {
   width: 100%;
   height: 100%;
   cursor: crosshair;
+  outline-offset: -3px;
   background:
     linear-gradient(90deg, #79aee60f 1px, transparent 1px) center / 100px 100px,
     linear-gradient(90deg, #79aee608 1px, transparent 1px) center / 20px 20px,

@@ -61,9 +61,13 @@ view Page() {
   <main class="dark">
     <canvas
       id="field"
-      role="img"
+      role="button"
+      tabindex="0"
+      aria-describedby="news"
       aria-label="A white ox ploughs furrow {@row + 1}, {@way.heading}."
       on.click={press(event)}
+      on.keydown.enter={parish.drop_stone_ahead()}
+      on.keydown.space.prevent={parish.drop_stone_ahead()}
       on.pointermove={hover(event)}
       on.pointerleave={@pointer = none}
       on.mount={await animate(element)}

@@ -106,9 +106,9 @@ test "more stones in one place roll on down, until one rolls off the sheet" {
   expect news(tab) == "The ox won't pass that way, so the stone rolls off the sheet."
 }
 
-test "the button drops a stone just ahead of the ox" {
+test "the button, or a key on the field, drops a stone just ahead of the ox" {
   tab = open_field()
-  tab.click("Drop a stone")
+  if each(true, false) { tab.click("Drop a stone") } else { tab.press_in(field, "enter") }
   wait(3s)
   expect tab.name_of(field).contains("furrow 10,")
 }
@@ -251,4 +251,29 @@ test "stones hurry the ox to the bottom, the sheet rolls, and clicks land on the
   click_cell(tab, 14, 70)
   wait(1s)
   expect news(tab).contains("furrow 18,") and has_stone(tab, 14, 70)
+}
+
+// The detail draws its subject at full strength and dims the rest, so this finds how far the
+// subject reaches to one side of the middle, at the height of a shroud's hem.
+fn reach(tab: BrowserTab, side: F64) -> Int {
+  box = tab.bounding_box(css("#detail"))
+  for pixels in reverse 0..30 {
+    color =
+      tab.color_at(css("#detail"), box.width / 2.0 + side * F64(pixels), box.height / 2.0 + 18.0)
+    if color.r > 150 { return pixels }
+  }
+
+  0
+}
+
+test "as the ox goes right, a backward shroud is drawn following it with its train in front" {
+  set_time_limit(120s)
+  tab = open_field()
+  click_cell(tab, 9, 45)
+  tab.type(sentence, "Z".repeat(28))
+  tab.click("Plough it")
+  wait(24s)
+  expect tab.name_of(field).ends_with("left to right.")
+  expect caption(tab)[0] == "A shroud, living backward"
+  expect reach(tab, 1.0) > reach(tab, -1.0) + 3
 }

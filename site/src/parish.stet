@@ -66,6 +66,8 @@ pub fn drop_stone(from: Point) {
   @news = captions.early_turn(cell.row, count_reversed(@survey.former, @survey.plan))
 }
 
+pub fn drop_stone_ahead() { drop_stone(@world.cell_ahead().middle()) }
+
 // Returns whether the ox took the sentence.
 pub fn dictate(sentence: Str) -> Bool {
   @world.dictate(sentence) catch refusal {

@@ -42,7 +42,7 @@ view Controls() {
       <button class="primary">"Plough it"</button>
     </form>
     <div class="row">
-      <button on.click={parish.drop_stone(parish.world.cell_ahead().middle())}>
+      <button on.click={parish.drop_stone_ahead()}>
         <Icon name={icons.hexagon}/>"Drop a stone"
       </button>
       <button on.click={parish.toggle_pause()}>
