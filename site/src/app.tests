@@ -1,4 +1,4 @@
-import test_tabs { BrowserTab, TestColor, css, open_blank_tab, open_tab, wait }
+import test_tabs { BrowserTab, TestColor, becomes_true, css, open_blank_tab, open_tab, wait }
 
 with test_tabs
 
@@ -177,6 +177,9 @@ test "after a stone, the same word is mirrored and its creature lives backward" 
   look_away(tab)
 
   (x, y) = pixel(10, 40)
+
+  // A mirrored Z's diagonal starts at the top left of its column.
+  expect tab.color_at(field, x - 2.0, y + 5.0).a > tab.color_at(field, x + 1.0, y + 5.0).a + 80
   tab.point_at(field, x, y + 10.0)
   wait(500ms)
   expect caption(tab) == [
@@ -186,7 +189,7 @@ test "after a stone, the same word is mirrored and its creature lives backward" 
   expect tab.is_visible("following the ox, with its back turned")
   expect tab.color_at(field, x, y + 1.0) == TestColor { r: 0xff, g: 0xb7, b: 0x84, a: 255 }
 
-  // A mirrored Z's dark diagonal starts at the top left of its column.
+  // The label's dark letters are mirrored too.
   expect tab.color_at(field, x - 2.0, y + 5.0).r + 100 < tab.color_at(field, x + 1.0, y + 5.0).r
 }
 
@@ -276,4 +279,24 @@ test "as the ox goes right, a backward shroud is drawn following it with its tra
   expect tab.name_of(field).ends_with("left to right.")
   expect caption(tab)[0] == "A shroud, living backward"
   expect reach(tab, 1.0) > reach(tab, -1.0) + 3
+}
+
+// Whether a lit lantern is beside the creature in the detail.
+fn is_by_a_flame(tab: BrowserTab) -> Bool {
+  box = tab.bounding_box(css("#detail"))
+  [-32.0, 32.0].any(across => {
+    color = tab.color_at(css("#detail"), box.width / 2.0 + across, box.height / 2.0 - 26.0)
+    color.r > 230 and color.g > 215 and color.b < 180
+  })
+}
+
+test "a typed lamplighter is seen to light a lamp" {
+  set_time_limit(120s)
+  tab = open_field()
+  tab.type(sentence, "a lamplighter")
+  tab.click("Plough it")
+  wait(5s)
+  expect caption(tab)[0] == "A lamplighter, living forward" and not is_by_a_flame(tab)
+  expect becomes_true(22s, () => is_by_a_flame(tab))
+  expect tab.is_visible("lighting a lamp")
 }

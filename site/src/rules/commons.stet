@@ -1,6 +1,6 @@
 // The plots that everyone shares, and the errands that take creatures to them.
 import random { Rng }
-import ./errand { Errand, Plot, Route }
+import ./errand { Errand, Plot, Route, is_wound_for }
 import ./habits { Chore }
 import ./sheet { Cell, Point, column_width }
 import ./vocabulary { Kind }
@@ -53,6 +53,8 @@ pub fn Commons.errand_for(
   pasture: Pasture,
   now: Int,
 ) -> Errand {
+  claim is_wound_for(result, way)
+
   var plot: Plot? = none
   if habits.chore_of(kind) is some(chore) {
     plot = @take_up(chore, way, pasture)

@@ -1,5 +1,5 @@
 // Something that has risen from a word.
-import ./errand { Errand, Pose, Side, cycle }
+import ./errand { Errand, Pose, Side, cycle, is_wound_for }
 import ./ox { Sown }
 import ./sheet { Point }
 import ./vocabulary { Kind }
@@ -27,6 +27,8 @@ pub type Creature {
 
 // Those from mirrored furrows are born old.
 pub fn Creature.new(id: Int, origin: Sown, course: Course, delay: u16 = 0) -> Creature {
+  proved require if course is :errand(errand) { is_wound_for(errand, origin.way()) }
+
   age = if origin.way() == :forward { 0 } else { lifetime }
   Creature { id, origin, course, age, risen: -Int(delay) }
 }
@@ -51,7 +53,11 @@ pub fn Creature.rise(edit self) { @risen += 1 }
 
 pub fn Creature.sink(edit self) { @risen -= 1 }
 
-pub fn Creature.begin(edit self, errand: Errand) { @course = :errand(errand) }
+pub fn Creature.begin(edit self, errand: Errand) {
+  proved require is_wound_for(errand, @way())
+
+  @course = :errand(errand)
+}
 
 // Lives for one tick. A shroud makes for `station`, which is its place in the ox's procession.
 pub fn Creature.live(edit self, station: Point) {

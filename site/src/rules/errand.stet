@@ -105,6 +105,13 @@ pub data Errand { film: Film, frame: Int } where 0 <= frame <= film.length()
 // Where a creature is now, where it will stop, and where it will finish.
 pub data Route { here: Point, site: Point, onward: Point }
 
+// Whether a film is at the first frame for someone who lives this way, with a plot that's there to
+// be done if that's forward, or to be undone if it's backward.
+pub spec fn is_wound_for(errand: Errand, way: Way) -> Bool {
+  errand.frame == (if way == :forward { 0 } else { errand.film.length() })
+    and if errand.film.plot is some(plot) { plot.is_done == (way == :backward) } else { true }
+}
+
 pub fn Errand.new(way: Way, route: Route, plot: Plot?, speed: F64) -> Errand {
   proved require if plot is some(taken) { taken.is_ready_for(way) }
 

@@ -40,6 +40,8 @@ pub fn Village.sow(edit self, sown: Sown) { @words.push(sown) }
 
 // Raises whatever is in the word that the ploughshare finishes at this stride.
 pub fn Village.sprout(edit self, stride: Int, field: Pasture) {
+  claim @top == old @top and identical(@words, old @words)
+
   sown = @words.last_where(word => word.ripe_at() == stride and word.start.row >= @top) else return
   count = brood_size(sown)
   for index in 0..count {
