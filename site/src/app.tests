@@ -133,6 +133,24 @@ test "a typed sentence is ploughed next, and its unknown words rise in shrouds" 
   expect after[0] == before[0] + 5 - (after[3] - before[3]) / 2
 }
 
+test "the page says how many of each noun will come up, and the census gains that many" {
+  tab = open_field()
+  tab.type(sentence, "In 1789 the parson saw nine angry geese, one sleepy sheep and a few crows.")
+  tab.click("Plough it")
+  expect news(tab)
+    == "The ox has your sentence. Up will come 1 parson, 9 geese, 1 sheep, 3 crows and 2 shrouds."
+
+  // These hold off the record until the crows have been counted.
+  tab.type(sentence, "and so on and so on")
+  tab.click("Plough it")
+  wait(3s)
+  before = census(tab)
+  wait(10s)
+  after = census(tab)
+  expect after[2] == before[2] + 2
+  expect after[0] == before[0] + 16 - (after[3] - before[3]) / 2
+}
+
 test "a sentence that's refused is explained, and left to be mended" {
   tab = open_field()
   tab.click("Plough it")

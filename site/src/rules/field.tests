@@ -47,6 +47,16 @@ test "an unknown word follows the ox, and faces away if its furrow was mirrored"
   expect (shroud.pose().facing == Side.of(gap)) == (way == :forward)
 }
 
+test "each noun of a typed sentence raises its own number" {
+  var field = Field(Sheet { columns: 120, rows: 8 }, 1)
+  field.dictate("In 1789 the parson saw nine angry geese, one sleepy sheep and a few crows.")
+  run(edit field, 90)
+
+  words = ["PARSON", "ANGRY", "GEESE,", "SLEEPY", "SHEEP", "CROWS."]
+  expect words.map(word => born_of(field, word).size) == [1, 1, 9, 1, 1, 3]
+  expect field.village.creatures.count(creature => creature.origin.word.is_typed) == 16
+}
+
 test "those who live backward undo the very plots that the others have done" {
   var field = Field(Sheet { columns: 60, rows: 14 }, 1)
   var done = List<Point>(), undone = List<Point>()
