@@ -1,3 +1,4 @@
+import random { Rng }
 import ./captions
 import ./vocabulary { Kind }
 
@@ -76,4 +77,127 @@ test "a word takes a cell for each letter, however it's encoded" {
 
 test "a word that can't be seen isn't ploughed" {
   expect senses("hen \u{200b} \u{7}") == [:noun(:hen, 1)]
+}
+
+// A slow model of README.md's rule for counting, with its own word lists. It looks back from each
+// noun, where the ox only reads forward.
+const ones = "a an one 1"
+const dozens = """
+  twelve thirteen fourteen fifteen sixteen seventeen eighteen nineteen twenty thirty forty fifty
+  sixty seventy eighty ninety hundred thousand dozen 12 13 1789 99999999999999999999
+  """
+
+const singulars = "parson crow goose lamb ox wheat widow's"
+const plurals = "parsons crows geese lambs oxen cattle sheep"
+const unknowns = "fluffy owls Agnes o'clock twenty-five 🐂"
+
+data Token { name: Text, before: Text = "", after: Text = "" }
+
+fn written(tokens: [Token]) -> Text {
+  tokens.map(token => "{token.before}{token.name}{token.after}").join(" ")
+}
+
+fn Token.is_among(self, names: Str) -> Bool { names.words().list().has(@name) }
+
+fn Token.number(self) -> Int? {
+  for (names, number) in [(ones, 1), ("two 2", 2), ("Eleven 11", 11), (dozens, 12)] {
+    if @is_among(names) { return number }
+  }
+
+  none
+}
+
+fn model_count(tokens: [Token], at: Int) -> Int {
+  word = tokens[at]
+  if word.is_among(singulars) or word.is_among(unknowns) { return 1 }
+  if not word.is_among(plurals) { return 0 }
+
+  for earlier in reverse 0..at {
+    gap = tokens[earlier].after + tokens[earlier + 1].before
+    if gap.bytes.any(byte => ",.;:!?".has(byte)) { return 3 }
+    if tokens[earlier].is_among(singulars) or tokens[earlier].is_among(plurals) { return 3 }
+    number = tokens[earlier].number() else continue
+    if number > 1 { return number }
+
+    is_flock = tokens[earlier..at].any(between => between.is_among("of the few many"))
+    return if word.name == "sheep" and not is_flock { 1 } else { 3 }
+  }
+
+  3
+}
+
+fn model_counts(tokens: [Token]) -> List<Int> {
+  List.filled_by(tokens.size, at => model_count(tokens, at))
+}
+
+// How many the ox will raise from each word.
+fn counts(tokens: [Token]) -> List<Int> {
+  senses(written(tokens)).map(sense => match sense {
+    :quiet => 0
+    :noun(_, count) => count
+    :unknown => 1
+  })
+}
+
+// A sentence of up to eight words, of which about one in four has some punctuation.
+fn draw_sentence(edit rng: Rng) -> List<Token> {
+  sorts = [
+    ones,
+    "two 2 Eleven 11",
+    dozens,
+    singulars,
+    plurals,
+    "sheep",
+    unknowns,
+    "of the few many",
+    "and no black -",
+  ]
+  marks = ", . ; : ! ? ... ( ) “ ?” -"
+  var tokens = List<Token>()
+  for _ in 0..=rng.below(8) {
+    sort = sorts[rng.below(sorts.size)]
+    var token = Token { name: draw_word(sort, edit rng) }
+    if rng.below(12) == 0 { token.before = draw_word(". : ! ? ... ( “", edit rng) }
+    if rng.below(6) == 0 { token.after = draw_word(marks, edit rng) }
+    tokens.push(token)
+  }
+
+  tokens
+}
+
+fn draw_word(words: Str, edit rng: Rng) -> Text {
+  rng.choice(words.words().list()) else panic("there are words to draw from")
+}
+
+test "each word of a drawn sentence raises what the model says" (seed: u32) {
+  var rng = random.new(seed)
+  for _ in 0..100 {
+    tokens = draw_sentence(edit rng)
+    expect (written(tokens), counts(tokens)) == (written(tokens), model_counts(tokens))
+  }
+}
+
+test "an unknown word, put anywhere, adds its shroud and changes nothing else" (seed: u32) {
+  var rng = random.new(seed)
+  for _ in 0..20 {
+    tokens = draw_sentence(edit rng)
+    before = counts(tokens)
+    for at in 0..=tokens.size {
+      longer = tokens[..at] + [Token { name: draw_word(unknowns, edit rng) }] + tokens[at..]
+      expect (written(longer), counts(longer))
+        == (written(longer), before[..at] + [1] + before[at..])
+    }
+  }
+}
+
+test "no number raises more than one from any singular that the parish knows" {
+  for kind in Kind.all {
+    for name in "{kind.one} {kind.others}".words() {
+      (singular, _) = name.cut('/')
+      if singular == "sheep" { continue }
+      for number in "two 7 {dozens}".words() {
+        expect senses("{number} {singular}")[1] == :noun(kind, 1)
+      }
+    }
+  }
 }
