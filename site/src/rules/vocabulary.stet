@@ -51,6 +51,13 @@ const numbers: List<Text> = [
   "one", "two", "three", "four", "five", "six", "seven", "eight", "nine", "ten", "eleven", "twelve",
 ]
 
+// These all count as the largest brood.
+const large_numbers: List<Text> = [
+  "dozen", "thirteen", "fourteen", "fifteen", "sixteen", "seventeen", "eighteen", "nineteen",
+  "twenty", "thirty", "forty", "fifty", "sixty", "seventy", "eighty", "ninety", "hundred",
+  "thousand",
+]
+
 // The words that are known but aren't nouns, and so stay in the ground.
 const quiet_words = """
   a an the and or but nor so yet if as than then that this these those there here when where while
@@ -92,12 +99,12 @@ fn list_senses() -> Map<Text, Sense> {
   found
 }
 
-// The number that a word in lower case gives to the noun after it.
+// The number that a word in lower case stands for.
 pub fn count_of(word: Str) -> Brood? {
   if word == "a" or word == "an" { return 1 }
-  if word == "dozen" or word == "twenty" or word == "hundred" { return largest_brood }
+  if large_numbers.any(number => number == word) { return largest_brood }
   if numbers.find_where(number => number == word) is some(index) { return Brood.of(index + 1) }
-  Brood.of(min(try word.parse_digits(10), largest_brood))
+  Brood.of(min(try word.parse_size_clamped(), largest_brood))
 }
 
 // The sense of a word in lower case, with no punctuation round it.
