@@ -57,6 +57,28 @@ test "each noun of a typed sentence raises its own number" {
   expect field.village.creatures.count(creature => creature.origin.word.is_typed) == 16
 }
 
+// Runs the field with a stone before the ox's nose at each stride from `from` up to `to`, and
+// returns everyone from a typed word who got all the way up.
+fn risen_among_stones(edit field: Field, from: Int, to: Int) -> List<Creature> {
+  var risen = Map<Int, Creature>()
+  for _ in 0..200 * ticks_a_stride {
+    if from <= field.ox.strides < to { _ = field.drop_stone(field.ox.plough.cell_ahead(0)) }
+    field.tick()
+    for creature in field.village.creatures {
+      if creature.origin.word.is_typed and creature.is_up() { risen[creature.id] = creature }
+    }
+  }
+
+  risen.values()
+}
+
+test "a typed brood all comes up, though stones hurry the ox down a short sheet" {
+  var field = small_field()
+  field.dictate("12 hens")
+  expect risen_among_stones(edit field, 8, 40).size == 12
+  expect field.village.top > 0
+}
+
 test "those who live backward undo the very plots that the others have done" {
   var field = Field(Sheet { columns: 60, rows: 14 }, 1)
   var done = List<Point>(), undone = List<Point>()
