@@ -1,5 +1,8 @@
+import random
+import ./captions { forecast }
 import ./creature { Creature }
 import ./errand { Side }
+import ./reading { read_sentence }
 import ./way { Way }
 
 fn small_field() -> Field { Field(Sheet { columns: 30, rows: 8 }, 1) }
@@ -77,6 +80,23 @@ test "a typed brood all comes up, though stones hurry the ox down a short sheet"
   field.dictate("12 hens")
   expect risen_among_stones(edit field, 8, 40).size == 12
   expect field.village.top > 0
+}
+
+test "what the page says will come up is what comes up" (seed: u32) {
+  set_time_limit(120s)
+  var rng = random.new(seed)
+  var field = Field(Sheet { columns: 30 + rng.below(30), rows: 8 + rng.below(8) }, seed)
+  run(edit field, rng.below(60))
+
+  names = "a nine fifty hens sheep crows, parson of Xu".words().list()
+  sentence = List.filled_by(1 + rng.below(5), _ => Text(names[rng.below(names.size)])).join(" ")
+  field.dictate(sentence)
+  first_stone = field.ox.strides + rng.below(40)
+  risen = risen_among_stones(edit field, first_stone, first_stone + rng.below(40))
+
+  // The page would say the same of a sentence that named each of them singly.
+  roll_call = risen.map(creature => "one {creature.kind()?.one else "Xu"}").join(" ")
+  expect forecast(read_sentence(roll_call)) == forecast(read_sentence(sentence))
 }
 
 test "those who live backward undo the very plots that the others have done" {
