@@ -43,11 +43,21 @@ pub fn Field.cell_ahead(self) -> Cell {
   }
 }
 
-// Stones can send the ox down faster than the sheet rolls, and it then waits at the bottom.
-fn Field.is_ox_waiting(self) -> Bool { @ox.plough.row >= @last_row() }
+// The rows above this one are due to roll off.
+fn Field.wanted_top(self) -> Int { @ox.plough.row + fallow_rows + 1 - @sheet.rows }
+
+// Stones can send the ox down faster than the sheet rolls, and it then waits at the bottom. It also
+// waits rather than roll away a typed word whose brood, which the page promised, isn't all up.
+fn Field.is_ox_waiting(self) -> Bool {
+  @ox.plough.row >= @last_row() or @village.creatures.any(creature => {
+    creature.origin.word.is_typed
+      and creature.origin.start.row == @wanted_top()
+      and not creature.is_up()
+  })
+}
 
 pub fn Field.tick(edit self) {
-  kept_row = max(@ox.plough.row + fallow_rows + 1 - @sheet.rows, @village.top)
+  kept_row = max(@wanted_top(), @village.top)
   pasture = Pasture {
     first_row: kept_row + 1,
     last_row: max(@ox.plough.row - 1, 1),
