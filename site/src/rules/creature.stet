@@ -24,9 +24,20 @@ pub type Creature {
   // This is negative while the creature waits its turn to rise.
   pub readonly risen: Int,
 }
+  claim suits(@course, @origin)
+
+// A noun's creatures run errands, an unknown word's follows the ox, and no other word has any.
+pub spec fn suits(course: Course, origin: Sown) -> Bool {
+  match origin.word.sense {
+    :noun(_, _) => course is :errand(_)
+    :unknown => course is :following(_)
+    :quiet => false
+  }
+}
 
 // Those from mirrored furrows are born old.
 pub fn Creature.new(id: Int, origin: Sown, course: Course, delay: u16 = 0) -> Creature {
+  proved require suits(course, origin)
   proved require if course is :errand(errand) { is_wound_for(errand, origin.way()) }
 
   age = if origin.way() == :forward { 0 } else { lifetime }
@@ -54,7 +65,7 @@ pub fn Creature.rise(edit self) { @risen += 1 }
 pub fn Creature.sink(edit self) { @risen -= 1 }
 
 pub fn Creature.begin(edit self, errand: Errand) {
-  proved require is_wound_for(errand, @way())
+  proved require @kind() is not none and is_wound_for(errand, @way())
 
   @course = :errand(errand)
 }

@@ -1,8 +1,9 @@
 // When a creature meets its backward twin, both stop, regard each other, and lie down as a word.
-import ./creature { Creature }
+import ./creature { Creature, rising_ticks }
 import ./errand { full_progress }
+import ./ox { Sown }
 import ./reading { bare }
-import ./sheet { Cell, Point, column_width }
+import ./sheet { Cell, Point, column_width, row_height }
 
 pub const regarding_ticks = 150
 pub const lying_ticks = 110
@@ -16,12 +17,32 @@ const reach_down = 8.0
 
 // Twins are the same thing, living opposite ways. For shrouds, that means the same spelling.
 pub fn are_twins(one: Creature, other: Creature) -> Bool {
+  claim result == are_mirror_words(one.origin, other.origin)
+
   one.way() != other.way()
     and one.kind() == other.kind()
     and (one.kind() is not none or bare(one.origin.word.text) == bare(other.origin.word.text))
 }
 
+// What the claims mean by twins. It goes by their words alone, and not by `way` or `kind`.
+pub spec fn are_mirror_words(one: Sown, other: Sown) -> Bool {
+  (one.start.row + other.start.row).floor_mod(2) == 1 and match (one.word.sense, other.word.sense) {
+    (:noun(kind, _), :noun(other_kind, _)) => kind == other_kind
+    (:unknown, :unknown) => bare(one.word.text) == bare(other.word.text)
+    else => false
+  }
+}
+
 // Nobody looks up while half risen, or with a piece of work half done.
+pub spec fn can_look_up(creature: Creature) -> Bool {
+  creature.risen >= rising_ticks
+    and if creature.course is :errand(errand) and errand.film.plot is not none {
+      errand.progress() == 0 or errand.progress() == full_progress
+    } else {
+      true
+    }
+}
+
 fn is_at_leisure(creature: Creature) -> Bool {
   :errand(errand) = creature.course else return creature.is_up()
   creature.is_up() and (errand.film.plot is none or not (0 < errand.progress() < full_progress))
@@ -32,6 +53,19 @@ fn are_close(one: Point, other: Point) -> Bool {
 }
 
 pub fn do_meet(one: Creature, other: Creature) -> Bool {
+  spec are_ready =
+    are_mirror_words(one.origin, other.origin) and can_look_up(one) and can_look_up(other)
+  spec across = (one.pose().place.x - other.pose().place.x).abs()
+  spec down = (one.pose().place.y - other.pose().place.y).abs()
+
+  // Twins on one ground line can't come within three letters and not meet.
+  claim if are_ready and across <= 3.0 * column_width and down <= 1.0 { result }
+
+  // Nobody else meets, and nor do twins who are a furrow or a short word apart.
+  claim if result {
+    are_ready and across < 4.0 * column_width and down < row_height / 2.0
+  }
+
   are_twins(one, other)
     and is_at_leisure(one)
     and is_at_leisure(other)

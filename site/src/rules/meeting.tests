@@ -18,8 +18,14 @@ fn risen(
   y: F64 = ground(0),
   ticks: Int = creature.rising_ticks,
 ) -> Creature {
-  pose = Pose { place: Point(x, y), facing: :right, act: :walking }
-  var made = Creature(1, sown(text, row), :following(pose))
+  (origin, here) = (sown(text, row), Point(x, y))
+  course: creature.Course = if origin.word.sense == :unknown {
+    :following(Pose { place: here, facing: :right, act: :walking })
+  } else {
+    :errand(Errand(origin.way(), Route { here, site: here, onward: here }, none, 1.0))
+  }
+
+  var made = Creature(1, origin, course)
   for _ in 0..ticks { made.rise() }
   made
 }

@@ -2,7 +2,7 @@
 import ./commons { Commons, Pasture }
 import ./creature { Course, Creature }
 import ./errand { Pose }
-import ./meeting { Meeting, are_twins, find_pair, nobody_meets }
+import ./meeting { Meeting, are_mirror_words, find_pair, nobody_meets }
 import ./ox { Sown }
 import ./sheet { Cell, Point }
 
@@ -27,8 +27,8 @@ pub type Village {
     is_rooted(pair.one, @words, @top) and is_rooted(pair.other, @words, @top)
   }
   // Only twins ever stop for each other, or lie down together.
-  claim every pair in @meetings { are_twins(pair.one, pair.other) }
-  claim every pair in @lain { are_twins(pair.one, pair.other) }
+  claim every pair in @meetings { are_mirror_words(pair.one.origin, pair.other.origin) }
+  claim every pair in @lain { are_mirror_words(pair.one.origin, pair.other.origin) }
 
 spec fn is_rooted(creature: Creature, words: [Sown], top: Int) -> Bool {
   words.has(creature.origin) and creature.origin.start.row >= top
