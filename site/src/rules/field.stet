@@ -1,6 +1,7 @@
 // The whole field: the ox, the village, and the sheet that rolls up as the furrows go down it.
 import ./commons { Pasture }
-import ./ox { Ox, Sown, share_lag }
+import ./ox { Ox, Sown, has_cut, have_same_record, have_same_words, share_lag }
+import ./reading { read_sentence }
 import ./sheet { Cell, Point, Sheet }
 import ./village { Village }
 
@@ -17,6 +18,8 @@ pub type Field { pub readonly sheet: Sheet, pub readonly ox: Ox, pub readonly vi
   // Nothing is ploughed below the bottom of the sheet, where it couldn't be read.
   claim @ox.plough.row < @village.top + @sheet.rows
   claim every sown in @village.words { sown.start.row <= @ox.plough.row }
+  // The ox never goes back over a word.
+  claim every sown in @village.words { @ox.is_past(sown) }
 
 pub fn Field.new(sheet: Sheet, seed: Int) -> Field {
   Field { sheet, ox: Ox(sheet.columns, seed), village: Village(seed) }
@@ -27,11 +30,28 @@ pub fn Field.last_row(self) -> Int { @village.top + @sheet.rows - 1 }
 // The surveyor's plan of the words to come, down to the bottom of the sheet.
 pub fn Field.plan(self) -> List<Sown> { @ox.plan(@last_row()) }
 
-pub fn Field.dictate(edit self, sentence: Str) { @ox.dictate(sentence) }
+pub fn Field.dictate(edit self, sentence: Str) {
+  claim if succeeds {
+    identical(@ox.typed, old @ox.typed + read_sentence(sentence, is_typed: true))
+  }
 
-pub fn Field.take_over_dictation(edit self, other: Field) { @ox.take_over_dictation(other.ox) }
+  claim if fails { identical(self, old self) }
+  claim have_same_record(@ox, old @ox) and identical(@village, old @village)
 
-pub fn Field.drop_stone(edit self, dropped: Cell) -> Cell? { @ox.drop_stone(dropped, @last_row()) }
+  @ox.dictate(sentence)
+}
+
+pub fn Field.take_over_dictation(edit self, other: Field) {
+  claim identical(@ox.typed, old @ox.typed + other.ox.typed)
+
+  @ox.take_over_dictation(other.ox)
+}
+
+pub fn Field.drop_stone(edit self, dropped: Cell) -> Cell? {
+  claim have_same_words(@ox, old @ox) and identical(@village, old @village)
+
+  @ox.drop_stone(dropped, @last_row())
+}
 
 // A cell that the ox will come to soon, for a stone that's dropped without being aimed.
 pub fn Field.cell_ahead(self) -> Cell {
@@ -57,6 +77,22 @@ fn Field.is_ox_waiting(self) -> Bool {
 }
 
 pub fn Field.tick(edit self) {
+  // A word only leaves the ox's list to go into the ground.
+  claim if @ox.strides == old @ox.strides {
+    have_same_words(@ox, old @ox)
+  } else if @ox.sown_count == old @ox.sown_count {
+    has_cut(old @ox, @ox, [])
+  } else {
+    @village.words.last() is some(sown)
+      and sown.serial == @ox.sown_count
+      and has_cut(old @ox, @ox, [sown.word])
+  }
+
+  // It stays there for as long as its row is on the sheet.
+  claim every sown in old @village.words {
+    sown.start.row < @village.top or @village.words.has(sown)
+  }
+
   kept_row = max(@wanted_top(), @village.top)
   pasture = Pasture {
     first_row: kept_row + 1,

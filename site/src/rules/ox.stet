@@ -23,15 +23,45 @@ pub fn Sown.middle(self) -> Point {
 // The stride at which the ploughshare has cut the last letter.
 pub fn Sown.ripe_at(self) -> Int { @begun_at + share_lag + @word.width }
 
+// Whether a word was cut after another, and lies further along the ox's path, with a space between.
+pub spec fn Sown.follows(self, earlier: Sown) -> Bool {
+  @serial > earlier.serial
+    and @begun_at > earlier.begun_at + earlier.word.width
+    and is_beyond(@start.row, @start.column, earlier)
+}
+
+spec fn is_beyond(row: Int, column: Int, sown: Sown) -> Bool {
+  row > sown.start.row
+    or (row == sown.start.row
+      and (if row.floor_mod(2) == 0 {
+        column - sown.start.column
+      } else {
+        sown.start.column - column
+      }) > sown.word.width)
+}
+
+// Whether any word that the ox begins from now on will follow this one.
+pub spec fn Ox.is_past(self, sown: Sown) -> Bool {
+  free_column = if @plough.row.floor_mod(2) == 0 {
+    @plough.line + @plough.owed
+  } else {
+    @plough.line - 1 - @plough.owed
+  }
+
+  @sown_count >= sown.serial
+    and @strides + @plough.owed > sown.begun_at + sown.word.width
+    and is_beyond(@plough.row, free_column, sown)
+}
+
 pub type Refusal = blank | long_word | too_many_waiting
 
 pub type Ox {
   pub readonly plough: Plough,
   pub readonly strides: Int = 0,
   record: Record,
-  typed: List<Word> = [],
+  pub readonly typed: List<Word> = [],
   recorded: List<Word>,
-  sown_count: Int = 0,
+  pub readonly sown_count: Int = 0,
   // Where the ox has been after each stride, with the latest last.
   trail: List<Point> = [],
 }
@@ -40,12 +70,49 @@ pub fn Ox.new(columns: Columns, seed: Int) -> Ox {
   Ox { plough: Plough(columns), record: Record(seed), recorded: read_sentence(record.opening) }
 }
 
+// The words that the ox has been given and hasn't begun, in the order that it has to cut them.
+pub spec fn Ox.uncut(self) -> [Word] { @typed + @recorded }
+
+// Whether two oxen have cut as many words, and have all the same ones to come.
+pub spec fn have_same_words(one: Ox, other: Ox) -> Bool {
+  identical(one.typed, other.typed) and have_same_record(one, other)
+}
+
+pub spec fn have_same_record(one: Ox, other: Ox) -> Bool {
+  one.sown_count == other.sown_count
+    and identical(one.recorded, other.recorded)
+    and identical(one.record, other.record)
+}
+
+// Whether an ox has taken just these words from the front of its list. It adds the record's next
+// entry to that list, whole, if it had finished the last.
+pub spec fn has_cut(before: Ox, after: Ox, cut: [Word]) -> Bool {
+  after.sown_count == before.sown_count + cut.size
+    and after.typed.size == max(before.typed.size - cut.size, 0)
+    and if before.recorded.is_empty() {
+      (entry, rest) = read_entry(before.record)
+      identical(cut + after.uncut(), before.uncut() + entry) and identical(after.record, rest)
+    } else {
+      identical(cut + after.uncut(), before.uncut()) and identical(after.record, before.record)
+    }
+}
+
+// The words of a record's next entry, and the rest of that record.
+fn read_entry(take record: Record) -> (List<Word>, Record) {
+  words = read_sentence(record.next_entry())
+  (words, record)
+}
+
 // Takes one stride, and returns the word that it begins, if any.
 pub fn Ox.stride(edit self) -> Sown? {
   claim old @plough.row <= @plough.row <= old @plough.row + 1
   claim if result is some(sown) { sown.start.row == old @plough.row }
 
-  if @recorded.is_empty() { @recorded = read_sentence(@record.next_entry()) }
+  // No word is lost, repeated or taken out of turn, even one that a stone leaves no room for.
+  claim has_cut(old self, self, if result is some(sown) { [sown.word] } else { [] })
+  claim if result is some(sown) { sown.serial == @sown_count }
+
+  if @recorded.is_empty() { (@recorded, @record) = read_entry(@record) }
   edit waiting = if @typed.is_empty() { @recorded } else { @typed }
   begun = @plough.stride(waiting[0].width)
   @strides += 1
@@ -69,8 +136,11 @@ pub fn Ox.plan(self, last_row: Int) -> List<Sown> {
 
 // A visitor's sentence goes ahead of the record, and behind any that were typed before it.
 pub fn Ox.dictate(edit self, sentence: Str) {
-  claim if fails { identical(self, old self) }
-  claim identical(@plough, old @plough)
+  spec said = read_sentence(sentence, is_typed: true)
+  claim succeeds
+    == (0 < said.size <= 100 - old @typed.size and every word in said { word.width <= 28 })
+  claim if fails { identical(self, old self) } else { identical(@typed, old @typed + said) }
+  claim identical(@plough, old @plough) and have_same_record(self, old self)
 
   words = read_sentence(sentence, is_typed: true)
   if words.is_empty() { fail Refusal.blank }
@@ -80,11 +150,15 @@ pub fn Ox.dictate(edit self, sentence: Str) {
 }
 
 // Takes on the typed words that another ox hasn't ploughed yet.
-pub fn Ox.take_over_dictation(edit self, other: Ox) { @typed = other.typed }
+pub fn Ox.take_over_dictation(edit self, other: Ox) {
+  claim identical(@typed, old @typed + other.typed) and have_same_record(self, old self)
+
+  @typed.extend(other.typed)
+}
 
 // Returns where the stone came to rest, or none if the ox won't pass below it by the last row.
 pub fn Ox.drop_stone(edit self, dropped: Cell, last_row: Int) -> Cell? {
-  claim @plough.row == old @plough.row
+  claim @plough.row == old @plough.row and have_same_words(self, old self)
 
   cell = try @plough.landing(dropped, last_row)
   if @plough.set_stone(cell) { cell } else { none }

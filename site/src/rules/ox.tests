@@ -60,3 +60,12 @@ test "a blank sentence is refused, and so is one too many" {
   ox.dictate("hen ".repeat(100))
   expect ox.dictate("fox") fails Refusal.too_many_waiting
 }
+
+test "an ox that takes over another's typed words keeps its own too" {
+  var ox = Ox(40, 1), other = Ox(30, 2)
+  ox.dictate("a cat")
+  other.dictate("two grey owls")
+  _ = other.stride()
+  ox.take_over_dictation(other)
+  expect furrow(ox.plan(0), 0) == "A CAT GREY OWLS HERE ARE COUNTED SEVEN"
+}

@@ -21,6 +21,8 @@ pub type Village {
   pub readonly now: Int = 0,
   born_count: Int = 0,
 }
+  // The words are in the order that the ox took them. None is there twice, or lies over another.
+  claim are_in_order(@words)
   // Every creature traces to a word that's still on the sheet.
   claim every creature in @creatures { is_rooted(creature, @words, @top) }
   claim every pair in @meetings {
@@ -30,13 +32,23 @@ pub type Village {
   claim every pair in @meetings { are_mirror_words(pair.one.origin, pair.other.origin) }
   claim every pair in @lain { are_mirror_words(pair.one.origin, pair.other.origin) }
 
+spec fn are_in_order(words: [Sown]) -> Bool {
+  every later in 0..words.size {
+    every earlier in 0..later { words[later].follows(words[earlier]) }
+  }
+}
+
 spec fn is_rooted(creature: Creature, words: [Sown], top: Int) -> Bool {
   words.has(creature.origin) and creature.origin.start.row >= top
 }
 
 pub fn Village.new(seed: Int) -> Village { Village { commons: Commons(seed) } }
 
-pub fn Village.sow(edit self, sown: Sown) { @words.push(sown) }
+pub fn Village.sow(edit self, sown: Sown) {
+  proved require every earlier in @words { sown.follows(earlier) }
+
+  @words.push(sown)
+}
 
 // Raises whatever is in the word that the ploughshare finishes at this stride.
 pub fn Village.sprout(edit self, stride: Int, field: Pasture) {
