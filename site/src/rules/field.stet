@@ -3,7 +3,7 @@ import ./commons { Pasture }
 import ./ox { Ox, Sown, has_cut, have_same_record, have_same_words, share_lag }
 import ./reading { read_sentence }
 import ./sheet { Cell, Point, Sheet }
-import ./village { Village }
+import ./village { Village, brood_of, keeps_words }
 
 pub const ticks_a_second = 60
 pub const ticks_a_stride = 8
@@ -20,6 +20,12 @@ pub type Field { pub readonly sheet: Sheet, pub readonly ox: Ox, pub readonly vi
   claim every sown in @village.words { sown.start.row <= @ox.plough.row }
   // The ox never goes back over a word.
   claim every sown in @village.words { @ox.is_past(sown) }
+  // The sheet never rolls further than it has to, so no word leaves it before it's ripe.
+  claim 0 <= @village.top <= max(@ox.plough.row + fallow_rows + 1 - @sheet.rows, 0)
+    and @ox.plough.row >= 0
+  claim every sown in @village.words {
+    sown.ripe_at() <= @ox.strides or sown.start.row >= @village.top
+  }
 
 pub fn Field.new(sheet: Sheet, seed: Int) -> Field {
   Field { sheet, ox: Ox(sheet.columns, seed), village: Village(seed) }
@@ -66,6 +72,18 @@ pub fn Field.cell_ahead(self) -> Cell {
 // The rows above this one are due to roll off.
 fn Field.wanted_top(self) -> Int { @ox.plough.row + fallow_rows + 1 - @sheet.rows }
 
+// The first row whose creatures aren't sinking.
+fn Field.kept_row(self) -> Int { max(@wanted_top(), @village.top) }
+
+fn Field.pasture(self) -> Pasture {
+  Pasture {
+    first_row: @kept_row() + 1,
+    last_row: max(@ox.plough.row - 1, 1),
+    first_column: 2,
+    last_column: @sheet.columns - 3,
+  }
+}
+
 // Stones can send the ox down faster than the sheet rolls, and it then waits at the bottom. It also
 // waits rather than roll away a typed word whose brood, which the page promised, isn't all up.
 fn Field.is_ox_waiting(self) -> Bool {
@@ -76,41 +94,78 @@ fn Field.is_ox_waiting(self) -> Bool {
   })
 }
 
+// Whether the only word to have left the ox's list, if any, is now in the ground.
+spec fn has_sown_next(before: Ox, after: Ox, words: [Sown]) -> Bool {
+  if after.strides == before.strides { return have_same_words(after, before) }
+  if after.sown_count == before.sown_count { return has_cut(before, after, []) }
+  any sown in words {
+    sown.serial == after.sown_count and has_cut(before, after, [sown.word])
+  }
+}
+
+// Whether a word that has just ripened has raised its brood, and nobody else has been born.
+spec fn has_sprouted(before: Field, after: Field) -> Bool {
+  crowd = after.village.creatures
+  born = after.village.born_count - before.village.born_count
+  (born == 0
+      or any sown in after.village.words { before.ox.strides < sown.ripe_at() <= after.ox.strides })
+    and every sown in after.village.words {
+      if before.ox.strides < sown.ripe_at() <= after.ox.strides {
+        born == brood_of(sown)
+          and born <= crowd.size
+          and every index in crowd.size - born..crowd.size { crowd[index].origin == sown }
+      }
+    }
+}
+
 pub fn Field.tick(edit self) {
-  // A word only leaves the ox's list to go into the ground.
-  claim if @ox.strides == old @ox.strides {
-    have_same_words(@ox, old @ox)
-  } else if @ox.sown_count == old @ox.sown_count {
-    has_cut(old @ox, @ox, [])
-  } else {
-    @village.words.last() is some(sown)
-      and sown.serial == @ox.sown_count
-      and has_cut(old @ox, @ox, [sown.word])
-  }
+  claim has_sown_next(old @ox, @ox, @village.words)
+  claim has_sprouted(old self, self)
 
-  // It stays there for as long as its row is on the sheet.
+  // A word stays in the ground for as long as its row is on the sheet.
   claim every sown in old @village.words {
-    sown.start.row < @village.top or @village.words.has(sown)
+    @village.words.has(sown)
+      or (sown.start.row < @village.top and sown.ripe_at() <= old @ox.strides)
   }
 
-  kept_row = max(@wanted_top(), @village.top)
-  pasture = Pasture {
-    first_row: kept_row + 1,
-    last_row: max(@ox.plough.row - 1, 1),
-    first_column: 2,
-    last_column: @sheet.columns - 3,
-  }
-
-  @village.tick(kept_row, pasture, place => station(@ox, place))
+  kept_row = @kept_row()
+  @live_on()
   if @village.now % ticks_a_stride != 0 { return }
 
   @village.hold_meetings()
-  if not @is_ox_waiting() {
-    if @ox.stride() is some(sown) { @village.sow(sown) }
-    @village.sprout(@ox.strides, pasture)
-  }
+  if not @is_ox_waiting() { @plough_on() }
+  if @village.top < kept_row { @roll_on() }
+}
 
-  if @village.top < kept_row and @village.roll() { @ox.forget_stones_above(@village.top - 1) }
+fn Field.live_on(edit self) {
+  claim identical(@ox, old @ox) and @sheet == old @sheet
+  claim @village.top == old @village.top and identical(@village.words, old @village.words)
+  claim @village.now == old @village.now + 1 and @village.born_count == old @village.born_count
+
+  @village.tick(@kept_row(), @pasture(), place => station(@ox, place))
+}
+
+fn Field.plough_on(edit self) {
+  proved require @ox.plough.row < @last_row()
+
+  claim @ox.strides == old @ox.strides + 1 and @ox.plough.row >= old @ox.plough.row
+  claim @village.top == old @village.top and @sheet == old @sheet
+  claim has_sown_next(old @ox, @ox, @village.words)
+  claim has_sprouted(old self, self)
+  claim every sown in old @village.words { @village.words.has(sown) }
+
+  if @ox.stride() is some(sown) { @village.sow(sown) }
+  @village.sprout(@ox.strides, @pasture())
+}
+
+fn Field.roll_on(edit self) {
+  proved require @village.top < @wanted_top()
+
+  claim @ox.strides == old @ox.strides and have_same_words(@ox, old @ox)
+  claim keeps_words(old @village, @village) and @village.born_count == old @village.born_count
+  claim identical(@village.creatures, old @village.creatures)
+
+  if @village.roll() { @ox.forget_stones_above(@village.top - 1) }
 }
 
 fn station(ox: Ox, place: Int) -> Point {

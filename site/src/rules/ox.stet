@@ -1,5 +1,5 @@
 // The ox at work: it takes words from the record, or from a visitor, and cuts them into furrows.
-import ./plough { Plough }
+import ./plough { Plough, strides_to_turn }
 import ./reading { Word, longest_word, read_sentence }
 import ./record { Record }
 import ./sheet { Cell, Columns, Point, column_width }
@@ -48,8 +48,10 @@ pub spec fn Ox.is_past(self, sown: Sown) -> Bool {
     @plough.line - 1 - @plough.owed
   }
 
+  owed = if @plough.row == sown.start.row { @plough.owed } else { 0 }
+  strides_turning = (@plough.row - sown.start.row) * strides_to_turn + @plough.turned
   @sown_count >= sown.serial
-    and @strides + @plough.owed > sown.begun_at + sown.word.width
+    and @strides + owed > sown.begun_at + sown.word.width + strides_turning
     and is_beyond(@plough.row, free_column, sown)
 }
 
@@ -110,7 +112,16 @@ pub fn Ox.stride(edit self) -> Sown? {
 
   // No word is lost, repeated or taken out of turn, even one that a stone leaves no room for.
   claim has_cut(old self, self, if result is some(sown) { [sown.word] } else { [] })
-  claim if result is some(sown) { sown.serial == @sown_count }
+  claim @strides == old @strides + 1
+  claim if result is some(sown) {
+    sown.serial == @sown_count and sown.begun_at == old @strides and @is_past(sown)
+  }
+
+  claim every earlier: Sown {
+    if (old self).is_past(earlier) {
+      @is_past(earlier) and if result is some(sown) { sown.follows(earlier) } else { true }
+    }
+  }
 
   if @recorded.is_empty() { (@recorded, @record) = read_entry(@record) }
   edit waiting = if @typed.is_empty() { @recorded } else { @typed }

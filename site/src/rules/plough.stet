@@ -3,7 +3,7 @@ import ./sheet { Cell, Columns, Point, column_width, ground, row_height }
 import ./way { Way }
 
 // Going down to the next furrow takes this many strides.
-const strides_to_turn = 5
+pub const strides_to_turn = 5
 
 pub type Plough {
   pub readonly columns: Columns,

@@ -1,6 +1,6 @@
 // The words in the ground, and everyone who has risen from them.
 import ./commons { Commons, Pasture }
-import ./creature { Course, Creature }
+import ./creature { Course, Creature, lifetime }
 import ./errand { Pose }
 import ./meeting { Meeting, are_mirror_words, find_pair, nobody_meets }
 import ./ox { Sown }
@@ -19,7 +19,7 @@ pub type Village {
   pub readonly lain_count: Int = 0,
   pub readonly commons: Commons,
   pub readonly now: Int = 0,
-  born_count: Int = 0,
+  pub readonly born_count: Int = 0,
 }
   // The words are in the order that the ox took them. None is there twice, or lies over another.
   claim are_in_order(@words)
@@ -52,7 +52,24 @@ pub fn Village.sow(edit self, sown: Sown) {
 
 // Raises whatever is in the word that the ploughshare finishes at this stride.
 pub fn Village.sprout(edit self, stride: Int, field: Pasture) {
+  spec elders = old @creatures.size
+
+  // A ripe word raises its whole brood, and nobody else is raised or disturbed.
+  claim @creatures.size == elders + @born_count - old @born_count and @creatures.size >= elders
+  claim identical(@creatures[..elders], old @creatures)
+  claim every sown in @words {
+    if sown.ripe_at() == stride and sown.start.row >= @top {
+      @creatures.size == elders + brood_of(sown)
+        and every newborn in @creatures[elders..] { identical(newborn.origin, sown) }
+    }
+  }
+
+  claim every newborn in @creatures[elders..] {
+    newborn.origin.ripe_at() == stride and is_newborn(newborn)
+  }
+
   claim @top == old @top and identical(@words, old @words)
+  claim @now == old @now and identical(@meetings, old @meetings)
 
   sown = @words.last_where(word => word.ripe_at() == stride and word.start.row >= @top) else return
   count = brood_size(sown)
@@ -70,6 +87,17 @@ pub fn Village.sprout(edit self, stride: Int, field: Pasture) {
   }
 }
 
+// How many a word has to raise.
+pub spec fn brood_of(sown: Sown) -> Int {
+  if sown.word.sense is :noun(_, count) { return count }
+  if sown.word.sense == :unknown { 1 } else { 0 }
+}
+
+// A creature has yet to rise when it's born, and it's born old if its furrow is mirrored.
+spec fn is_newborn(creature: Creature) -> Bool {
+  creature.risen <= 0 and creature.age == creature.origin.start.row.floor_mod(2) * lifetime
+}
+
 fn brood_size(sown: Sown) -> Int {
   match sown.word.sense {
     :quiet => 0
@@ -81,6 +109,9 @@ fn brood_size(sown: Sown) -> Int {
 // Everyone lives for a tick, apart from those whose words are above `kept_row`, who sink back into
 // them. `station` gives each place in the ox's procession.
 pub fn Village.tick(edit self, kept_row: Int, field: Pasture, station: fn(Int) -> Point) {
+  claim identical(self, Village { ..old self, creatures: @creatures, commons: @commons, now: @now })
+  claim @now == old @now + 1
+
   @now += 1
   @commons.forget_neglected(@now)
   var followers = 0
@@ -121,6 +152,8 @@ pub fn Village.hold_meetings(edit self) {
   // No twins are left walking past each other, and nobody goes missing.
   claim nobody_meets(@creatures)
   claim @headcount() + 2 * @lain_count == old @headcount() + 2 * old @lain_count
+  claim @top == old @top and identical(@words, old @words)
+  claim @now == old @now and @born_count == old @born_count
 
   if @meetings.first() is some(pair) and pair.has_lain_down(@now) {
     done = @meetings.remove(0)
@@ -140,9 +173,20 @@ pub fn Village.hold_meetings(edit self) {
 
 pub fn Village.headcount(self) -> Int { @creatures.size + 2 * @meetings.size }
 
+// Whether no word has come, and none has gone that was still on the sheet.
+pub spec fn keeps_words(before: Village, after: Village) -> Bool {
+  (every sown in after.words { before.words.has(sown) })
+    and (every sown in before.words { sown.start.row < before.top or after.words.has(sown) })
+}
+
 // Rolls the top row off the sheet, unless someone who rose from it is still about. Its words are
 // kept for one more roll, so that they can be seen to slide away.
 pub fn Village.roll(edit self) -> Bool {
+  claim @top == old @top + (if result { 1 } else { 0 })
+  claim identical(@creatures, old @creatures) and identical(@meetings, old @meetings)
+  claim @now == old @now and @born_count == old @born_count
+  claim keeps_words(old self, self)
+
   if @creatures.any(creature => creature.origin.start.row == @top) { return false }
   if @meetings.any(
     pair => pair.one.origin.start.row == @top or pair.other.origin.start.row == @top
