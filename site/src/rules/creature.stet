@@ -70,6 +70,21 @@ pub fn Creature.begin(edit self, errand: Errand) {
   @course = :errand(errand)
 }
 
+// Whether a creature has lived for exactly one tick, in the direction of its furrow. If its errand
+// was over, it's one frame into the next.
+pub spec fn has_lived_once(before: Creature, after: Creature) -> Bool {
+  step = if before.origin.start.row.floor_mod(2) == 0 { 1 } else { -1 }
+  after.age == (before.age + step).clamp(0, lifetime) and match (before.course, after.course) {
+    (:errand(last), :errand(next)) => if 0 <= last.frame + step <= last.film.length() {
+      identical(next.film, last.film) and next.frame == last.frame + step
+    } else {
+      next.frame == if step == 1 { 1 } else { next.film.length() - 1 }
+    }
+    (:following(last), :following(next)) => next.beat == (last.beat + step).floor_mod(cycle)
+    else => false
+  }
+}
+
 // Lives for one tick. A shroud makes for `station`, which is its place in the ox's procession.
 pub fn Creature.live(edit self, station: Point) {
   spec is_mirrored = (old @origin.start.row).floor_mod(2) == 1

@@ -1,9 +1,10 @@
 // The whole field: the ox, the village, and the sheet that rolls up as the furrows go down it.
 import ./commons { Pasture }
+import ./creature { Creature }
 import ./ox { Ox, Sown, has_cut, have_same_record, have_same_words, share_lag }
 import ./reading { read_sentence }
 import ./sheet { Cell, Point, Sheet }
-import ./village { Village, brood_of, keeps_words }
+import ./village { Village, are_a_tick_on, brood_of, is_a_tick_on, keeps_words, outlasts_tick }
 
 pub const ticks_a_second = 60
 pub const ticks_a_stride = 8
@@ -122,6 +123,15 @@ pub fn Field.tick(edit self) {
   claim has_sown_next(old @ox, @ox, @village.words)
   claim has_sprouted(old self, self)
 
+  // Everyone has one turn, and is still there after it, unless they've sunk away.
+  claim every before in old @village.creatures {
+    if outlasts_tick(before, old @kept_row()) {
+      any after: Creature {
+        @village.has(after) and is_a_tick_on(before, after, old @kept_row())
+      }
+    }
+  }
+
   // A word stays in the ground for as long as its row is on the sheet.
   claim every sown in old @village.words {
     @village.words.has(sown)
@@ -138,6 +148,7 @@ pub fn Field.tick(edit self) {
 }
 
 fn Field.live_on(edit self) {
+  claim are_a_tick_on(old @village.creatures, @village.creatures, @kept_row())
   claim identical(@ox, old @ox) and @sheet == old @sheet
   claim @village.top == old @village.top and identical(@village.words, old @village.words)
   claim @village.now == old @village.now + 1 and @village.born_count == old @village.born_count
@@ -153,6 +164,9 @@ fn Field.plough_on(edit self) {
   claim has_sown_next(old @ox, @ox, @village.words)
   claim has_sprouted(old self, self)
   claim every sown in old @village.words { @village.words.has(sown) }
+  claim every creature: Creature {
+    if (old @village).has(creature) { @village.has(creature) }
+  }
 
   if @ox.stride() is some(sown) { @village.sow(sown) }
   @village.sprout(@ox.strides, @pasture())

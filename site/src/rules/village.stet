@@ -1,10 +1,12 @@
 // The words in the ground, and everyone who has risen from them.
 import ./commons { Commons, Pasture }
-import ./creature { Course, Creature, lifetime }
+import ./creature { Course, Creature, has_lived_once, lifetime, rising_ticks }
 import ./errand { Pose }
 import ./meeting { Meeting, are_mirror_words, find_pair, nobody_meets }
 import ./ox { Sown }
 import ./sheet { Cell, Point }
+
+part proofs/village
 
 const ticks_between_births = 24
 
@@ -106,16 +108,48 @@ fn brood_size(sown: Sown) -> Int {
   }
 }
 
+// Whether a creature has sunk by one step, risen by one step, or else lived once.
+pub spec fn is_a_tick_on(before: Creature, after: Creature, kept_row: Int) -> Bool {
+  opaque
+  is_still = after.age == before.age and identical(after.course, before.course)
+  after.id == before.id
+    and identical(after.origin, before.origin)
+    and if before.origin.start.row < kept_row {
+      after.risen == before.risen - 1 and is_still
+    } else if before.risen < rising_ticks {
+      after.risen == before.risen + 1 and is_still
+    } else {
+      after.risen == before.risen and has_lived_once(before, after)
+    }
+}
+
+// A tick only does away with a creature that has sunk all the way into its word.
+pub spec fn outlasts_tick(creature: Creature, kept_row: Int) -> Bool {
+  creature.risen > 0 or creature.origin.start.row >= kept_row
+}
+
+// Whether everyone has had one turn, so that nobody is lost, copied, passed over or moved twice.
+pub spec fn are_a_tick_on(before: [Creature], after: [Creature], kept_row: Int) -> Bool {
+  staying = before.filter(creature => outlasts_tick(creature, kept_row))
+  after.size == staying.size
+    and every index in 0..after.size { is_a_tick_on(staying[index], after[index], kept_row) }
+}
+
 // Everyone lives for a tick, apart from those whose words are above `kept_row`, who sink back into
 // them. `station` gives each place in the ox's procession.
 pub fn Village.tick(edit self, kept_row: Int, field: Pasture, station: fn(Int) -> Point) {
+  claim are_a_tick_on(old @creatures, @creatures, kept_row)
   claim identical(self, Village { ..old self, creatures: @creatures, commons: @commons, now: @now })
   claim @now == old @now + 1
 
   @now += 1
   @commons.forget_neglected(@now)
   var followers = 0
-  for edit creature in @creatures {
+  for at, edit creature in @creatures {
+    invariant every index in 0..at {
+      is_a_tick_on((old @creatures)[index], @creatures[index], kept_row)
+    }
+
     if creature.origin.start.row < kept_row {
       creature.sink()
       if creature.risen < 0 { give_up_plot(creature, edit @commons, @now) }
@@ -128,6 +162,7 @@ pub fn Village.tick(edit self, kept_row: Int, field: Pasture, station: fn(Int) -
     }
   }
 
+  proof survivors_pair_up(old @creatures, @creatures, kept_row)
   @creatures.retain(creature => creature.risen >= 0 or creature.origin.start.row >= kept_row)
 }
 
@@ -152,6 +187,7 @@ pub fn Village.hold_meetings(edit self) {
   // No twins are left walking past each other, and nobody goes missing.
   claim nobody_meets(@creatures)
   claim @headcount() + 2 * @lain_count == old @headcount() + 2 * old @lain_count
+  claim every creature in old @creatures { @has(creature) }
   claim @top == old @top and identical(@words, old @words)
   claim @now == old @now and @born_count == old @born_count
 
@@ -169,6 +205,14 @@ pub fn Village.hold_meetings(edit self) {
     give_up_plot(other, edit @commons, @now)
     @meetings.push(Meeting { one, other, met_at: @now })
   }
+}
+
+// Whether this very creature is about, or is standing with its twin.
+pub spec fn Village.has(self, creature: Creature) -> Bool {
+  (any other in @creatures { identical(other, creature) })
+    or (any pair in @meetings {
+      identical(pair.one, creature) or identical(pair.other, creature)
+    })
 }
 
 pub fn Village.headcount(self) -> Int { @creatures.size + 2 * @meetings.size }
