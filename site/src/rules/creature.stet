@@ -95,6 +95,10 @@ pub fn Creature.live(edit self, station: Point) {
     identical(@course, :errand(errand.played(if is_mirrored { :backward } else { :forward })))
   }
 
+  claim if old @course is :following(pose) {
+    @course is :following(next) and identical(next.place, step_toward(pose.place, station))
+  }
+
   claim @age == (old @age + (if is_mirrored { -1 } else { 1 })).clamp(0, lifetime)
 
   way = @way()
@@ -106,8 +110,7 @@ pub fn Creature.live(edit self, station: Point) {
 }
 
 fn follow(pose: Pose, station: Point, way: Way) -> Pose {
-  gap = pose.place.distance(station)
-  place = pose.place.toward(station, min(0.06, shroud_speed / max(gap, 1.0)))
+  place = step_toward(pose.place, station)
   across = (place.x - pose.place.x) * F64(way.sign)
   Pose {
     place,
@@ -115,4 +118,33 @@ fn follow(pose: Pose, station: Point, way: Way) -> Pose {
     act: :walking,
     beat: (pose.beat + way.sign).floor_mod(cycle),
   }
+}
+
+// Where a shroud is a tick later.
+pub fn step_toward(place: Point, station: Point) -> Point {
+  // It always gains on its station, and never overshoots.
+  claim if are_on_one_sheet(place, station) { closes_in(place.x, result.x, station.x) }
+  claim if are_on_one_sheet(place, station) { closes_in(place.y, result.y, station.y) }
+
+  gap = place.distance(station)
+  share = min(0.06, shroud_speed / max(gap, 1.0))
+  prove if are_on_one_sheet(place, station) { 0.0 <= gap <= 2050.0 }
+  prove if are_on_one_sheet(place, station) { 0.00105 <= share <= 0.06 }
+  place.toward(station, share)
+}
+
+// The largest sheet is 1,400 units by 912. Rounding is only followed for two million furrows.
+spec fn are_on_one_sheet(one: Point, other: Point) -> Bool {
+  one.x.abs() <= 1e8
+    and one.y.abs() <= 1e8
+    and other.x.abs() <= 1e8
+    and other.y.abs() <= 1e8
+    and (one.x - other.x).abs() <= 1500.0
+    and (one.y - other.y).abs() <= 1300.0
+}
+
+// The small amounts allow for rounding.
+spec fn closes_in(from: F64, to: F64, goal: F64) -> Bool {
+  (goal - to).abs() <= 0.999 * (goal - from).abs() + 1e-6
+    and (to - from).abs() <= 0.1 * (goal - from).abs() + 1e-6
 }

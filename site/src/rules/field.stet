@@ -4,7 +4,9 @@ import ./creature { Creature }
 import ./ox { Ox, Sown, has_cut, have_same_record, have_same_words, share_lag }
 import ./reading { read_sentence }
 import ./sheet { Cell, Point, Sheet }
-import ./village { Village, are_a_tick_on, brood_of, is_a_tick_on, keeps_words, outlasts_tick }
+import ./village {
+  Village, are_a_tick_on, brood_of, have_followed, is_a_tick_on, keeps_words, outlasts_tick,
+}
 
 pub const ticks_a_second = 60
 pub const ticks_a_stride = 8
@@ -148,6 +150,12 @@ pub fn Field.tick(edit self) {
 }
 
 fn Field.live_on(edit self) {
+  claim have_followed(
+    old @village.creatures,
+    @village.creatures,
+    @kept_row(),
+    place => station(@ox, place),
+  )
   claim are_a_tick_on(old @village.creatures, @village.creatures, @kept_row())
   claim identical(@ox, old @ox) and @sheet == old @sheet
   claim @village.top == old @village.top and identical(@village.words, old @village.words)

@@ -50,6 +50,38 @@ test "an unknown word follows the ox, and faces away if its furrow was mirrored"
   expect (shroud.pose().facing == Side.of(gap)) == (way == :forward)
 }
 
+test "the procession's stations are where the ox has been, in files of forty" {
+  var ox = Ox(140, 1), path = List<Point>()
+  _ = ox.drop_stone(Cell { row: 2, column: 50 }, 5)
+  for _ in 0..400 {
+    _ = ox.stride()
+    path.insert(0, ox.plough.place())
+  }
+
+  for place in 0..40 { expect station(ox, place) == path[13 + 3 * place] }
+  expect station(ox, 40) == path[14].moved(0.0, -4.0)
+  expect station(ox, 99) == path[72].moved(0.0, -8.0)
+}
+
+test "shrouds keep up with the ox, round turns and stones" (seed: u32) {
+  set_time_limit(120s)
+  var rng = random.new(seed)
+  var field = Field(Sheet { columns: 30 + rng.below(111), rows: 24 }, seed)
+  field.dictate("Xu Yi Zo {"nothing ".repeat(50)}")
+  run(edit field, 70)
+
+  for _ in 0..200 {
+    if rng.below(50) == 0 { _ = field.drop_stone(field.cell_ahead()) }
+    run(edit field, 1)
+    if field.kept_row() > 0 { break }
+
+    expect field.village.creatures.size == 3
+    for place, shroud in field.village.creatures {
+      expect shroud.pose().place.distance(station(field.ox, place)) < 45.0
+    }
+  }
+}
+
 test "each noun of a typed sentence raises its own number" {
   var field = Field(Sheet { columns: 120, rows: 8 }, 1)
   field.dictate("In 1789 the parson saw nine angry geese, one sleepy sheep and a few crows.")

@@ -25,7 +25,10 @@ pub fn Point.new(x: F64, y: F64) -> Point { Point { x, y } }
 
 pub fn Point.moved(self, across: F64, down: F64) -> Point { Point(@x + across, @y + down) }
 
-pub fn Point.distance(self, other: Point) -> F64 { (@x - other.x).hypot(@y - other.y) }
+pub fn Point.distance(self, other: Point) -> F64 {
+  (across, down) = (@x - other.x, @y - other.y)
+  (across * across + down * down).sqrt()
+}
 
 pub fn Point.toward(self, other: Point, share: F64) -> Point {
   Point(@x + (other.x - @x) * share, @y + (other.y - @y) * share)
@@ -46,3 +49,4 @@ pub fn Cell.at(point: Point) -> Cell {
 }
 
 expect Cell.at(Cell { row: 7, column: 12 }.middle()) == Cell { row: 7, column: 12 }
+expect Point(1.0, 6.0).distance(Point(4.0, 2.0)) == 5.0

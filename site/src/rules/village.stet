@@ -1,6 +1,6 @@
 // The words in the ground, and everyone who has risen from them.
 import ./commons { Commons, Pasture }
-import ./creature { Course, Creature, has_lived_once, lifetime, rising_ticks }
+import ./creature { Course, Creature, has_lived_once, lifetime, rising_ticks, step_toward }
 import ./errand { Pose }
 import ./meeting { Meeting, are_mirror_words, find_pair, nobody_meets }
 import ./ox { Sown }
@@ -135,10 +135,44 @@ pub spec fn are_a_tick_on(before: [Creature], after: [Creature], kept_row: Int) 
     and every index in 0..after.size { is_a_tick_on(staying[index], after[index], kept_row) }
 }
 
+// Whether each shroud that's up has stepped toward its own station. They line up by birth.
+pub spec fn have_followed(
+  before: [Creature],
+  after: [Creature],
+  kept_row: Int,
+  station: fn(Int) -> Point,
+) -> Bool {
+  every index in 0..before.size {
+    if is_follower(before[index], kept_row) {
+      any moved in after {
+        has_stepped(before[index], moved, station(count_followers(before[..index], kept_row)))
+      }
+    }
+  }
+}
+
+spec fn is_follower(creature: Creature, kept_row: Int) -> Bool {
+  creature.origin.word.sense == :unknown
+    and creature.risen >= rising_ticks
+    and creature.origin.start.row >= kept_row
+}
+
+spec fn count_followers(creatures: [Creature], kept_row: Int) -> Int {
+  creatures.count(creature => is_follower(creature, kept_row))
+}
+
+spec fn has_stepped(before: Creature, after: Creature, station: Point) -> Bool {
+  after.id == before.id
+    and before.course is :following(last)
+    and after.course is :following(next)
+    and identical(next.place, step_toward(last.place, station))
+}
+
 // Everyone lives for a tick, apart from those whose words are above `kept_row`, who sink back into
 // them. `station` gives each place in the ox's procession.
 pub fn Village.tick(edit self, kept_row: Int, field: Pasture, station: fn(Int) -> Point) {
   claim are_a_tick_on(old @creatures, @creatures, kept_row)
+  claim have_followed(old @creatures, @creatures, kept_row, station)
   claim identical(self, Village { ..old self, creatures: @creatures, commons: @commons, now: @now })
   claim @now == old @now + 1
 
@@ -148,6 +182,17 @@ pub fn Village.tick(edit self, kept_row: Int, field: Pasture, station: fn(Int) -
   for at, edit creature in @creatures {
     invariant every index in 0..at {
       is_a_tick_on((old @creatures)[index], @creatures[index], kept_row)
+    }
+
+    invariant followers == count_followers((old @creatures)[..at], kept_row)
+    invariant every index in 0..at {
+      if is_follower((old @creatures)[index], kept_row) {
+        has_stepped(
+          (old @creatures)[index],
+          @creatures[index],
+          station(count_followers((old @creatures)[..index], kept_row)),
+        )
+      }
     }
 
     if creature.origin.start.row < kept_row {
