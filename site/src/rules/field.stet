@@ -1,12 +1,16 @@
 // The whole field: the ox, the village, and the sheet that rolls up as the furrows go down it.
 import ./commons { Pasture }
-import ./creature { Creature }
-import ./ox { Ox, Sown, has_cut, have_same_record, have_same_words, share_lag }
+import ./creature { Creature, rising_ticks }
+import ./meeting { lying_ticks, regarding_ticks }
+import ./ox { Ox, Sown, has_cut, has_landed, have_same_record, have_same_words, share_lag }
 import ./reading { read_sentence }
 import ./sheet { Cell, Point, Sheet }
 import ./village {
-  Village, are_a_tick_on, brood_of, have_followed, is_a_tick_on, keeps_words, outlasts_tick,
+  Village, are_a_tick_on, brood_of, have_followed, is_a_tick_on, keeps_words, longest_delay,
+  outlasts_tick,
 }
+
+part proofs/field
 
 pub const ticks_a_second = 60
 pub const ticks_a_stride = 8
@@ -58,6 +62,7 @@ pub fn Field.take_over_dictation(edit self, other: Field) {
 
 pub fn Field.drop_stone(edit self, dropped: Cell) -> Cell? {
   claim have_same_words(@ox, old @ox) and identical(@village, old @village)
+  claim has_landed(old @ox.plough, @ox.plough, result)
 
   @ox.drop_stone(dropped, @last_row())
 }
@@ -106,7 +111,8 @@ spec fn has_sown_next(before: Ox, after: Ox, words: [Sown]) -> Bool {
   }
 }
 
-// Whether a word that has just ripened has raised its brood, and nobody else has been born.
+// Whether a word that has just ripened has raised its brood, in a row that isn't sinking, and
+// nobody else has been born.
 spec fn has_sprouted(before: Field, after: Field) -> Bool {
   crowd = after.village.creatures
   born = after.village.born_count - before.village.born_count
@@ -115,10 +121,19 @@ spec fn has_sprouted(before: Field, after: Field) -> Bool {
     and every sown in after.village.words {
       if before.ox.strides < sown.ripe_at() <= after.ox.strides {
         born == brood_of(sown)
+          and sown.start.row >= after.kept_row()
           and born <= crowd.size
           and every index in crowd.size - born..crowd.size { crowd[index].origin == sown }
       }
     }
+}
+
+spec fn are_typed_up(village: Village, from_row: Int, to_row: Int) -> Bool {
+  every creature in village.creatures {
+    if creature.origin.word.is_typed and from_row <= creature.origin.start.row < to_row {
+      creature.risen == rising_ticks
+    }
+  }
 }
 
 pub fn Field.tick(edit self) {
@@ -140,6 +155,20 @@ pub fn Field.tick(edit self) {
       or (sown.start.row < @village.top and sown.ripe_at() <= old @ox.strides)
   }
 
+  // Nobody from a typed word starts to sink before getting all the way up.
+  claim are_typed_up(@village, old @kept_row(), @kept_row())
+
+  // These are why a wait ends.
+  claim @village.now == old @village.now + 1 and @sheet == old @sheet
+  claim if @ox.strides == old @ox.strides { has_waited(old self, self) }
+  claim if @ox.strides == old @ox.strides {
+    has_no_newcomer(old @village, @village, old @kept_row())
+  }
+
+  claim if @ox.strides == old @ox.strides {
+    have_twins_moved_up(old @village, @village, old @kept_row())
+  }
+
   kept_row = @kept_row()
   @live_on()
   if @village.now % ticks_a_stride != 0 { return }
@@ -147,6 +176,26 @@ pub fn Field.tick(edit self) {
   @village.hold_meetings()
   if not @is_ox_waiting() { @plough_on() }
   if @village.top < kept_row { @roll_on() }
+}
+
+// Every wait ends. The page never calls this, which is here for its claims.
+pub fn ticks_to_next_stride(take field: Field) -> Int {
+  claim terminates
+
+  // It takes under seven seconds, and a stride's time for each pair of twins who are standing.
+  claim result < 7 * ticks_a_second + ticks_a_stride * (old field).village.meetings.size
+
+  (since, strides) = (field.village.now, field.ox.strides)
+  due = since + longest_delay + rising_ticks + ticks_a_stride * field.village.meetings.size
+  while field.ox.strides == strides {
+    invariant field.ox.strides != strides or is_on_course(field, since, due)
+    invariant field.village.now <= due + 2 * ticks_a_stride
+    decreases due + 2 * ticks_a_stride - field.village.now
+
+    wait_a_tick(edit field, since, due)
+  }
+
+  field.village.now - since
 }
 
 fn Field.live_on(edit self) {
@@ -157,6 +206,8 @@ fn Field.live_on(edit self) {
     place => station(@ox, place),
   )
   claim are_a_tick_on(old @village.creatures, @village.creatures, @kept_row())
+  claim has_no_newcomer(old @village, @village, @kept_row())
+  claim identical(@village.meetings, old @village.meetings)
   claim identical(@ox, old @ox) and @sheet == old @sheet
   claim @village.top == old @village.top and identical(@village.words, old @village.words)
   claim @village.now == old @village.now + 1 and @village.born_count == old @village.born_count
@@ -166,9 +217,13 @@ fn Field.live_on(edit self) {
 
 fn Field.plough_on(edit self) {
   proved require @ox.plough.row < @last_row()
+  proved require are_typed_up(@village, @wanted_top(), @wanted_top() + 1)
 
+  claim are_typed_up(@village, old @kept_row(), @kept_row())
   claim @ox.strides == old @ox.strides + 1 and @ox.plough.row >= old @ox.plough.row
-  claim @village.top == old @village.top and @sheet == old @sheet
+  claim @village.top == old @village.top
+    and @village.now == old @village.now
+    and @sheet == old @sheet
   claim has_sown_next(old @ox, @ox, @village.words)
   claim has_sprouted(old self, self)
   claim every sown in old @village.words { @village.words.has(sown) }
@@ -177,15 +232,24 @@ fn Field.plough_on(edit self) {
   }
 
   if @ox.stride() is some(sown) { @village.sow(sown) }
+  prove every sown in @village.words {
+    sown.ripe_at() < @ox.strides or sown.start.row >= @kept_row()
+  }
+
   @village.sprout(@ox.strides, @pasture())
 }
 
 fn Field.roll_on(edit self) {
   proved require @village.top < @wanted_top()
 
+  claim @village.top == old @village.top + (if (old @village).is_top_row_empty() { 1 } else { 0 })
   claim @ox.strides == old @ox.strides and have_same_words(@ox, old @ox)
   claim keeps_words(old @village, @village) and @village.born_count == old @village.born_count
   claim identical(@village.creatures, old @village.creatures)
+  claim identical(@village.meetings, old @village.meetings)
+  claim @ox.plough.row == old @ox.plough.row
+    and @village.now == old @village.now
+    and @sheet == old @sheet
 
   if @village.roll() { @ox.forget_stones_above(@village.top - 1) }
 }

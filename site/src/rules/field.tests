@@ -114,6 +114,28 @@ test "a typed brood all comes up, though stones hurry the ox down a short sheet"
   expect field.village.top > 0
 }
 
+test "the ox waits for each of its two reasons, and then goes on" {
+  (sentence, is_at_bottom) = each(("12 hens", false), ("a hen", true))
+  var field = small_field()
+  field.dictate(sentence)
+  expect ticks_to_next_stride(field) == ticks_a_stride
+
+  run(edit field, 8)
+  for _ in 0..100 * ticks_a_stride {
+    if field.is_ox_waiting() { break }
+    _ = field.drop_stone(field.ox.plough.cell_ahead(0))
+    field.tick()
+  }
+
+  expect (field.ox.plough.row == field.last_row()) == is_at_bottom
+
+  // The one hen has to sink away, and then its row rolls. The twelfth has to get up.
+  hen = field.village.creatures.last() else panic("the hens have sprouted")
+  needed = if is_at_bottom { hen.risen + 1 + ticks_a_stride } else { rising_ticks - hen.risen }
+  expect needed > 2 * ticks_a_stride
+  expect ticks_to_next_stride(field) == needed.round_up(ticks_a_stride)
+}
+
 test "what the page says will come up is what comes up" (seed: u32) {
   set_time_limit(120s)
   var rng = random.new(seed)

@@ -137,8 +137,12 @@ pub fn Ox.stride(edit self) -> Sown? {
 
 // The words that the ox will cut down to this row, unless something disturbs it.
 pub fn Ox.plan(self, last_row: Int) -> List<Sown> {
+  claim terminates
+
   var scout = copy self, planned = List<Sown>()
   while scout.plough.row <= last_row {
+    decreases scout.plough.most_strides_past(last_row)
+
     if scout.stride() is some(sown) { planned.push(sown) }
   }
 
@@ -167,9 +171,18 @@ pub fn Ox.take_over_dictation(edit self, other: Ox) {
   @typed.extend(other.typed)
 }
 
+// Whether the only change is one more stone, if any, which is where it's said to be.
+pub spec fn has_landed(before: Plough, after: Plough, stone: Cell?) -> Bool {
+  (after.row, after.line, after.owed, after.turned)
+      == (before.row, before.line, before.owed, before.turned)
+    and after.stones == if stone is some(cell) { before.stones + [cell] } else { before.stones }
+}
+
 // Returns where the stone came to rest, or none if the ox won't pass below it by the last row.
 pub fn Ox.drop_stone(edit self, dropped: Cell, last_row: Int) -> Cell? {
   claim @plough.row == old @plough.row and have_same_words(self, old self)
+  claim has_landed(old @plough, @plough, result)
+  claim result == (old @plough).landing(dropped, last_row)
 
   cell = try @plough.landing(dropped, last_row)
   if @plough.set_stone(cell) { cell } else { none }

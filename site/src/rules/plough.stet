@@ -107,16 +107,35 @@ pub fn Plough.set_stone(edit self, cell: Cell) -> Bool {
 
 pub fn Plough.forget_stones_above(edit self, row: Int) { @stones.retain(stone => stone.row >= row) }
 
+// The ox will have left this row within so many strides.
+pub spec fn Plough.most_strides_past(self, last_row: Int) -> Int {
+  cells = if @way() == :forward { @columns - @line } else { @line }
+  max(last_row + 1 - @row, 0) * (sheet.most_columns + strides_to_turn + 1)
+    + cells
+    + max(strides_to_turn - @turned, 0)
+}
+
 // Where a stone that's dropped on a cell comes to rest. It rolls down its column to the first cell
 // that the ox has yet to cross, so that it's always in the way. One that falls on the word that's
 // being written is pushed along to that word's end.
 pub fn Plough.landing(self, dropped: Cell, last_row: Int) -> Cell? {
+  claim terminates
+  claim if result is some(cell) {
+    max(@row, dropped.row) <= cell.row <= last_row
+      and not @stones.has(cell)
+      and not (0 <= cells_before(@row, @line, cell) < @owed)
+  }
+
   is_pushed = 0 <= cells_before(@row, @line, dropped) < @owed
   aimed = if is_pushed { @cell_ahead(@owed) } else { dropped }
   column = aimed.column.clamp(0, @columns - 1)
 
   var scout = copy self
   while scout.row <= last_row {
+    invariant scout.row >= @row and scout.stones == @stones
+    invariant scout.row > @row or (scout.line - @line) * @way().sign + scout.owed >= @owed
+    decreases scout.most_strides_past(last_row)
+
     cell = scout.cell_ahead(0)
     is_open = scout.owed == 0 and scout.has_room(1)
     if is_open and cell.column == column and cell.row >= dropped.row { return cell }

@@ -2,13 +2,19 @@
 import ./commons { Commons, Pasture }
 import ./creature { Course, Creature, has_lived_once, lifetime, rising_ticks, step_toward }
 import ./errand { Pose }
-import ./meeting { Meeting, are_mirror_words, find_pair, nobody_meets }
+import ./meeting {
+  Meeting, are_mirror_words, find_pair, lying_ticks, nobody_meets, regarding_ticks,
+}
 import ./ox { Sown }
 import ./sheet { Cell, Point }
+import ./vocabulary { largest_brood }
 
 part proofs/village
 
 const ticks_between_births = 24
+
+// The last of a brood waits this many ticks to start rising.
+pub const longest_delay = (largest_brood - 1) * ticks_between_births
 
 pub type Village {
   // The first row that's on the sheet.
@@ -33,6 +39,11 @@ pub type Village {
   // Only twins ever stop for each other, or lie down together.
   claim every pair in @meetings { are_mirror_words(pair.one.origin, pair.other.origin) }
   claim every pair in @lain { are_mirror_words(pair.one.origin, pair.other.origin) }
+  // Nobody has far to rise or to sink, and twins wait to lie down in the order that they met.
+  claim every creature in @creatures { -longest_delay <= creature.risen <= rising_ticks }
+  claim @now >= 0 and every later, pair in @meetings {
+    pair.met_at <= @now and every earlier in 0..later { @meetings[earlier].met_at <= pair.met_at }
+  }
 
 spec fn are_in_order(words: [Sown]) -> Bool {
   every later in 0..words.size {
@@ -229,6 +240,28 @@ fn give_up_plot(creature: Creature, edit commons: Commons, now: Int) {
 
 // Stops every pair of twins who have met, and lays to rest those who have looked long enough.
 pub fn Village.hold_meetings(edit self) {
+  spec first = (old @meetings).first()
+  spec lying = if first is some(pair) and old @now - pair.met_at >= regarding_ticks + lying_ticks {
+    1
+  } else {
+    0
+  }
+
+  spec standing = (old @meetings)[lying..]
+
+  // The first pair become a word when their time is up, and the others stay just as they were.
+  claim @lain_count == old @lain_count + lying
+  claim if lying == 1 { identical(@lain.last(), first) }
+  claim standing.size <= @meetings.size and every index, pair in @meetings {
+    if index < standing.size {
+      identical(pair, standing[index])
+    } else {
+      have_just_met(pair, old @creatures, @now)
+    }
+  }
+
+  claim every creature in @creatures { is_among(creature, old @creatures) }
+
   // No twins are left walking past each other, and nobody goes missing.
   claim nobody_meets(@creatures)
   claim @headcount() + 2 * @lain_count == old @headcount() + 2 * old @lain_count
@@ -252,9 +285,21 @@ pub fn Village.hold_meetings(edit self) {
   }
 }
 
+spec fn have_just_met(pair: Meeting, creatures: [Creature], now: Int) -> Bool {
+  pair.met_at == now
+    and pair.one.is_up()
+    and pair.other.is_up()
+    and is_among(pair.one, creatures)
+    and is_among(pair.other, creatures)
+}
+
+spec fn is_among(creature: Creature, creatures: [Creature]) -> Bool {
+  any other in creatures { identical(other, creature) }
+}
+
 // Whether this very creature is about, or is standing with its twin.
 pub spec fn Village.has(self, creature: Creature) -> Bool {
-  (any other in @creatures { identical(other, creature) })
+  is_among(creature, @creatures)
     or (any pair in @meetings {
       identical(pair.one, creature) or identical(pair.other, creature)
     })
@@ -268,9 +313,16 @@ pub spec fn keeps_words(before: Village, after: Village) -> Bool {
     and (every sown in before.words { sown.start.row < before.top or after.words.has(sown) })
 }
 
+pub spec fn Village.is_top_row_empty(self) -> Bool {
+  (every creature in @creatures { creature.origin.start.row > @top }) and every pair in @meetings {
+    pair.one.origin.start.row > @top and pair.other.origin.start.row > @top
+  }
+}
+
 // Rolls the top row off the sheet, unless someone who rose from it is still about. Its words are
 // kept for one more roll, so that they can be seen to slide away.
 pub fn Village.roll(edit self) -> Bool {
+  claim result == (old self).is_top_row_empty()
   claim @top == old @top + (if result { 1 } else { 0 })
   claim identical(@creatures, old @creatures) and identical(@meetings, old @meetings)
   claim @now == old @now and @born_count == old @born_count
