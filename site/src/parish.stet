@@ -5,13 +5,20 @@ import ./rules/captions
 import ./rules/field { Field, ticks_a_second }
 import ./rules/ox { count_reversed }
 import ./rules/reading { read_sentence }
-import ./rules/sheet { Cell, Point, row_height }
+import ./rules/sheet { Cell, Point }
 
 const hurried_pace = 4.0
 
 // The first sheet is replaced as soon as the canvas has been measured.
 pub var world = Field(sheet_for(0.0, 0.0), 0)
-pub var camera = Lens { sheet: sheet_for(0.0, 0.0), width: 0.0, height: 0.0 }
+var canvas_size = Point(0.0, 0.0)
+
+pub live camera = Lens {
+  sheet: @world.sheet,
+  width: @canvas_size.x,
+  height: @canvas_size.y,
+  scroll: @world.scroll(),
+}
 
 pub var survey = Survey {}
 pub var latest_stone: Fall? = none
@@ -31,7 +38,7 @@ pub fn fit_canvas(width: F64, height: F64) -> Bool {
   if is_unchanged or width * height == 0.0 { return false }
 
   is_first = @camera.width == 0.0
-  @camera = Lens { ..@camera, width, height }
+  @canvas_size = Point(width, height)
   if not (is_first or @camera.needs_new_sheet()) { return false }
 
   lay_new_sheet()
@@ -50,7 +57,6 @@ fn lay_new_sheet() {
   fresh.take_over_dictation(@world)
   @world = fresh
   @latest_stone = none
-  @camera = Lens { ..@camera, sheet, scroll: 0.0 }
   @survey = Survey { plan: @world.plan() }
 }
 
@@ -104,5 +110,4 @@ fn tick() {
   top = @world.village.top
   @world.tick()
   if @world.village.top != top { @survey.plan = @world.plan() }
-  @camera.scroll += (F64(top) * row_height - @camera.scroll) * 0.05
 }

@@ -46,6 +46,16 @@ pub fn Lens.in_field(self, pixel: Point) -> Point {
   )
 }
 
+// Whatever the scroll has in view lands on the canvas, to within a pixel.
+pub proof fn the_view_is_on_the_canvas(lens: Lens, point: Point) {
+  require 1.0 <= lens.width <= 10_000.0, 1.0 <= lens.height <= 10_000.0
+  require lens.scroll.abs() <= 1e8, point.y.abs() <= 1e8
+  require 0.0 <= point.x <= lens.sheet.width(),
+    -0.01 <= point.y - lens.scroll <= lens.sheet.height() + 0.01
+  claim -1.0 <= lens.on_canvas(point).x <= lens.width + 1.0
+  claim -1.0 <= lens.on_canvas(point).y <= lens.height + 1.0
+}
+
 test "the whole sheet shows, with letters that can be read, and a pixel maps back to its point" {
   (width, height) = each((340.0, 400.0), (1280.0, 660.0), (3840.0, 2000.0), (800.0, 300.0))
   lens = Lens { sheet: sheet_for(width, height), width, height, scroll: 76.0 }

@@ -4,6 +4,7 @@ import ./creature { Creature, rising_ticks }
 import ./meeting { lying_ticks, regarding_ticks }
 import ./ox { Ox, Sown, has_cut, has_landed, have_same_record, have_same_words, share_lag }
 import ./reading { read_sentence }
+import ./scroll { eased, is_in_view, is_shown, parts_of_a_row }
 import ./sheet { Cell, Point, Sheet }
 import ./village {
   Village, are_a_tick_on, brood_of, have_followed, is_a_tick_on, keeps_words, longest_delay,
@@ -21,7 +22,25 @@ const fallow_rows = 3
 // The procession goes in single file for this many places, and then a second file starts.
 const file_length = 40
 
-pub type Field { pub readonly sheet: Sheet, pub readonly ox: Ox, pub readonly village: Village }
+pub type Field {
+  pub readonly sheet: Sheet,
+  pub readonly ox: Ox,
+  pub readonly village: Village,
+  // How far the picture is behind the sheet's rolling, in parts of a row.
+  lag: Int = 0,
+}
+  // Every creature's word is in view, however fast the sheet has rolled.
+  claim every creature in @village.creatures {
+    is_in_view(creature.origin.start.row, @village.top, @sheet.rows, @lag)
+  }
+  claim every pair in @village.meetings {
+    is_in_view(pair.one.origin.start.row, @village.top, @sheet.rows, @lag)
+      and is_in_view(pair.other.origin.start.row, @village.top, @sheet.rows, @lag)
+  }
+  claim is_catching_up(@sheet, @village, @ox.strides, @lag, @village.now % ticks_a_stride)
+  // No word runs off either side.
+  claim @ox.plough.columns == @sheet.columns
+  claim every sown in @village.words { sown.is_within(@sheet.columns) }
   // Nothing is ploughed below the bottom of the sheet, where it couldn't be read.
   claim @ox.plough.row < @village.top + @sheet.rows
   claim every sown in @village.words { sown.start.row <= @ox.plough.row }
@@ -39,6 +58,25 @@ pub fn Field.new(sheet: Sheet, seed: Int) -> Field {
 }
 
 pub fn Field.last_row(self) -> Int { @village.top + @sheet.rows - 1 }
+
+// How far down the field the top of the picture is.
+pub fn Field.scroll(self) -> F64 {
+  claim every creature in @village.creatures { is_shown(creature.origin.start.row, result, @sheet) }
+  claim every pair in @village.meetings {
+    is_shown(pair.one.origin.start.row, result, @sheet)
+      and is_shown(pair.other.origin.start.row, result, @sheet)
+  }
+
+  prove every row in @village.top..=@last_row() {
+    if is_in_view(row, @village.top, @sheet.rows, @lag) {
+      is_shown(row, scroll.offset(@village.top, @lag), @sheet)
+    }
+  } by {
+    scroll.rows_in_view_are_shown(row, @village.top, @sheet, @lag)
+  }
+
+  scroll.offset(@village.top, @lag)
+}
 
 // The surveyor's plan of the words to come, down to the bottom of the sheet.
 pub fn Field.plan(self) -> List<Sown> { @ox.plan(@last_row()) }
@@ -211,15 +249,20 @@ fn Field.live_on(edit self) {
   claim identical(@ox, old @ox) and @sheet == old @sheet
   claim @village.top == old @village.top and identical(@village.words, old @village.words)
   claim @village.now == old @village.now + 1 and @village.born_count == old @village.born_count
+  claim is_catching_up(@sheet, @village, @ox.strides, @lag, old @village.now % ticks_a_stride + 1)
 
+  @lag = eased(@lag)
   @village.tick(@kept_row(), @pasture(), place => station(@ox, place))
 }
 
 fn Field.plough_on(edit self) {
   proved require @ox.plough.row < @last_row()
+  proved require is_catching_up(@sheet, @village, @ox.strides, @lag, ticks_a_stride)
+    and @village.now % ticks_a_stride == 0
   proved require are_typed_up(@village, @wanted_top(), @wanted_top() + 1)
 
   claim are_typed_up(@village, old @kept_row(), @kept_row())
+  claim @lag == old @lag
   claim @ox.strides == old @ox.strides + 1 and @ox.plough.row >= old @ox.plough.row
   claim @village.top == old @village.top
     and @village.now == old @village.now
@@ -241,6 +284,7 @@ fn Field.plough_on(edit self) {
 
 fn Field.roll_on(edit self) {
   proved require @village.top < @wanted_top()
+  proved require @lag <= 3 * parts_of_a_row and @village.now % ticks_a_stride == 0
 
   claim @village.top == old @village.top + (if (old @village).is_top_row_empty() { 1 } else { 0 })
   claim @ox.strides == old @ox.strides and have_same_words(@ox, old @ox)
@@ -251,7 +295,9 @@ fn Field.roll_on(edit self) {
     and @village.now == old @village.now
     and @sheet == old @sheet
 
-  if @village.roll() { @ox.forget_stones_above(@village.top - 1) }
+  if not @village.roll() { return }
+  @lag += parts_of_a_row
+  @ox.forget_stones_above(@village.top - 1)
 }
 
 fn station(ox: Ox, place: Int) -> Point {

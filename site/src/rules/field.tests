@@ -241,3 +241,36 @@ test "a neglected plot is given up, so that a third of a crowd still has work" {
   )
   expect busy * 3 > field.village.creatures.size
 }
+
+test "however stones hurry the ox, the picture glides on and keeps each creature's word" (
+  seed: u32,
+) {
+  set_time_limit(120s)
+  var rng = random.new(seed)
+  var field = Field(Sheet { columns: 30, rows: 8 + rng.below(4) }, seed)
+  for _ in 0..6 {
+    stony_ticks = rng.below(500)
+    for tick in 0..700 {
+      if tick < stony_ticks { _ = field.drop_stone(field.ox.plough.cell_ahead(0)) }
+      before = field.scroll()
+      field.tick()
+      expect -0.001 <= field.scroll() - before <= 6.0
+      for creature in field.village.creatures {
+        depth = F64(creature.origin.start.row) * 38.0 - field.scroll()
+        expect 0.0 <= depth <= field.sheet.height() - 38.0
+      }
+    }
+  }
+
+  expect field.village.top > 0
+}
+
+test "the picture is half way to a new top row in a quarter of a second, and then comes to rest" {
+  var field = Field(Sheet { columns: 60, rows: 8 }, 1)
+  while field.village.top == 0 { field.tick() }
+  expect field.scroll() == 0.0
+  for _ in 0..14 { field.tick() }
+  expect 19.0 < field.scroll() < 20.0
+  run(edit field, 25)
+  expect field.scroll() == 38.0
+}

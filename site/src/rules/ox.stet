@@ -23,6 +23,16 @@ pub fn Sown.middle(self) -> Point {
 // The stride at which the ploughshare has cut the last letter.
 pub fn Sown.ripe_at(self) -> Int { @begun_at + share_lag + @word.width }
 
+// Whether all of a word, and the space after it, is on a sheet this wide.
+pub spec fn Sown.is_within(self, columns: Int) -> Bool {
+  0 <= @start.column < columns
+    and if @start.row.floor_mod(2) == 0 {
+      @start.column + @word.width < columns
+    } else {
+      @start.column - @word.width >= 0
+    }
+}
+
 // Whether a word was cut after another, and lies further along the ox's path, with a space between.
 pub spec fn Sown.follows(self, earlier: Sown) -> Bool {
   @serial > earlier.serial
@@ -109,6 +119,8 @@ fn read_entry(take record: Record) -> (List<Word>, Record) {
 pub fn Ox.stride(edit self) -> Sown? {
   claim old @plough.row <= @plough.row <= old @plough.row + 1
   claim if result is some(sown) { sown.start.row == old @plough.row }
+  claim @plough.columns == old @plough.columns
+  claim if result is some(sown) { sown.is_within(@plough.columns) }
 
   // No word is lost, repeated or taken out of turn, even one that a stone leaves no room for.
   claim has_cut(old self, self, if result is some(sown) { [sown.word] } else { [] })

@@ -100,3 +100,17 @@ fn wait_a_tick(edit field: Field, since: Int, due: Int) {
   prove if is_at_bottom { last_beat(field.village.now) < due }
   prove if is_waiting { last_beat(field.village.now) < due + ticks_a_stride }
 }
+
+// Why a word is in view by the time that it's ripe, `ticks` into a stride. The sheet rolls at most
+// once in a stride, so the lag stays within four rows. No word is begun in the last row, so it
+// starts at most three rows out of view, and gains a twentieth of a row in each tick.
+spec fn is_catching_up(sheet: Sheet, village: Village, strides: Int, lag: Int, ticks: Int) -> Bool {
+  0 <= lag <= 4 * parts_of_a_row - ticks * (parts_of_a_row / ticks_a_stride)
+    and every sown in village.words {
+      rows_below = village.top + sheet.rows - 1 - sown.start.row
+      age = (strides - sown.begun_at - 1) * ticks_a_stride + ticks
+      rows_below >= 1
+        and lag - rows_below * parts_of_a_row
+          <= max(3 * parts_of_a_row - age * (parts_of_a_row / 20), 0)
+    }
+}
