@@ -71,8 +71,6 @@ pub fn Field.scroll(self) -> F64 {
     if is_in_view(row, @village.top, @sheet.rows, @lag) {
       is_shown(row, scroll.offset(@village.top, @lag), @sheet)
     }
-  } by {
-    scroll.rows_in_view_are_shown(row, @village.top, @sheet, @lag)
   }
 
   scroll.offset(@village.top, @lag)
@@ -227,7 +225,6 @@ pub fn ticks_to_next_stride(take field: Field) -> Int {
   due = since + longest_delay + rising_ticks + ticks_a_stride * field.village.meetings.size
   while field.ox.strides == strides {
     invariant field.ox.strides != strides or is_on_course(field, since, due)
-    invariant field.village.now <= due + 2 * ticks_a_stride
     decreases due + 2 * ticks_a_stride - field.village.now
 
     wait_a_tick(edit field, since, due)

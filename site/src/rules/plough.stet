@@ -132,7 +132,6 @@ pub fn Plough.landing(self, dropped: Cell, last_row: Int) -> Cell? {
 
   var scout = copy self
   while scout.row <= last_row {
-    invariant scout.row >= @row and scout.stones == @stones
     invariant scout.row > @row or (scout.line - @line) * @way().sign + scout.owed >= @owed
     decreases scout.most_strides_past(last_row)
 

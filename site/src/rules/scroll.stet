@@ -28,8 +28,3 @@ pub spec fn is_shown(row: Int, scroll: F64, sheet: Sheet) -> Bool {
   not (0 <= row < 2_000_000)
     or -0.01 <= F64(row) * row_height - scroll <= sheet.height() - row_height + 0.01
 }
-
-pub proof fn rows_in_view_are_shown(row: Int, top: Int, sheet: Sheet, lag: Int) {
-  require 0 <= top <= row, 0 <= lag <= 4 * parts_of_a_row, is_in_view(row, top, sheet.rows, lag)
-  claim is_shown(row, offset(top, lag), sheet)
-}

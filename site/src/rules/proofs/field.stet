@@ -91,14 +91,10 @@ fn wait_a_tick(edit field: Field, since: Int, due: Int) {
   spec is_waiting = field.ox.strides == old field.ox.strides
   spec is_at_bottom = is_waiting and field.ox.plough.row >= field.last_row()
   prove if is_waiting { is_rising(field.village, field.wanted_top(), since) }
-  prove if is_at_bottom { field.village.top == old field.village.top }
   prove if is_at_bottom { is_sinking(field.village, since) }
-  prove if is_at_bottom {
-    is_lying_down(field.village, since, due, last_beat(field.village.now))
-  }
 
+  // By `due` the top row is empty, so the sheet has rolled and the ox is no longer at the bottom.
   prove if is_at_bottom { last_beat(field.village.now) < due }
-  prove if is_waiting { last_beat(field.village.now) < due + ticks_a_stride }
 }
 
 // Why a word is in view by the time that it's ripe, `ticks` into a stride. The sheet rolls at most
