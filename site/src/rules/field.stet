@@ -271,12 +271,13 @@ fn Field.plough_on(edit self) {
     if (old @village).has(creature) { @village.has(creature) }
   }
 
+  pasture = @pasture()
   if @ox.stride() is some(sown) { @village.sow(sown) }
   prove every sown in @village.words {
     sown.ripe_at() < @ox.strides or sown.start.row >= @kept_row()
   }
 
-  @village.sprout(@ox.strides, @pasture())
+  @village.sprout(@ox.strides, pasture)
 }
 
 fn Field.roll_on(edit self) {
