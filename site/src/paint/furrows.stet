@@ -6,6 +6,7 @@ import ../art/sketch { Sketch }
 import ../art/team
 import ../rules/field { Field }
 import ../rules/ox { Sown, share_lag }
+import ../rules/reading
 import ../rules/sheet { Point, column_width, ground, row_height }
 import ../rules/way { Way }
 import ./pen { Ink, Pen }
@@ -110,3 +111,11 @@ pub fn paint_team(edit pen: Pen, field: Field) {
 
 // Even head on, an ox has some width.
 fn foreshortened(facing: F64) -> F64 { max(facing.abs(), 0.3).copysign(facing) }
+
+test "a word's letters hang inside the row and the columns that are proved to be in view" {
+  (row, x) = each((4, 70.0), (5, 80.0))
+  word = reading.read_sentence("crows")[0]
+  corner = word_corner(Sown { serial: 1, word, start: sheet.Cell { row, column: 7 }, begun_at: 0 })
+  expect corner.x == x
+  expect F64(row) * row_height <= corner.y <= F64(row + 1) * row_height - letter_height
+}

@@ -1,7 +1,7 @@
 // The whole field: the ox, the village, and the sheet that rolls up as the furrows go down it.
 import ./commons { Pasture }
 import ./creature { Creature, rising_ticks }
-import ./meeting { lying_ticks, regarding_ticks }
+import ./meeting { lying_ticks, nobody_meets, regarding_ticks }
 import ./ox { Ox, Sown, has_cut, has_landed, have_same_record, have_same_words, share_lag }
 import ./reading { read_sentence }
 import ./scroll { eased, is_in_view, is_shown, parts_of_a_row }
@@ -28,6 +28,8 @@ pub type Field {
   pub readonly village: Village,
   // How far the picture is behind the sheet's rolling, in parts of a row.
   lag: Int = 0,
+  // The tick of the ox's latest stride.
+  strode_at: Int = 0,
 }
   // Every creature's word is in view, however fast the sheet has rolled.
   claim every creature in @village.creatures {
@@ -37,6 +39,7 @@ pub type Field {
     is_in_view(pair.one.origin.start.row, @village.top, @sheet.rows, @lag)
       and is_in_view(pair.other.origin.start.row, @village.top, @sheet.rows, @lag)
   }
+  // The picture will have reached each unripe word by the time that it sprouts.
   claim is_catching_up(@sheet, @village, @ox.strides, @lag, @village.now % ticks_a_stride)
   // No word runs off either side.
   claim @ox.plough.columns == @sheet.columns
@@ -138,12 +141,14 @@ fn Field.is_ox_waiting(self) -> Bool {
   })
 }
 
-// Whether the only word to have left the ox's list, if any, is now in the ground.
-spec fn has_sown_next(before: Ox, after: Ox, words: [Sown]) -> Bool {
+// Whether the only word to have left the ox's list, if any, is now in the ground, and yet to ripen.
+spec fn has_sown_next(before: Ox, after: Ox, village: Village) -> Bool {
   if after.strides == before.strides { return have_same_words(after, before) }
   if after.sown_count == before.sown_count { return has_cut(before, after, []) }
-  any sown in words {
-    sown.serial == after.sown_count and has_cut(before, after, [sown.word])
+  any sown in village.words {
+    sown.serial == after.sown_count
+      and sown.ripe_at() > after.strides
+      and has_cut(before, after, [sown.word])
   }
 }
 
@@ -173,7 +178,8 @@ spec fn are_typed_up(village: Village, from_row: Int, to_row: Int) -> Bool {
 }
 
 pub fn Field.tick(edit self) {
-  claim has_sown_next(old @ox, @ox, @village.words)
+  // Each word goes from the ox's list into the ground, and raises its brood once it's ripe.
+  claim has_sown_next(old @ox, @ox, @village)
   claim has_sprouted(old self, self)
 
   // Everyone has one turn, and is still there after it, unless they've sunk away.
@@ -190,6 +196,9 @@ pub fn Field.tick(edit self) {
     @village.words.has(sown)
       or (sown.start.row < @village.top and sown.ripe_at() <= old @ox.strides)
   }
+
+  // Whenever a stride is due, all the twins who have met are stopped.
+  claim if @village.now % ticks_a_stride == 0 { nobody_meets(@village.creatures) }
 
   // Nobody from a typed word starts to sink before getting all the way up.
   claim are_typed_up(@village, old @kept_row(), @kept_row())
@@ -209,7 +218,12 @@ pub fn Field.tick(edit self) {
   @live_on()
   if @village.now % ticks_a_stride != 0 { return }
 
-  @village.hold_meetings()
+  // The picture has had a whole stride to glide, so there's room for another roll.
+  prove @lag <= 3 * parts_of_a_row
+  @hold_meetings()
+
+  // Those who are sinking have just stopped being up, so none of them has met a twin.
+  prove have_twins_moved_up(old @village, @village, kept_row)
   if not @is_ox_waiting() { @plough_on() }
   if @village.top < kept_row { @roll_on() }
 }
@@ -233,6 +247,7 @@ pub fn ticks_to_next_stride(take field: Field) -> Int {
   field.village.now - since
 }
 
+// A tick has these four steps. Their claims are what `tick` needs to know of each.
 fn Field.live_on(edit self) {
   claim have_followed(
     old @village.creatures,
@@ -252,6 +267,13 @@ fn Field.live_on(edit self) {
   @village.tick(@kept_row(), @pasture(), place => station(@ox, place))
 }
 
+fn Field.hold_meetings(edit self) {
+  claim identical(@ox, old @ox) and @sheet == old @sheet and @lag == old @lag
+  claim every creature in old @village.creatures { @village.has(creature) }
+
+  @village.hold_meetings()
+}
+
 fn Field.plough_on(edit self) {
   proved require @ox.plough.row < @last_row()
   proved require is_catching_up(@sheet, @village, @ox.strides, @lag, ticks_a_stride)
@@ -259,12 +281,13 @@ fn Field.plough_on(edit self) {
   proved require are_typed_up(@village, @wanted_top(), @wanted_top() + 1)
 
   claim are_typed_up(@village, old @kept_row(), @kept_row())
+  claim if nobody_meets(old @village.creatures) { nobody_meets(@village.creatures) }
   claim @lag == old @lag
   claim @ox.strides == old @ox.strides + 1 and @ox.plough.row >= old @ox.plough.row
   claim @village.top == old @village.top
     and @village.now == old @village.now
     and @sheet == old @sheet
-  claim has_sown_next(old @ox, @ox, @village.words)
+  claim has_sown_next(old @ox, @ox, @village)
   claim has_sprouted(old self, self)
   claim every sown in old @village.words { @village.words.has(sown) }
   claim every creature: Creature {
@@ -272,6 +295,7 @@ fn Field.plough_on(edit self) {
   }
 
   pasture = @pasture()
+  @strode_at = @village.now
   if @ox.stride() is some(sown) { @village.sow(sown) }
   prove every sown in @village.words {
     sown.ripe_at() < @ox.strides or sown.start.row >= @kept_row()
@@ -281,11 +305,15 @@ fn Field.plough_on(edit self) {
 }
 
 fn Field.roll_on(edit self) {
-  proved require @village.top < @wanted_top()
+  proved require @village.top + @sheet.rows <= @ox.plough.row + fallow_rows
   proved require @lag <= 3 * parts_of_a_row and @village.now % ticks_a_stride == 0
 
   claim @village.top == old @village.top + (if (old @village).is_top_row_empty() { 1 } else { 0 })
   claim @ox.strides == old @ox.strides and have_same_words(@ox, old @ox)
+  claim every sown in old @village.words {
+    sown.ripe_at() <= @ox.strides or @village.words.has(sown)
+  }
+
   claim keeps_words(old @village, @village) and @village.born_count == old @village.born_count
   claim identical(@village.creatures, old @village.creatures)
   claim identical(@village.meetings, old @village.meetings)
@@ -305,5 +333,5 @@ fn station(ox: Ox, place: Int) -> Point {
 
 // How far the ox is through its latest stride, from 0 to 1.
 pub fn Field.stride_share(self) -> F64 {
-  if @is_ox_waiting() { 1.0 } else { F64(@village.now % ticks_a_stride) / F64(ticks_a_stride) }
+  F64(min(@village.now - @strode_at, ticks_a_stride)) / F64(ticks_a_stride)
 }

@@ -136,6 +136,18 @@ test "the ox waits for each of its two reasons, and then goes on" {
   expect ticks_to_next_stride(field) == needed.round_up(ticks_a_stride)
 }
 
+test "the ox is drawn without a jump, even as a wait begins or ends" {
+  var field = small_field(), shown = 0.0
+  field.dictate(each("12 hens", "a hen"))
+  for _ in 0..150 * ticks_a_stride {
+    if field.ox.strides >= 8 { _ = field.drop_stone(field.ox.plough.cell_ahead(0)) }
+    field.tick()
+    next = F64(field.ox.strides) + field.stride_share()
+    expect 0.0 <= next - shown <= 1.0 / F64(ticks_a_stride)
+    shown = next
+  }
+}
+
 test "what the page says will come up is what comes up" (seed: u32) {
   set_time_limit(120s)
   var rng = random.new(seed)

@@ -177,6 +177,16 @@ test "each word of a drawn sentence raises what the model says" (seed: u32) {
   }
 }
 
+test "reading a drawn sentence keeps all its words, in order, and marks them as typed" (seed: u32) {
+  var rng = random.new(seed)
+  for _ in 0..20 {
+    sentence = written(draw_sentence(edit rng))
+    words = read_sentence(sentence, is_typed: true)
+    expect words.map(word => word.text).join(" ") == sentence.upper_ascii()
+    expect words.all(word => word.is_typed and word.width == word.text.char_count())
+  }
+}
+
 test "an unknown word, put anywhere, adds its shroud and changes nothing else" (seed: u32) {
   var rng = random.new(seed)
   for _ in 0..20 {
