@@ -83,11 +83,9 @@ pub fn Field.scroll(self) -> F64 {
 pub fn Field.plan(self) -> List<Sown> { @ox.plan(@last_row()) }
 
 pub fn Field.dictate(edit self, sentence: Str) {
-  claim if succeeds {
-    identical(@ox.typed, old @ox.typed + read_sentence(sentence, is_typed: true))
-  }
-
-  claim if fails { identical(self, old self) }
+  spec said = read_sentence(sentence, is_typed: true)
+  claim succeeds == (old @ox).has_room_for(said)
+  claim if fails { identical(self, old self) } else { identical(@ox.typed, old @ox.typed + said) }
   claim have_same_record(@ox, old @ox) and identical(@village, old @village)
 
   @ox.dictate(sentence)

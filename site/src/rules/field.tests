@@ -146,6 +146,9 @@ test "the ox is drawn without a jump, even as a wait begins or ends" {
     expect 0.0 <= next - shown <= 1.0 / F64(ticks_a_stride)
     shown = next
   }
+
+  // It has gone on past the first sheet's bottom row, though the stones never stopped.
+  expect field.ox.plough.row >= field.sheet.rows
 }
 
 test "what the page says will come up is what comes up" (seed: u32) {

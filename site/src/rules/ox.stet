@@ -161,11 +161,15 @@ pub fn Ox.plan(self, last_row: Int) -> List<Sown> {
   planned
 }
 
+// These are README.md's limits, written out so that a slip in the code's can't change them.
+pub spec fn Ox.has_room_for(self, words: [Word]) -> Bool {
+  0 < words.size <= 100 - @typed.size and every word in words { word.width <= 28 }
+}
+
 // A visitor's sentence goes ahead of the record, and behind any that were typed before it.
 pub fn Ox.dictate(edit self, sentence: Str) {
   spec said = read_sentence(sentence, is_typed: true)
-  claim succeeds
-    == (0 < said.size <= 100 - old @typed.size and every word in said { word.width <= 28 })
+  claim succeeds == (old self).has_room_for(said)
   claim if fails { identical(self, old self) } else { identical(@typed, old @typed + said) }
   claim identical(@plough, old @plough) and have_same_record(self, old self)
 
