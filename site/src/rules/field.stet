@@ -227,11 +227,13 @@ pub fn Field.tick(edit self) {
 }
 
 // Every wait ends. The page never calls this, which is here for its claims.
-pub fn ticks_to_next_stride(take field: Field) -> Int {
+pub fn run_to_next_stride(edit field: Field) {
   claim terminates
+  claim field.ox.strides != old field.ox.strides
 
   // It takes under seven seconds, and a stride's time for each pair of twins who are standing.
-  claim result < 7 * ticks_a_second + ticks_a_stride * (old field).village.meetings.size
+  claim field.village.now - old field.village.now
+    < 7 * ticks_a_second + ticks_a_stride * (old field).village.meetings.size
 
   (since, strides) = (field.village.now, field.ox.strides)
   due = since + longest_delay + rising_ticks + ticks_a_stride * field.village.meetings.size
@@ -241,8 +243,6 @@ pub fn ticks_to_next_stride(take field: Field) -> Int {
 
     wait_a_tick(edit field, since, due)
   }
-
-  field.village.now - since
 }
 
 // A tick has these four steps. Their claims are what `tick` needs to know of each.

@@ -114,6 +114,12 @@ test "a typed brood all comes up, though stones hurry the ox down a short sheet"
   expect field.village.top > 0
 }
 
+fn ticks_to_next_stride(take field: Field) -> Int {
+  since = field.village.now
+  run_to_next_stride(edit field)
+  field.village.now - since
+}
+
 test "the ox waits for each of its two reasons, and then goes on" {
   (sentence, is_at_bottom) = each(("12 hens", false), ("a hen", true))
   var field = small_field()
