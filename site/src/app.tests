@@ -253,6 +253,17 @@ test "a small resize keeps the sheet, and a phone's gets a new one with the type
   expect census(tab)[2] + census(tab)[3] >= 20
 }
 
+test "a typed word that's ploughed, but not yet up, still comes up after a big resize" {
+  tab = open_field()
+  tab.type(sentence, "Z".repeat(20))
+  tab.click("Plough it")
+  wait(2s)
+  tab.resize(360, 740)
+  wait(1s)
+  expect news(tab).ends_with("has laid a new sheet.")
+  expect becomes_true(12s, () => tab.has_text(css(".caption"), "z".repeat(20)))
+}
+
 test "the page survives whatever is done to it" {
   tab = open_blank_tab()
   tab.resize(390, 800)
