@@ -94,6 +94,11 @@ pub fn Field.dictate(edit self, sentence: Str) {
 pub fn Field.take_over_dictation(edit self, other: Field) {
   claim identical(@ox.typed, old @ox.typed + other.ox.typed)
 
+  // No typed word is lost that could still be read on the other sheet.
+  claim every sown in other.village.words {
+    if sown.word.is_typed and sown.start.row >= other.village.top { @ox.typed.has(sown.word) }
+  }
+
   @ox.take_over_dictation(other.ox)
 }
 

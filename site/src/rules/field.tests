@@ -174,6 +174,26 @@ test "what the page says will come up is what comes up" (seed: u32) {
   expect forecast(read_sentence(roll_call)) == forecast(read_sentence(sentence))
 }
 
+test "whenever new sheets are laid, the last has the whole sentence, once" (waits: (u8, u8)) {
+  set_time_limit(120s)
+  var field = Field(Sheet { columns: 40, rows: 12 }, 1)
+  field.dictate("nine hens met Xu")
+  for strides in [waits.0 % 40, waits.1 % 40] {
+    run(edit field, strides)
+    var fresh = small_field()
+    fresh.take_over_dictation(field)
+    field = fresh
+  }
+
+  expect field.ox.typed == read_sentence("nine hens met Xu", is_typed: true)
+  expect risen_among_stones(edit field, 0, 0).size == 10
+
+  // By now its row has rolled off, so it isn't ploughed again.
+  var later = small_field()
+  later.take_over_dictation(field)
+  expect field.village.top == 1 and later.ox.typed.is_empty()
+}
+
 test "those who live backward undo the very plots that the others have done" {
   var field = Field(Sheet { columns: 60, rows: 14 }, 1)
   var done = List<Point>(), undone = List<Point>()
