@@ -3,7 +3,7 @@ import ./commons { Pasture }
 import ./creature { Creature, rising_ticks }
 import ./meeting { lying_ticks, nobody_meets, regarding_ticks }
 import ./ox { Ox, Sown, has_cut, has_landed, have_same_record, have_same_words, share_lag }
-import ./reading { read_sentence }
+import ./reading { Word, read_sentence }
 import ./scroll { eased, is_in_view, is_shown, parts_of_a_row }
 import ./sheet { Cell, Point, Sheet }
 import ./village {
@@ -91,15 +91,21 @@ pub fn Field.dictate(edit self, sentence: Str) {
   @ox.dictate(sentence)
 }
 
+// Has the ox plough the words that were typed on another field, starting with those on its sheet.
 pub fn Field.take_over_dictation(edit self, other: Field) {
-  claim identical(@ox.typed, old @ox.typed + other.ox.typed)
+  claim identical(@ox.typed, old @ox.typed + other.typed_on_sheet() + other.ox.typed)
 
   // No typed word is lost that could still be read on the other sheet.
   claim every sown in other.village.words {
     if sown.word.is_typed and sown.start.row >= other.village.top { @ox.typed.has(sown.word) }
   }
 
-  @ox.take_over_dictation(other.ox)
+  @ox.take_over_dictation(other.typed_on_sheet() + other.ox.typed)
+}
+
+fn Field.typed_on_sheet(self) -> List<Word> {
+  typed = @village.words.filter(sown => sown.word.is_typed and sown.start.row >= @village.top)
+  typed.map(sown => sown.word)
 }
 
 pub fn Field.drop_stone(edit self, dropped: Cell) -> Cell? {

@@ -180,11 +180,11 @@ pub fn Ox.dictate(edit self, sentence: Str) {
   @typed.append(words)
 }
 
-// Takes on the typed words that another ox hasn't ploughed yet.
-pub fn Ox.take_over_dictation(edit self, other: Ox) {
-  claim identical(@typed, old @typed + other.typed) and have_same_record(self, old self)
+// Takes on typed words that another ox had accepted, however many there are.
+pub fn Ox.take_over_dictation(edit self, words: [Word]) {
+  claim identical(@typed, old @typed + words) and have_same_record(self, old self)
 
-  @typed.extend(other.typed)
+  @typed.extend(words)
 }
 
 // Whether the only change is one more stone, if any, which is where it's said to be.

@@ -66,6 +66,6 @@ test "an ox that takes over another's typed words keeps its own too" {
   ox.dictate("a cat")
   other.dictate("two grey owls")
   _ = other.stride()
-  ox.take_over_dictation(other)
+  ox.take_over_dictation(other.typed)
   expect furrow(ox.plan(0), 0) == "A CAT GREY OWLS HERE ARE COUNTED SEVEN"
 }
