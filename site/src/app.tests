@@ -161,6 +161,13 @@ test "a sentence that's refused is explained, and left to be mended" {
   expect tab.value(sentence) == "a".repeat(29)
 }
 
+test "a long sentence that's pasted in is taken whole" {
+  tab = open_field()
+  tab.paste(sentence, "{"and so on ".repeat(13)}to nine crows")
+  tab.click("Plough it")
+  expect news(tab) == "The ox has your sentence. Up will come 9 crows."
+}
+
 fn caption(tab: BrowserTab) -> List<Text> { tab.texts(css(".caption h2, .caption .origin")) }
 
 // The detail turns to a typed word's creature by itself, so this gives pointing something to do.
