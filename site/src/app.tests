@@ -168,6 +168,20 @@ test "a long sentence that's pasted in is taken whole" {
   expect news(tab) == "The ox has your sentence. Up will come 9 crows."
 }
 
+test "the box takes the longest sentence that the ox will, and keeps one that's a word longer" {
+  tab = open_field()
+  longest = "{"Z".repeat(28)} ".repeat(100)
+  tab.paste(sentence, "{longest}Z")
+  tab.click("Plough it")
+  expect news(tab).starts_with("The ox can only remember 100 words.")
+  expect tab.value(sentence) == "{longest}Z"
+
+  tab.type(sentence, "")
+  tab.paste(sentence, longest)
+  tab.click("Plough it")
+  expect news(tab) == "The ox has your sentence. Up will come 100 shrouds."
+}
+
 fn caption(tab: BrowserTab) -> List<Text> { tab.texts(css(".caption h2, .caption .origin")) }
 
 // The detail turns to a typed word's creature by itself, so this gives pointing something to do.
