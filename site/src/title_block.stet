@@ -35,7 +35,6 @@ view Controls() {
       <input
         aria-label="A sentence for the ox"
         placeholder="Nine geese chase the parson…"
-        maxlength="140"
         autocomplete="off"
         value={edit @sentence}
       />
