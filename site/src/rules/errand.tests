@@ -39,3 +39,9 @@ test "a backward reaper comes with a sheaf, and leaves the wheat standing" {
   expect first.0.place == west and first.0.act == :carrying and first.1 == full_progress
   expect last.0.act == :walking and last.1 == 0
 }
+
+test "wheat that a backward reaper has stood up stays up, if the reaper is called away" {
+  var errand = reaping(:backward, west, east, west)
+  while errand.progress() > 150 { errand = errand.played(:backward) }
+  expect errand.plot_left()?.progress() == 150
+}
