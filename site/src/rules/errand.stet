@@ -149,6 +149,9 @@ pub fn Errand.played(self, way: Way) -> Errand {
 
 // The plot as its worker leaves it. Work that's cut short goes to whichever end is nearer.
 pub fn Errand.plot_left(self) -> Plot? {
+  // Leaving a plot doesn't change it.
+  claim result?.progress() == if @film.plot is none { none } else { some(@progress()) }
+
   Plot { ..try @film.plot, is_done: @progress() * 2 >= full_progress }
 }
 

@@ -215,6 +215,38 @@ test "those who live backward undo the very plots that the others have done" {
   expect undone.size >= 5
 }
 
+// Each plot's progress, and the step that its worker can make, by where and when it was staked.
+fn plots_of(village: Village) -> Map<(Cell, Int), (Int, Int)> {
+  var plots = Map<(Cell, Int), (Int, Int)>()
+  for plot in village.commons.idle {
+    plots[(Cell.at(plot.place), plot.staked_at)] = (plot.progress(), 0)
+  }
+
+  for creature in village.creatures {
+    if creature.course is :errand(errand) and errand.film.plot is some(plot) {
+      plots[(Cell.at(plot.place), plot.staked_at)] = (errand.progress(), creature.way().sign)
+    }
+  }
+
+  plots
+}
+
+test "a plot only ever changes by one step, in the direction that its worker lives" (seed: u32) {
+  set_time_limit(120s)
+  var field = Field(Sheet { columns: 40, rows: 8 }, seed)
+  run(edit field, 220)
+  for _ in 0..500 {
+    before = plots_of(field.village)
+    field.tick()
+    for stake, (progress, _) in plots_of(field.village) {
+      (former, step) = before.get(stake) else continue
+      expect progress == former or progress == former + step
+    }
+  }
+
+  expect field.village.top > 0
+}
+
 test "hundreds crowd a full sheet, and nothing piles up as it rolls on" {
   set_time_limit(120s)
   var field = Field(Sheet { columns: 118, rows: 16 }, 1)
