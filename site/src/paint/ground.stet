@@ -1,7 +1,7 @@
 // Paints the plots, both those that lie idle and those that are being worked.
 import ../art/plots { lamplight, lantern_at, plot_sketch, share_done }
 import ../art/sketch { mix, ramp }
-import ../rules/commons { neglect_ticks }
+import ../rules/commons { fading_ticks, wasted_at }
 import ../rules/creature { Creature }
 import ../rules/errand { Plot, full_progress }
 import ../rules/village { Village }
@@ -9,8 +9,8 @@ import ./pen { Pen }
 
 pub fn paint_plots(edit pen: Pen, village: Village) {
   for plot in village.commons.idle {
-    fading = ramp(F64(plot.left_at + neglect_ticks - village.now), 0.0, 90.0)
-    paint_plot(edit pen, plot, plot.progress(), fading * appearing(plot, village.now))
+    fading = ramp(F64(wasted_at(plot) - village.now), 0.0, F64(fading_ticks))
+    paint_plot(edit pen, plot, plot.progress, fading * appearing(plot, village.now))
   }
 
   for creature in village.creatures { paint_plot_of(edit pen, creature, village.now) }
@@ -22,7 +22,9 @@ pub fn paint_plot_of(edit pen: Pen, creature: Creature, now: Int) {
   }
 }
 
-fn appearing(plot: Plot, now: Int) -> F64 { ramp(F64(now - plot.staked_at), 0.0, 90.0) }
+fn appearing(plot: Plot, now: Int) -> F64 {
+  ramp(F64(now - plot.staked_at), 0.0, F64(fading_ticks))
+}
 
 // A plot brightens while it's changing.
 fn paint_plot(edit pen: Pen, plot: Plot, progress: Int, presence: F64) {

@@ -32,7 +32,8 @@ pub fn refused(refusal: Refusal) -> Text {
   match refusal {
     :blank => "Type a few words first, such as “nine geese chase the parson”."
     :long_word => "The ox can't plough a word of more than {longest_word} letters."
-    :too_many_waiting => "The ox can only remember {most_words_waiting} words. Give it fewer, or let it catch up."
+    :too_many_waiting =>
+      "The ox can only remember {most_words_waiting} words. Give it fewer, or let it catch up."
   }
 }
 

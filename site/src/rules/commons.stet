@@ -1,6 +1,6 @@
 // The plots that everyone shares, and the errands that take creatures to them.
 import random { Rng }
-import ./errand { Errand, Plot, Route, is_wound_for }
+import ./errand { Errand, Plot, Route, full_progress, is_wound_for, starting_progress }
 import ./habits { Chore }
 import ./sheet { Cell, Point, column_width }
 import ./vocabulary { Kind }
@@ -14,7 +14,15 @@ const plot_spacing = 5
 const staking_tries = 3
 
 // A plot that nobody has come back to for this many ticks returns to waste, and makes room.
-pub const neglect_ticks = 1200
+const neglect_ticks = 1200
+
+// A plot takes this many ticks to appear, or to fade away.
+pub const fading_ticks = 90
+
+// When an idle plot will be gone. Nobody can take up one that's half done, so that fades at once.
+pub fn wasted_at(plot: Plot) -> Int {
+  plot.left_at + (if 0 < plot.progress < full_progress { fading_ticks } else { neglect_ticks })
+}
 
 // The part of the field that a creature may go to. Both ends are included.
 pub data Pasture { first_row: Int, last_row: Int, first_column: Int, last_column: Int }
@@ -90,7 +98,7 @@ fn Commons.stake(edit self, chore: Chore, way: Way, pasture: Pasture, now: Int) 
   @staked.push(cell)
   side: errand.Side = if @rng.chance(0.5) { :left } else { :right }
   place = cell.middle().moved(-side.sign * column_width, 0.0)
-  Plot { chore, place, side, is_done: way == :backward, staked_at: now }
+  Plot { chore, place, side, progress: starting_progress(way), staked_at: now }
 }
 
 pub fn Commons.take_back(edit self, finished: Errand, now: Int) {
@@ -98,8 +106,8 @@ pub fn Commons.take_back(edit self, finished: Errand, now: Int) {
 }
 
 pub fn Commons.forget_neglected(edit self, now: Int) {
-  while @idle.first() is some(oldest) and now - oldest.left_at >= neglect_ticks {
-    plot = @idle.remove(0)
+  while @idle.find_where(idle => wasted_at(idle) <= now) is some(index) {
+    plot = @idle.remove(index)
     stake = Cell.at(plot.place.moved(plot.side.sign * column_width, 0.0))
     @staked.retain(cell => cell != stake)
   }

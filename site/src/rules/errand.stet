@@ -29,17 +29,17 @@ pub data Plot {
   chore: Chore,
   place: Point,
   side: Side,
-  is_done: Bool,
+  progress: Int,
   staked_at: Int = 0,
   left_at: Int = 0,
 }
 
-pub fn Plot.progress(self) -> Int {
-  if @is_done { full_progress } else { 0 }
+// Only what's done can be undone, and the other way about.
+pub fn starting_progress(way: Way) -> Int {
+  if way == :forward { 0 } else { full_progress }
 }
 
-// Only what's done can be undone, and the other way about.
-pub fn Plot.is_ready_for(self, way: Way) -> Bool { @is_done == (way == :backward) }
+pub fn Plot.is_ready_for(self, way: Way) -> Bool { @progress == starting_progress(way) }
 
 pub type Act = walking | working | carrying | standing
 
@@ -109,14 +109,18 @@ pub data Route { here: Point, site: Point, onward: Point }
 // be done if that's forward, or to be undone if it's backward.
 pub spec fn is_wound_for(errand: Errand, way: Way) -> Bool {
   errand.frame == (if way == :forward { 0 } else { errand.film.length() })
-    and if errand.film.plot is some(plot) { plot.is_done == (way == :backward) } else { true }
+    and if errand.film.plot is some(plot) {
+      plot.progress == if way == :forward { 0 } else { full_progress }
+    } else {
+      true
+    }
 }
 
 pub fn Errand.new(way: Way, route: Route, plot: Plot?, speed: F64) -> Errand {
   proved require if plot is some(taken) { taken.is_ready_for(way) }
 
   // Taking up a plot doesn't change it.
-  claim if plot is some(taken) { result.progress() == taken.progress() }
+  claim if plot is some(taken) { result.progress() == taken.progress }
 
   (start, end) = if way == :forward {
     (route.here, route.onward)
@@ -147,12 +151,12 @@ pub fn Errand.played(self, way: Way) -> Errand {
   if @is_over(way) { self } else { Errand { film: @film, frame: @frame + way.sign } }
 }
 
-// The plot as its worker leaves it. Work that's cut short goes to whichever end is nearer.
+// The plot as its worker leaves it, which may be half done.
 pub fn Errand.plot_left(self) -> Plot? {
   // Leaving a plot doesn't change it.
-  claim result?.progress() == if @film.plot is none { none } else { some(@progress()) }
+  claim result?.progress == if @film.plot is none { none } else { some(@progress()) }
 
-  Plot { ..try @film.plot, is_done: @progress() * 2 >= full_progress }
+  Plot { ..try @film.plot, progress: @progress() }
 }
 
 // A frame lived one way and then a frame lived the other leave the worker and its plot as they
@@ -173,6 +177,6 @@ pub proof fn work_only_goes_one_way(errand: Errand) {
 pub proof fn plots_pass_between_the_ways(errand: Errand, way: Way) {
   require errand.is_over(way)
   claim if errand.plot_left() is some(plot) {
-    plot.is_ready_for(way.opposite()) and plot.progress() == errand.progress()
+    plot.is_ready_for(way.opposite()) and plot.progress == errand.progress()
   }
 }

@@ -2,7 +2,7 @@ const west = Point(0.0, 24.0)
 const east = Point(300.0, 62.0)
 
 fn reaping(way: Way, here: Point, site: Point, onward: Point) -> Errand {
-  plot = Plot { chore: :reap, place: site, side: :right, is_done: way == :backward }
+  plot = Plot { chore: :reap, place: site, side: :right, progress: starting_progress(way) }
   Errand(way, Route { here, site, onward }, plot, 0.5)
 }
 
@@ -43,5 +43,5 @@ test "a backward reaper comes with a sheaf, and leaves the wheat standing" {
 test "wheat that a backward reaper has stood up stays up, if the reaper is called away" {
   var errand = reaping(:backward, west, east, west)
   while errand.progress() > 150 { errand = errand.played(:backward) }
-  expect errand.plot_left()?.progress() == 150
+  expect errand.plot_left()?.progress == 150
 }

@@ -1,7 +1,7 @@
 import random
 import ./captions { forecast }
 import ./creature { Creature }
-import ./errand { Side }
+import ./errand { Side, full_progress }
 import ./reading { read_sentence }
 import ./way { Way }
 
@@ -203,8 +203,8 @@ test "those who live backward undo the very plots that the others have done" {
       :errand(errand) = creature.course else continue
       if not errand.is_over(creature.way()) { continue }
       plot = errand.plot_left() else continue
-      expect plot.is_done == (creature.way() == :forward)
-      if plot.is_done {
+      expect plot.progress == if creature.way() == :forward { full_progress } else { 0 }
+      if plot.progress == full_progress {
         done.push(plot.place)
       } else if done.has(plot.place) {
         undone.push(plot.place)
@@ -219,7 +219,7 @@ test "those who live backward undo the very plots that the others have done" {
 fn plots_of(village: Village) -> Map<(Cell, Int), (Int, Int)> {
   var plots = Map<(Cell, Int), (Int, Int)>()
   for plot in village.commons.idle {
-    plots[(Cell.at(plot.place), plot.staked_at)] = (plot.progress(), 0)
+    plots[(Cell.at(plot.place), plot.staked_at)] = (plot.progress, 0)
   }
 
   for creature in village.creatures {
@@ -238,9 +238,10 @@ test "a plot only ever changes by one step, in the direction that its worker liv
   for _ in 0..500 {
     before = plots_of(field.village)
     field.tick()
-    for stake, (progress, _) in plots_of(field.village) {
-      (former, step) = before.get(stake) else continue
-      expect progress == former or progress == former + step
+    for stake, (progress, step) in plots_of(field.village) {
+      // A worker may have taken the plot up in this very tick, or left it.
+      (former, former_step) = before.get(stake) else continue
+      expect [0, if step != 0 { step } else { former_step }].has(progress - former)
     }
   }
 

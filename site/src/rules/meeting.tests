@@ -47,7 +47,7 @@ test "shrouds are twins if they're spelled alike" {
 
 test "a reaper doesn't look up from half-cut wheat" {
   here = Point(0.0, ground(0))
-  plot = Plot { chore: :reap, place: here, side: :right, is_done: false }
+  plot = Plot { chore: :reap, place: here, side: :right, progress: 0 }
   var reaper = risen("reaper", 0, 0.0)
   reaper.begin(Errand(:forward, Route { here, site: here, onward: here }, plot, 1.0))
   twin = risen("reaper", 1, 9.0)

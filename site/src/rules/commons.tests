@@ -1,0 +1,16 @@
+const pasture = Pasture { first_row: 1, last_row: 5, first_column: 2, last_column: 27 }
+const here = Point(100.0, 100.0)
+
+test "a plot that's left half done is nobody's work, and soon makes room" {
+  var commons = Commons(1)
+  var reaping = commons.errand_for(:reaper, :forward, here, pasture, 0)
+  while reaping.progress() < 150 { reaping = reaping.played(:forward) }
+  commons.take_back(reaping, 500)
+  stake = commons.staked[0]
+
+  for way in Way.all { _ = commons.errand_for(:reaper, way, here, pasture, 500) }
+  commons.forget_neglected(589)
+  expect commons.idle.map(plot => plot.progress) == [150]
+  commons.forget_neglected(590)
+  expect commons.idle.is_empty() and not commons.staked.has(stake)
+}
