@@ -58,6 +58,17 @@ test "a reaper doesn't look up from half-cut wheat" {
   expect do_meet(reaper, twin)
 }
 
+test "a reaper who's still walking up to the wheat stops for its twin" {
+  (here, site) = (Point(0.0, ground(0)), Point(40.0, ground(0)))
+  plot = Plot { chore: :reap, place: site, side: :right, progress: 0 }
+  var reaper = risen("reaper", 0, 0.0)
+  reaper.begin(Errand(:forward, Route { here, site, onward: site }, plot, 1.0))
+  for _ in 0..48 { reaper.live(here) }
+
+  expect reaper.pose().act == :walking
+  expect do_meet(reaper, risen("reaper", 1, reaper.pose().place.x))
+}
+
 test "twins lie down as the word for one of them" {
   expect Meeting { one: risen("geese,", 0, 0.0), other: risen("swan", 1, 0.0), met_at: 0 }.word()
     == "goose"
