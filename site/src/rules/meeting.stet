@@ -33,16 +33,6 @@ pub spec fn are_mirror_words(one: Sown, other: Sown) -> Bool {
   }
 }
 
-// Nobody looks up while half risen, or with a piece of work half done.
-pub spec fn can_look_up(creature: Creature) -> Bool {
-  creature.risen >= rising_ticks
-    and if creature.course is :errand(errand) and errand.film.plot is not none {
-      errand.progress() == 0 or errand.progress() == full_progress
-    } else {
-      true
-    }
-}
-
 fn is_at_leisure(creature: Creature) -> Bool {
   :errand(errand) = creature.course else return creature.is_up()
   creature.is_up() and (errand.film.plot is none or not (0 < errand.progress() < full_progress))
@@ -53,8 +43,9 @@ fn are_close(one: Point, other: Point) -> Bool {
 }
 
 pub fn do_meet(one: Creature, other: Creature) -> Bool {
+  // Twins only have to be up, whatever they're doing.
   spec are_ready =
-    are_mirror_words(one.origin, other.origin) and can_look_up(one) and can_look_up(other)
+    are_mirror_words(one.origin, other.origin) and min(one.risen, other.risen) >= rising_ticks
   spec across = (one.pose().place.x - other.pose().place.x).abs()
   spec down = (one.pose().place.y - other.pose().place.y).abs()
 
