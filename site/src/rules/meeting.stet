@@ -1,6 +1,5 @@
 // When a creature meets its backward twin, both stop, regard each other, and lie down as a word.
 import ./creature { Creature, rising_ticks }
-import ./errand { full_progress }
 import ./ox { Sown }
 import ./reading { bare }
 import ./sheet { Cell, Point, column_width, row_height }
@@ -33,11 +32,6 @@ pub spec fn are_mirror_words(one: Sown, other: Sown) -> Bool {
   }
 }
 
-fn is_at_leisure(creature: Creature) -> Bool {
-  :errand(errand) = creature.course else return creature.is_up()
-  creature.is_up() and (errand.film.plot is none or not (0 < errand.progress() < full_progress))
-}
-
 fn are_close(one: Point, other: Point) -> Bool {
   (one.y - other.y).abs() <= reach_down and (one.x - other.x).abs() <= reach_across
 }
@@ -58,8 +52,8 @@ pub fn do_meet(one: Creature, other: Creature) -> Bool {
   }
 
   are_twins(one, other)
-    and is_at_leisure(one)
-    and is_at_leisure(other)
+    and one.is_up()
+    and other.is_up()
     and are_close(one.pose().place, other.pose().place)
 }
 

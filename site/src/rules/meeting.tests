@@ -45,7 +45,7 @@ test "shrouds are twins if they're spelled alike" {
   expect not do_meet(risen("Agnes", 0, 0.0), risen("Abel", 1, 9.0))
 }
 
-test "a reaper doesn't look up from half-cut wheat" {
+test "a reaper looks up from half-cut wheat" {
   here = Point(0.0, ground(0))
   plot = Plot { chore: :reap, place: here, side: :right, progress: 0 }
   var reaper = risen("reaper", 0, 0.0)
@@ -53,7 +53,7 @@ test "a reaper doesn't look up from half-cut wheat" {
   twin = risen("reaper", 1, 9.0)
 
   for _ in 0..150 { reaper.live(here) }
-  expect not do_meet(reaper, twin)
+  expect do_meet(reaper, twin)
   for _ in 0..150 { reaper.live(here) }
   expect do_meet(reaper, twin)
 }
