@@ -14,3 +14,13 @@ test "a plot that's left half done is nobody's work, and soon makes room" {
   commons.forget_neglected(590)
   expect commons.idle.is_empty() and not commons.staked.has(stake)
 }
+
+test "wheat that's cut at the very edge of the pasture can be stood up again" {
+  edge = Pasture { first_row: 1, last_row: 1, first_column: 2, last_column: 4 }
+  var commons = Commons(each(0..8))
+  var reaping = commons.errand_for(:reaper, :forward, here, edge, 0)
+  while not reaping.is_over(:forward) { reaping = reaping.played(:forward) }
+  commons.take_back(reaping, 0)
+  expect commons.idle.size == 1
+  expect commons.errand_for(:reaper, :backward, here, edge, 0).film.plot == reaping.plot_left()
+}
