@@ -24,3 +24,15 @@ test "wheat that's cut at the very edge of the pasture can be stood up again" {
   expect commons.idle.size == 1
   expect commons.errand_for(:reaper, :backward, here, edge, 0).film.plot == reaping.plot_left()
 }
+
+test "every plot that's finished is taken up by a twin with the same pasture" (seed: u32) {
+  way = each(Way.forward, Way.backward)
+  for kind in Kind.all {
+    var commons = Commons(seed + Int(kind))
+    var work = commons.errand_for(kind, way, here, pasture, 0)
+    while not work.is_over(way) { work = work.played(way) }
+    commons.take_back(work, 0)
+    left = work.plot_left() else continue
+    expect commons.errand_for(kind, way.opposite(), here, pasture, 0).film.plot == left
+  }
+}
