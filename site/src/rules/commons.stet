@@ -38,9 +38,13 @@ pub fn Pasture.around(self, home: Cell) -> Pasture {
   }
 }
 
-fn Pasture.has(self, place: Point) -> Bool {
-  cell = Cell.at(place)
+fn Pasture.has(self, cell: Cell) -> Bool {
   @first_row <= cell.row <= @last_row and @first_column <= cell.column <= @last_column
+}
+
+// The cell that a plot is staked on, which is beside where its worker stands.
+fn stake_of(plot: Plot) -> Cell {
+  Cell.at(plot.place.moved(plot.side.sign * column_width, 0.0))
 }
 
 pub type Commons {
@@ -85,7 +89,7 @@ fn Commons.any_cell(edit self, pasture: Pasture) -> Cell {
 
 fn Commons.take_up(edit self, chore: Chore, way: Way, pasture: Pasture) -> Plot? {
   index = try @idle.find_where(
-    plot => plot.chore == chore and plot.is_ready_for(way) and pasture.has(plot.place)
+    plot => plot.chore == chore and plot.is_ready_for(way) and pasture.has(stake_of(plot))
   )
   @idle.remove(index)
 }
@@ -93,7 +97,7 @@ fn Commons.take_up(edit self, chore: Chore, way: Way, pasture: Pasture) -> Plot?
 fn Commons.stake(edit self, chore: Chore, way: Way, pasture: Pasture, now: Int) -> Plot? {
   var cell = @any_cell(pasture)
   cell.column -= (cell.column + cell.row * 3).floor_mod(plot_spacing)
-  if not pasture.has(cell.middle()) or @staked.has(cell) { return none }
+  if not pasture.has(cell) or @staked.has(cell) { return none }
 
   @staked.push(cell)
   side: errand.Side = if @rng.chance(0.5) { :left } else { :right }
@@ -106,9 +110,8 @@ pub fn Commons.take_back(edit self, finished: Errand, now: Int) {
 }
 
 pub fn Commons.forget_neglected(edit self, now: Int) {
-  while @idle.find_where(idle => wasted_at(idle) <= now) is some(index) {
-    plot = @idle.remove(index)
-    stake = Cell.at(plot.place.moved(plot.side.sign * column_width, 0.0))
+  while @idle.find_where(plot => wasted_at(plot) <= now) is some(index) {
+    stake = stake_of(@idle.remove(index))
     @staked.retain(cell => cell != stake)
   }
 }
