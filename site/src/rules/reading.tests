@@ -79,6 +79,12 @@ test "a word that can't be seen isn't ploughed" {
   expect senses("hen \u{200b} \u{7}") == [:noun(:hen, 1)]
 }
 
+test "a pasted word is read as it looks" {
+  expect raised(each("\u{200e}nine geese\u{200e}", "nine «geese»", "¿nine geese?")) == "9 geese"
+  expect raised("lamp\u{ad}lighter") == "1 lamplighter"
+  expect senses("\u{2800} \u{fffc}") == []
+}
+
 // A slow model of README.md's rule for counting, with its own word lists. It looks back from each
 // noun, where the ox only reads forward.
 const ones = "a an one 1"
