@@ -206,6 +206,39 @@ test "an unknown word, put anywhere, adds its shroud and changes nothing else" (
   }
 }
 
+test "an invisible character, put anywhere, changes no word" (seed: u32) {
+  var rng = random.new(seed)
+  marks = [
+    "\u{7}",
+    "\u{ad}",
+    "\u{200b}",
+    "\u{200c}",
+    "\u{200d}",
+    "\u{200e}",
+    "\u{202c}",
+    "\u{2060}",
+    "\u{fe0f}",
+    "\u{feff}",
+    "\u{fffc}",
+  ]
+
+  // Some of these do show on an emoji, by changing its picture.
+  sentence = written(draw_sentence(edit rng)).replace("🐂", "Xu")
+  for (at, _) in unicode.char_indices("{sentence} ") {
+    marked = "{sentence[..at]}{marks[rng.below(marks.size)]}{sentence[at..]}"
+    expect (marked, read_sentence(marked)) == (marked, read_sentence(sentence))
+  }
+}
+
+test "no punctuation in Unicode hides a noun" {
+  for code in 0..0x2_0000 {
+    mark = Char.of(code) else continue
+    if unicode.category(mark).label.starts_with("P") {
+      expect (mark, raised("{mark}hen{mark}")) == (mark, "1 hen")
+    }
+  }
+}
+
 test "no number raises more than one from any singular that the parish knows" {
   for kind in Kind.all {
     for name in "{kind.one} {kind.others}".words() {
