@@ -10,9 +10,7 @@ pub data Word { text: Text, width: Size, sense: Sense, is_typed: Bool = false }
 pub fn read_sentence(sentence: Str, is_typed: Bool = false) -> List<Word> {
   var words = List<Word>()
   var number: Brood? = none
-  for piece in unicode.words(spaced(sentence)) {
-    if not is_legible(piece) { continue }
-
+  for piece in unicode.words(spaced(as_seen(sentence))) {
     // A stop can come before its word, as in "five ...crows", as well as after it.
     (opening, rest) = unicode.split_prefix_where(piece, is_punctuation)
     if has_stop(opening) { number = none }
@@ -66,13 +64,26 @@ fn has_stop(text: Str) -> Bool {
   text.bytes.any(byte => byte is ',' | '.' | ';' | ':' | '!' | '?')
 }
 
-// A pasted zero-width space would raise a shroud from a word that nobody could read.
-fn is_legible(piece: Str) -> Bool {
-  for letter in piece.chars {
-    if unicode.is_printable(letter) and not unicode.is_default_ignorable(letter) { return true }
+// Pasted text can hold characters that nobody can see, and a word has to mean what it looks like.
+// They're kept only where they can shape a letter, as they do in an emoji or in Persian.
+fn as_seen(sentence: Str) -> Text {
+  var seen = ""
+  for letter in unicode.graphemes(sentence.replace(braille_blank, " ")) {
+    ink = unicode.trim_where(letter, is_invisible)
+    seen.add(if ink.is_ascii() or bare(ink).is_empty() { ink } else { letter })
   }
 
-  false
+  seen
+}
+
+const braille_blank = "\u{2800}"
+const object_placeholder = '\u{fffc}'
+
+fn is_invisible(letter: Char) -> Bool {
+  is_space = unicode.trim("{letter}").is_empty()
+  unicode.is_default_ignorable(letter)
+    or letter == object_placeholder
+    or not (unicode.is_printable(letter) or is_space)
 }
 
 // People leave out spaces, as in "crows,sheep", and phones curl their apostrophes.
@@ -87,5 +98,6 @@ pub fn bare(text: Str) -> Text {
 }
 
 fn is_punctuation(letter: Char) -> Bool {
-  letter is '!'..='/' | ':'..='@' | '['..='`' | '{'..='~' | '“' | '”' | '‘' | '…' | '–'
+  letter is '!'..='/' | ':'..='@' | '['..='`' | '{'..='~'
+    or unicode.category(letter).label.starts_with("P")
 }

@@ -85,6 +85,12 @@ test "a pasted word is read as it looks" {
   expect senses("\u{2800} \u{fffc}") == []
 }
 
+test "any kind of space parts two words, and an emoji keeps its joiners" {
+  expect raised("nine{each("\t", "\r\n", "\u{a0}", "\u{2800}", "\u{3000}")}geese") == "9 geese"
+  farmer = "👩\u{200d}🌾"
+  expect read_sentence(farmer) == [Word { text: farmer, width: 1, sense: :unknown }]
+}
+
 // A slow model of README.md's rule for counting, with its own word lists. It looks back from each
 // noun, where the ox only reads forward.
 const ones = "a an one 1"
