@@ -59,8 +59,13 @@ test "a number above twelve lies still, and counts as twelve" {
   expect raised("{"9".repeat(longest_word)} bees") == "12 bees"
 }
 
+test "a comma in a figure, or before a closing quote, doesn't cut the word" {
+  expect raised(each("1,000 crows", "1,002 crows")) == "12 crows"
+  expect read_sentence("“Crows,” he said").map(word => word.text) == ["“CROWS,”", "HE", "SAID"]
+}
+
 test "some sentences are misread, as README.md says" {
-  expect raised(each("one of the crows", "no crows", "0 crows", "1,000 crows")) == "3 crows"
+  expect raised(each("one of the crows", "no crows", "0 crows")) == "3 crows"
 }
 
 test "every name of a kind raises that kind" {
