@@ -102,6 +102,7 @@ const ones = "a an one 1"
 const dozens = """
   twelve thirteen fourteen fifteen sixteen seventeen eighteen nineteen twenty thirty forty fifty
   sixty seventy eighty ninety hundred thousand dozen 12 13 1789 99999999999999999999
+  1,000 1,002 20,000,001
   """
 
 const singulars = "parson crow goose lamb ox wheat widow's"
@@ -169,7 +170,7 @@ fn draw_sentence(edit rng: Rng) -> List<Token> {
     "of the few many",
     "and no black -",
   ]
-  marks = ", . ; : ! ? ... ( ) “ ?” -"
+  marks = ", . ; : ! ? ... ( ) “ ?” - ,” ;) ,\""
   var tokens = List<Token>()
   for _ in 0..=rng.below(8) {
     sort = sorts[rng.below(sorts.size)]
@@ -201,6 +202,16 @@ test "reading a drawn sentence keeps all its words, in order, and marks them as 
     words = read_sentence(sentence, is_typed: true)
     expect words.map(word => word.text).join(" ") == sentence.upper_ascii()
     expect words.all(word => word.is_typed and word.width == word.text.char_count())
+  }
+}
+
+test "leaving out the space after a comma or a semicolon changes no word" (seed: u32) {
+  var rng = random.new(seed)
+  for _ in 0..20 {
+    names = draw_sentence(edit rng).map(token => token.name).filter(name => name != "-")
+    quoted = names.map(name => if rng.chance(0.2) { "“{name}”" } else { name })
+    stop = draw_word(", ;", edit rng)
+    expect read_sentence(quoted.join(stop)) == read_sentence(quoted.join("{stop} "))
   }
 }
 
