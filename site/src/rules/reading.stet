@@ -10,12 +10,15 @@ pub data Word { text: Text, width: Size, sense: Sense, is_typed: Bool = false }
 pub fn read_sentence(sentence: Str, is_typed: Bool = false) -> List<Word> {
   var words = List<Word>()
   var number: Brood? = none
-  for piece in unicode.words(spaced(as_seen(sentence))) {
+  for piece in cut_into_words(as_seen(sentence)) {
     // A stop can come before its word, as in "five ...crows", as well as after it.
     (opening, rest) = unicode.split_prefix_where(piece, is_punctuation)
     if has_stop(opening) { number = none }
-    sense = read_word(bare(piece), edit number)
-    if has_stop(rest) { number = none }
+    name = bare(piece)
+    sense = read_word(name, edit number)
+
+    // The commas inside a figure aren't stops.
+    if has_stop(if vocabulary.is_figure(name) { rest[name.size..] } else { rest }) { number = none }
 
     text = unicode.upper(piece)
     words.push(Word { text, width: unicode.grapheme_count(text), sense, is_typed })
@@ -87,8 +90,27 @@ fn is_invisible(letter: Char) -> Bool {
 }
 
 // People leave out spaces, as in "crows,sheep", and phones curl their apostrophes.
-fn spaced(sentence: Str) -> Text {
-  sentence.replace(",", ", ").replace(";", "; ").replace("—", " - ").replace("’", "'")
+fn cut_into_words(sentence: Str) -> List<Text> {
+  var words = List<Text>()
+  for run in unicode.words(sentence.replace("—", " - ").replace("’", "'")) {
+    for index, piece in unicode.words(run.replace(",", ", ").replace(";", "; ")) {
+      last = words.size - 1
+      if index > 0 and is_end_of(words[last], piece) {
+        words[last].add(piece)
+      } else {
+        words.push(piece)
+      }
+    }
+  }
+
+  words
+}
+
+// Whether what follows a comma belongs to the word before it, as in “crows,” or in 1,000.
+fn is_end_of(word: Str, piece: Str) -> Bool {
+  (digits, rest) = unicode.split_prefix_where(piece, letter => letter.is_digit())
+  is_figure = word.ends_with(",") and vocabulary.is_figure(bare(word)) and digits.size == 3
+  bare(rest).is_empty() and (digits.is_empty() or is_figure)
 }
 
 // A word as the vocabulary lists it.

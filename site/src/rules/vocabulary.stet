@@ -99,16 +99,20 @@ fn list_senses() -> Map<Text, Sense> {
   found
 }
 
+pub fn is_figure(word: Str) -> Bool {
+  not word.is_empty() and word.bytes.all(byte => byte.is_digit() or byte == ',')
+}
+
 // The number that a word in lower case stands for.
 pub fn count_of(word: Str) -> Brood? {
   if word == "a" or word == "an" { return 1 }
   if large_numbers.any(number => number == word) { return largest_brood }
   if numbers.find_where(number => number == word) is some(index) { return Brood.of(index + 1) }
-  Brood.of(min(try word.parse_size_clamped(), largest_brood))
+  Brood.of(min(try word.replace(",", "").parse_size_clamped(), largest_brood))
 }
 
 // The sense of a word in lower case, with no punctuation round it.
 pub fn sense_of(word: Str) -> Sense {
-  if word.bytes.all(byte => byte.is_digit()) or count_of(word) is not none { return :quiet }
+  if word.is_empty() or is_figure(word) or count_of(word) is not none { return :quiet }
   senses.get(word) else :unknown
 }
