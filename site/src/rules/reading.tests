@@ -76,6 +76,11 @@ test "every name of a kind raises that kind" {
   }
 }
 
+test "boars are pigs, and heifers are cows" {
+  expect raised("two boars and two heifers") == "2 pigs and 2 cows"
+  expect raised("two swine and two cattle") == "2 pigs and 2 cows"
+}
+
 test "a word takes a cell for each letter, however it's encoded" {
   expect read_sentence("Zoe\u{308} wept.").map(word => word.width) == [3, 5]
 }
