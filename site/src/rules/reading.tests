@@ -81,6 +81,28 @@ test "boars are pigs, and heifers are cows" {
   expect raised("two swine and two cattle") == "2 pigs and 2 cows"
 }
 
+// A plural by the rules of English, and not by the vocabulary's table.
+fn plural_of(noun: Str) -> Text {
+  if noun == "sheep" { return noun }
+  if noun == "ox" { return "oxen" }
+  rules = "man/men child/children goose/geese fe/ves f/ves oy/oys ey/eys y/ies s/ses x/xes ch/ches"
+  for rule in rules.words() {
+    (ending, some(plural)) = rule.cut('/') else panic("each rule has a slash")
+    if noun.strip_suffix(ending) is some(stem) { return "{stem}{plural}" }
+  }
+
+  "{noun}s"
+}
+
+test "the parish knows the plural of every noun that it knows" {
+  for kind in Kind.all {
+    for name in "{kind.one} {kind.others}".words() {
+      plural = plural_of(name.cut('/').0)
+      expect (plural, senses("two {plural}")[1]) == (plural, :noun(kind, 2))
+    }
+  }
+}
+
 test "a word takes a cell for each letter, however it's encoded" {
   expect read_sentence("Zoe\u{308} wept.").map(word => word.width) == [3, 5]
 }
