@@ -1,7 +1,7 @@
 // The words that the parish knows.
 
 // Each noun that sprouts. The other names for it are separated by spaces, and an irregular plural
-// follows its singular after a slash.
+// follows its singular after a slash. A name with two plurals is listed twice.
 pub table Kind | one: Str      | many: Str      | others: Str {
   reaper       | "reaper"      | "reapers"      | "mower harvester farmer man/men scythe"
   lamplighter  | "lamplighter" | "lamplighters" | "watchman/watchmen"
@@ -13,9 +13,9 @@ pub table Kind | one: Str      | many: Str      | others: Str {
   shepherd     | "shepherd"    | "shepherds"    | "drover pilgrim father"
   parson       | "parson"      | "parsons"      | "priest vicar curate monk bishop"
   sheep        | "sheep"       | "sheep"        | "ewe lamb ram"
-  cow          | "cow"         | "cows"         | "ox/oxen bull calf/calves heifer/cattle"
+  cow          | "cow"         | "cows"         | "ox/oxen bull calf/calves heifer heifer/cattle"
   horse        | "horse"       | "horses"       | "mare foal pony/ponies donkey"
-  pig          | "pig"         | "pigs"         | "hog boar/swine piglet"
+  pig          | "pig"         | "pigs"         | "hog boar boar/swine piglet"
   dog          | "dog"         | "dogs"         | "hound puppy/puppies"
   fox          | "fox"         | "foxes"        | "vixen wolf/wolves"
   cat          | "cat"         | "cats"         | "kitten"
