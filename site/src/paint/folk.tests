@@ -1,4 +1,7 @@
+import random
 import ../rules/field { Field, ticks_a_stride }
+import ../rules/ox { Sown }
+import ../rules/reading { read_sentence }
 import ../rules/sheet { Sheet }
 import ./lens { margin }
 
@@ -14,4 +17,30 @@ fn lain_after(strides: Int, name: Str) -> List<Meeting> {
 test "long-named twins who meet at the edge lie down where all their word can be read" {
   [pair] = lain_after(1, "antidisestablishmentarianism") else panic("one pair should have met")
   expect -margin <= lain_corner(pair).x <= 360.0 + margin - 28.0 * 6.6
+}
+
+fn twins_at(x: F64, letters: Int) -> Meeting {
+  word = read_sentence("z".repeat(letters))[0]
+  pose = Pose { place: Point(x, ground(1)), facing: :right, act: :walking }
+  twins = [0, 1].map(row => {
+    origin = Sown { serial: row, word, start: Cell { row, column: 0 }, begun_at: 0 }
+    Creature(row, origin, :following(pose))
+  })
+
+  Meeting { one: twins[0], other: twins[1], met_at: 0 }
+}
+
+test "wherever twins meet, their word is on the sheet, and clear of any that it leaves" (
+  seed: u32,
+) {
+  var rng = random.new(seed)
+  pairs = List.filled_by(10, _ => twins_at(300.0 * rng.float(), 1 + rng.below(28)))
+  for pair in pairs {
+    left = lain_corner(pair).x
+    right = left + 6.6 * F64(pair.word().size)
+    expect -0.001 <= left and right <= 300.001
+    for other in pairs {
+      if left <= lain_corner(other).x <= right { expect pair.covers(other) and other.covers(pair) }
+    }
+  }
 }
