@@ -72,9 +72,7 @@ fn paint(edit detail_pen: Pen, middle: Point) {
   focus = @subject.map(seen => heart_of(seen.creature)) else parish.world.ox.place_ago(3.0)
   detail_pen.begin(middle.moved(-focus.x * magnification, -focus.y * magnification), magnification)
   paint_scene(edit detail_pen, parish.world, parish.survey, parish.latest_stone)
-  if @subject is some(seen) {
-    single_out(edit detail_pen, parish.world.village, seen.creature)
-  }
+  if @subject is some(seen) { single_out(edit detail_pen, parish.world, seen.creature) }
 }
 
 pub view Detail() {

@@ -7,15 +7,15 @@ import ../art/sketch { Sketch, mix, ramp }
 import ../rules/creature { Creature, lifetime, rising_ticks }
 import ../rules/errand { Pose, Side }
 import ../rules/meeting { Meeting, lain_scale, lying_ticks, regarding_ticks }
-import ../rules/sheet { Cell, Point, column_width, ground }
+import ../rules/sheet { Cell, Point, Sheet, ground }
 import ../rules/village { Village }
 import ./furrows { paint_text, word_corner }
 import ./pen { Ink, Pen }
 
-pub fn paint_folk(edit pen: Pen, village: Village) {
-  for pair in village.lain { paint_lain_word(edit pen, pair, village.now) }
+pub fn paint_folk(edit pen: Pen, village: Village, sheet: Sheet) {
+  for pair in village.lain { paint_lain_word(edit pen, pair, sheet, village.now) }
   for creature in village.creatures { paint_creature(edit pen, creature) }
-  for pair in village.meetings { paint_meeting(edit pen, pair, village.now) }
+  for pair in village.meetings { paint_meeting(edit pen, pair, sheet, village.now) }
 }
 
 fn size_of(creature: Creature) -> F64 { mix(0.8, 1.04, F64(creature.age) / F64(lifetime)) }
@@ -47,7 +47,7 @@ fn in_place(creature: Creature, pose: Pose) -> Sketch {
   figure(creature.kind(), pose).scaled(pose.facing.sign * size, size).moved_to(pose.place)
 }
 
-pub fn paint_meeting(edit pen: Pen, pair: Meeting, now: Int) {
+pub fn paint_meeting(edit pen: Pen, pair: Meeting, sheet: Sheet, now: Int) {
   ticks = F64(now - pair.met_at)
   lying = (ticks - F64(regarding_ticks)) / F64(lying_ticks)
   brightness = ramp(ticks, 0.0, 30.0) - ramp(lying, 0.5, 1.0)
@@ -62,7 +62,7 @@ pub fn paint_meeting(edit pen: Pen, pair: Meeting, now: Int) {
     } else {
       word = lettered(unicode.upper(pair.word())).scaled(lain_scale, lain_scale)
       pen.go_home()
-      pen.draw(morph(in_place(twin, pose), word.moved_to(lain_corner(pair)), lying))
+      pen.draw(morph(in_place(twin, pose), word.moved_to(lain_corner(pair, sheet)), lying))
     }
   }
 }
@@ -78,16 +78,16 @@ fn regarding(pose: Pose, middle: Point, side: F64, settled: F64) -> Pose {
 }
 
 // The word lies on top of the ground, clear of the words in the furrows.
-fn lain_corner(pair: Meeting) -> Point {
-  width = F64(unicode.grapheme_count(pair.word())) * column_width * lain_scale
+fn lain_corner(pair: Meeting, sheet: Sheet) -> Point {
+  (left, _) = pair.word_span(sheet)
   top = ground(Cell.at(pair.place()).row) - letter_height * lain_scale - 1.5
-  Point(pair.place().x - width / 2.0, top)
+  Point(left, top)
 }
 
-fn paint_lain_word(edit pen: Pen, pair: Meeting, now: Int) {
+fn paint_lain_word(edit pen: Pen, pair: Meeting, sheet: Sheet, now: Int) {
   opacity = mix(1.0, 0.5, ramp(F64(now - pair.met_at), 400.0, 1200.0))
   pen.dip(:mint, opacity: opacity, width: 1.4, fill: :mint)
-  pen.go_to(lain_corner(pair), across: lain_scale, down: lain_scale)
+  pen.go_to(lain_corner(pair, sheet), across: lain_scale, down: lain_scale)
   paint_text(edit pen, unicode.upper(pair.word()))
 }
 

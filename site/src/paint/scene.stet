@@ -1,7 +1,6 @@
 // Paints one frame of the field, from the back to the front.
 import ../rules/creature { Creature }
 import ../rules/field { Field }
-import ../rules/village { Village }
 import ./folk
 import ./furrows
 import ./ground
@@ -13,7 +12,7 @@ pub fn paint_scene(edit pen: Pen, field: Field, survey: Survey, latest_stone: Fa
   pencil.paint_plan(edit pen, field, survey)
   pencil.paint_stones(edit pen, field.ox.plough.stones, latest_stone)
   ground.paint_plots(edit pen, field.village)
-  folk.paint_folk(edit pen, field.village)
+  folk.paint_folk(edit pen, field.village, field.sheet)
 
   // The words go over the crowd, so that nobody can hide one by standing on it.
   furrows.paint_words(edit pen, field)
@@ -21,10 +20,11 @@ pub fn paint_scene(edit pen: Pen, field: Field, survey: Survey, latest_stone: Fa
 }
 
 // Dims a scene that has been painted, apart from one creature, with its plot or its twin.
-pub fn single_out(edit pen: Pen, village: Village, subject: Creature) {
+pub fn single_out(edit pen: Pen, field: Field, subject: Creature) {
+  village = field.village
   pen.fade()
   if village.meetings.first_where(pair => pair.has(subject.id)) is some(pair) {
-    return folk.paint_meeting(edit pen, pair, village.now)
+    return folk.paint_meeting(edit pen, pair, field.sheet, village.now)
   }
 
   ground.paint_plot_of(edit pen, subject, village.now)

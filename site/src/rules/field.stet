@@ -280,7 +280,7 @@ fn Field.hold_meetings(edit self) {
   claim identical(@ox, old @ox) and @sheet == old @sheet and @lag == old @lag
   claim every creature in old @village.creatures { @village.has(creature) }
 
-  @village.hold_meetings()
+  @village.hold_meetings(@sheet)
 }
 
 fn Field.plough_on(edit self) {

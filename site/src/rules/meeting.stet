@@ -1,14 +1,16 @@
 // When a creature meets its backward twin, both stop, regard each other, and lie down as a word.
+import unicode
 import ./creature { Creature, rising_ticks }
 import ./ox { Sown }
 import ./reading { bare }
-import ./sheet { Cell, Point, column_width, row_height }
+import ./sheet { Cell, Point, Sheet, column_width, row_height }
 
 pub const regarding_ticks = 150
 pub const lying_ticks = 110
 
 // The word that twins become is smaller than those in the furrows.
 pub const lain_scale = 0.66
+const lain_letter_width = column_width * lain_scale
 
 // Twins meet when they're this close, across and down.
 const reach_across = 32.0
@@ -98,10 +100,16 @@ pub fn Meeting.has_lain_down(self, now: Int) -> Bool {
 // The word that they lie down as.
 pub fn Meeting.word(self) -> Text { @one.kind()?.one else bare(@one.origin.word.text) }
 
+// The left and right ends of that word. It's moved in from a side that it would run off.
+pub fn Meeting.word_span(self, sheet: Sheet) -> (F64, F64) {
+  width = F64(unicode.grapheme_count(@word())) * lain_letter_width
+  left = (@place().x - width / 2.0).clamp(0.0, sheet.width() - width)
+  (left, left + width)
+}
+
 // Two words in one place couldn't be read, so the later takes the place of the earlier.
-pub fn Meeting.covers(self, earlier: Meeting) -> Bool {
-  room =
-    F64(@word().char_count() + earlier.word().char_count() + 1) * column_width * lain_scale / 2.0
-  Cell.at(@place()).row == Cell.at(earlier.place()).row
-    and (@place().x - earlier.place().x).abs() < room
+pub fn Meeting.covers(self, earlier: Meeting, sheet: Sheet) -> Bool {
+  ((left, right), (earlier_left, earlier_right)) = (@word_span(sheet), earlier.word_span(sheet))
+  gap = max(left - earlier_right, earlier_left - right)
+  Cell.at(@place()).row == Cell.at(earlier.place()).row and gap < lain_letter_width / 2.0
 }

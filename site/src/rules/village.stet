@@ -6,7 +6,7 @@ import ./meeting {
   Meeting, are_mirror_words, find_pair, lying_ticks, nobody_meets, regarding_ticks,
 }
 import ./ox { Sown }
-import ./sheet { Cell, Point }
+import ./sheet { Cell, Point, Sheet }
 import ./vocabulary { largest_brood }
 
 part proofs/village
@@ -239,7 +239,7 @@ fn give_up_plot(creature: Creature, edit commons: Commons, now: Int) {
 }
 
 // Stops every pair of twins who have met, and lays to rest those who have looked long enough.
-pub fn Village.hold_meetings(edit self) {
+pub fn Village.hold_meetings(edit self, sheet: Sheet) {
   spec first = (old @meetings).first()
   spec lying = if first is some(pair) and old @now - pair.met_at >= regarding_ticks + lying_ticks {
     1
@@ -271,7 +271,7 @@ pub fn Village.hold_meetings(edit self) {
 
   if @meetings.first() is some(pair) and pair.has_lain_down(@now) {
     done = @meetings.remove(0)
-    @lain.retain(earlier => not done.covers(earlier))
+    @lain.retain(earlier => not done.covers(earlier, sheet))
     @lain.push(done)
     @lain_count += 1
   }
