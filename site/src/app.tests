@@ -239,6 +239,19 @@ test "Another moves on to someone who lives the other way" {
   expect caption(tab)[0].ends_with(if was_forward { "backward" } else { "forward" })
 }
 
+test "during a pause, Another goes on to new creatures" {
+  tab = open_field()
+  tab.click("Pause")
+  var shown = Set<List<Text>>()
+  for _ in 0..8 {
+    tab.click("Another")
+    shown.add(caption(tab))
+  }
+
+  // Those of one brood have the same caption.
+  expect shown.size >= 5
+}
+
 test "a finger traces a word, and drops a stone on bare ground" {
   tab = open_field()
   tab.type(sentence, "Z".repeat(28))
