@@ -36,6 +36,21 @@ test "the next to be watched lives the other way" {
   expect next_to_watch(village, first)?.way() == first.way().opposite()
 }
 
+test "a tour of a still village shows everyone once, and then goes round again" (moment: u8) {
+  village = young_village(400 + 8 * Int(moment))
+  ids = village.creatures.map(creature => creature.id)
+  var last: Creature? = none
+  for _ in 0..2 {
+    var shown = List<Int>()
+    for _ in ids {
+      last = next_to_watch(village, last)
+      shown.push(last?.id else panic("the village has creatures"))
+    }
+
+    expect shown.sorted() == ids
+  }
+}
+
 test "a caption says what a worker does, in the direction that it does it" {
   var field = Field(Sheet { columns: 30, rows: 24 }, 1), said = Set<Text>()
   field.dictate("{"and ".repeat(6)}crow a sheep {"nothing ".repeat(20)}")
