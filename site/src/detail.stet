@@ -7,7 +7,7 @@ import ./parish
 import ./rules/captions
 import ./rules/creature { Creature }
 import ./rules/sheet { Point }
-import ./rules/sighting { creature_at, find_creature, heart_of, next_to_watch }
+import ./rules/sighting { Tour, creature_at, find_creature, heart_of }
 
 const magnification = 2.3
 
@@ -18,6 +18,7 @@ const chosen_ticks = 1500
 // The last ticks of a stay, by when the work that it came to see is over.
 const spare_ticks = 120
 
+var tour = Tour()
 var watched_id = 0
 var watched_until = 0
 var newest_id = 0
@@ -36,7 +37,7 @@ pub fn watch_at(point: Point) -> Bool {
 }
 
 pub fn watch_next() {
-  watch(next_to_watch(parish.world.village, @subject?.creature) else return, toured_ticks)
+  watch(@tour.next(parish.world.village, @subject?.creature) else return, toured_ticks)
 }
 
 // The tour breaks off for the first thing to rise from a typed sentence, and it leaves someone a

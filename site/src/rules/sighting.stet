@@ -36,14 +36,24 @@ pub fn creature_at(village: Village, point: Point) -> Creature? {
   })
 }
 
-// Someone who's about to start work. If possible, it's of another kind than the last one that was
-// watched, and lives the other way.
-pub fn next_to_watch(village: Village, last: Creature?) -> Creature? {
-  village.creatures.min_by(creature => {
+// The ids of those who have been shown and are still about, with the latest last.
+pub type Tour { shown: List<Int> = [] }
+
+pub fn Tour.new() -> Tour { Tour {} }
+
+// Everyone is shown before anyone is shown again. Of those left, it picks someone who's about to
+// start work, and if possible is of another kind than the last one, and lives the other way.
+pub fn Tour.next(edit self, village: Village, last: Creature?) -> Creature? {
+  chosen = try village.creatures.min_by(creature => {
+    shown_at = @shown.find(creature.id) else -1
     is_alike =
       last is some(seen) and (seen.way() == creature.way() or seen.kind() == creature.kind())
-    (creature.id == last?.id, is_alike, (frames_until_work(creature) - 130).abs())
+    (creature.id == last?.id, shown_at, is_alike, (frames_until_work(creature) - 130).abs())
   })
+
+  @shown.retain(id => id != chosen.id and village.creatures.any(creature => creature.id == id))
+  @shown.push(chosen.id)
+  chosen
 }
 
 fn frames_until_work(creature: Creature) -> Int {

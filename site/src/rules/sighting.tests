@@ -32,18 +32,19 @@ test "pointing at a mirrored word finds one of its brood, and the caption says w
 
 test "the next to be watched lives the other way" {
   village = young_village(1200)
-  first = next_to_watch(village, none) else panic("the village has creatures")
-  expect next_to_watch(village, first)?.way() == first.way().opposite()
+  var tour = Tour()
+  first = tour.next(village, none) else panic("the village has creatures")
+  expect tour.next(village, first)?.way() == first.way().opposite()
 }
 
 test "a tour of a still village shows everyone once, and then goes round again" (moment: u8) {
   village = young_village(400 + 8 * Int(moment))
   ids = village.creatures.map(creature => creature.id)
-  var last: Creature? = none
+  var tour = Tour(), last: Creature? = none
   for _ in 0..2 {
     var shown = List<Int>()
     for _ in ids {
-      last = next_to_watch(village, last)
+      last = tour.next(village, last)
       shown.push(last?.id else panic("the village has creatures"))
     }
 
