@@ -113,6 +113,24 @@ test "the button, or a key on the field, drops a stone just ahead of the ox" {
   expect tab.name_of(field).contains("furrow 10,")
 }
 
+// Moves the crosshair to the top left corner, and from there to a cell's letter.
+fn steer_to(tab: BrowserTab, furrow: Int, column: Int) {
+  tab.focus(field)
+  for (key, steps) in [("left", 130), ("up", 40), ("right", column), ("down", 2 * furrow - 1)] {
+    for _ in 0..steps / 10 { tab.press("shift+{key}") }
+    for _ in 0..steps % 10 { tab.press(key) }
+  }
+}
+
+test "the arrow keys aim a stone" {
+  tab = open_field()
+  steer_to(tab, 13, 61)
+  tab.press("enter")
+  expect news(tab).starts_with("The ox will turn early in furrow 13,")
+  wait(1s)
+  expect has_stone(tab, 13, 61)
+}
+
 const sentence = "A sentence for the ox"
 
 test "a typed sentence is ploughed next, and its unknown words rise in shrouds" {
