@@ -270,6 +270,33 @@ test "during a pause, Another goes on to new creatures" {
   expect shown.size >= 5
 }
 
+test "the keyboard traces what the mouse does, and reaches every side of the sheet" {
+  set_time_limit(120s)
+  tab = open_field()
+  tab.click("Pause")
+  for (furrow, column) in [(1, 25), (1, 70)] {
+    (x, y) = pixel(furrow, column)
+    tab.point_at(field, x, y + 7.0)
+    pointed = caption(tab)
+    tab.click("Another")
+    expect caption(tab) != pointed
+    steer_to(tab, furrow, column)
+    expect caption(tab) == pointed
+  }
+
+  // The crosshair stops at the last furrow and the last column.
+  for (furrow, column) in [(9, 140), (20, 0)] {
+    steer_to(tab, furrow, column)
+    tab.press("space")
+    wait(1s)
+    expect has_stone(tab, min(furrow, 16), min(column, 128))
+  }
+
+  tab.press("escape")
+  tab.press("enter")
+  expect news(tab).starts_with("The ox will turn early in furrow 9,")
+}
+
 test "a finger traces a word, and drops a stone on bare ground" {
   tab = open_field()
   tab.type(sentence, "Z".repeat(28))
