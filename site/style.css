@@ -40,6 +40,23 @@ main {
     radial-gradient(130% 130% at 68% 12%, #143766, #0c2548 50%, #06142b);
 }
 
+/* This shows only while the keyboard is on the field. */
+#keys {
+  display: none;
+  position: fixed;
+  inset: 0.375rem 0 auto;
+  width: fit-content;
+  margin: 0 auto;
+  padding: 0 0.75rem;
+  border: 1px solid var(--rule);
+  background: #081b38;
+  pointer-events: none;
+}
+
+#field:focus-visible + #keys {
+  display: block;
+}
+
 .title-block {
   display: grid;
   grid-template: minmax(0, 1fr) / minmax(0, 5fr) minmax(0, 6fr) minmax(0, 7fr);

@@ -1,11 +1,12 @@
-// The Backward Furrow. This file has the field's canvas, its frame loop and its pointer.
+// The Backward Furrow. This file has the field's canvas, its frame loop, its pointer and its keys.
 import browser
 import ./detail
 import ./paint/pen { Pen }
-import ./paint/pencil { paint_aim }
+import ./paint/pencil { paint_aim, paint_crosshair }
 import ./paint/scene { paint_scene }
 import ./paint/tracing { paint_trace }
 import ./parish
+import ./rules/crosshair { Crosshair }
 import ./rules/sheet { Point }
 import ./title_block { TitleBlock }
 
@@ -15,13 +16,19 @@ const longest_frame_ms = 250.0
 // Where the mouse is over the canvas, in pixels.
 var pointer: Point? = none
 
+var aim: Crosshair? = none
+
 fn animate(canvas: HTMLCanvasElement) {
   var field_pen = Pen(canvas.get_context("2d") else return)
   var last_frame = await Window.next_frame()
   loop {
     now = await Window.next_frame()
     is_new_sheet = parish.fit_canvas(F64(canvas.client_width), F64(canvas.client_height))
-    if is_new_sheet { detail.watch_next() }
+    if is_new_sheet {
+      @aim = none
+      detail.watch_next()
+    }
+
     parish.advance(min(now - last_frame, longest_frame_ms) / 1000.0)
     last_frame = now
     paint(edit field_pen)
@@ -35,7 +42,10 @@ fn paint(edit field_pen: Pen) {
     paint_trace(edit field_pen, parish.world.village, seen.creature)
   }
 
-  if @pointer is some(pixel) {
+  if @aim is some(aim) {
+    paint_aim(edit field_pen, parish.world, aim.place(parish.world))
+    paint_crosshair(field_pen, aim.place(parish.world))
+  } else if @pointer is some(pixel) {
     paint_aim(edit field_pen, parish.world, parish.camera.in_field(pixel))
   }
 }
@@ -45,6 +55,7 @@ fn hover(event: PointerEvent) {
 
   pixel = Point(event.x, event.y)
   @pointer = pixel
+  @aim = none
   _ = detail.watch_at(parish.camera.in_field(pixel))
 }
 
@@ -52,6 +63,32 @@ fn hover(event: PointerEvent) {
 fn press(event: PointerEvent) {
   point = parish.camera.in_field(Point(event.x, event.y))
   if not (event.touch and detail.watch_at(point)) { parish.drop_stone(point) }
+}
+
+fn steer(event: KeyEvent) {
+  if event.alt or event.ctrl or event.meta { return }
+
+  step = if event.shift { 10 } else { 1 }
+  (across, down) = match event.key {
+    "ArrowLeft" => (-step, 0)
+    "ArrowRight" => (step, 0)
+    "ArrowUp" => (0, -step)
+    "ArrowDown" => (0, step)
+    else => return
+  }
+
+  event.prevent_default()
+  moved = (@aim else Crosshair(parish.world)).moved(across, down, parish.world)
+  @aim = moved
+  _ = detail.watch_at(moved.place(parish.world))
+}
+
+fn drop_stone_by_key() {
+  if @aim is some(aim) {
+    parish.drop_stone(aim.place(parish.world))
+  } else {
+    parish.drop_stone_ahead()
+  }
 }
 
 view Page() {
@@ -63,15 +100,19 @@ view Page() {
       id="field"
       role="button"
       tabindex="0"
-      aria-describedby="news"
+      aria-describedby="keys news"
       aria-label="A white ox ploughs furrow {@row + 1}, {@way.heading}."
       on.click={press(event)}
-      on.keydown.enter={parish.drop_stone_ahead()}
-      on.keydown.space.prevent={parish.drop_stone_ahead()}
+      on.keydown={steer(event)}
+      on.keydown.enter={drop_stone_by_key()}
+      on.keydown.space.prevent={drop_stone_by_key()}
+      on.keydown.escape={@aim = none}
+      on.blur={@aim = none}
       on.pointermove={hover(event)}
       on.pointerleave={@pointer = none}
       on.mount={await animate(element)}
     ></canvas>
+    <p id="keys">"The arrow keys point, faster with Shift. Enter drops a stone."</p>
     <TitleBlock/>
   </main>
 }

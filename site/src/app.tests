@@ -274,7 +274,7 @@ test "the keyboard traces what the mouse does, and reaches every side of the she
   set_time_limit(120s)
   tab = open_field()
   tab.click("Pause")
-  for (furrow, column) in [(1, 25), (1, 70)] {
+  for (furrow, column) in [(1, 25), (2, 25)] {
     (x, y) = pixel(furrow, column)
     tab.point_at(field, x, y + 7.0)
     pointed = caption(tab)

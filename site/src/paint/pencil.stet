@@ -85,6 +85,15 @@ pub fn paint_aim(edit pen: Pen, field: Field, pointer: Point) {
   pen.stamp("a stone", stone)
 }
 
+pub fn paint_crosshair(pen: Pen, place: Point) {
+  var cross = Sketch {}
+  cross.line([(-12, 0), (12, 0)])
+  cross.line([(0, -12), (0, 12)])
+  pen.dip(:white, width: 2.0)
+  pen.go_to(place)
+  pen.draw(cross)
+}
+
 fn stone() -> Sketch {
   var sketch = Sketch {}
   sketch.block([(-9, 3), (-8, -6), (-3, -12), (4, -11), (9, -4), (8, 4), (0, 6)])
