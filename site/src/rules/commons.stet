@@ -67,6 +67,9 @@ pub fn Commons.errand_for(
 ) -> Errand {
   claim is_wound_for(result, way)
 
+  // The creature sets off from where it stands.
+  claim identical(here, if way == :forward { result.film.start } else { result.film.end })
+
   var plot: Plot? = none
   if habits.chore_of(kind) is some(chore) {
     plot = @take_up(chore, way, pasture)

@@ -178,6 +178,13 @@ spec fn has_sprouted(before: Field, after: Field) -> Bool {
     }
 }
 
+// Whether no stone has appeared, and none has gone that's still on the sheet.
+spec fn keeps_stones(before: Field, after: Field) -> Bool {
+  (former, stones) = (before.ox.plough.stones, after.ox.plough.stones)
+  (every stone in stones { former.has(stone) })
+    and (every stone in former { stone.row < after.village.top or stones.has(stone) })
+}
+
 spec fn are_typed_up(village: Village, from_row: Int, to_row: Int) -> Bool {
   every creature in village.creatures {
     if creature.origin.word.is_typed and from_row <= creature.origin.start.row < to_row {
@@ -205,6 +212,9 @@ pub fn Field.tick(edit self) {
     @village.words.has(sown)
       or (sown.start.row < @village.top and sown.ripe_at() <= old @ox.strides)
   }
+
+  // A stone stays where it landed, to turn the ox when it comes.
+  claim keeps_stones(old self, self)
 
   // Whenever a stride is due, all the twins who have met are stopped.
   claim if @village.now % ticks_a_stride == 0 { nobody_meets(@village.creatures) }
@@ -291,7 +301,7 @@ fn Field.plough_on(edit self) {
 
   claim are_typed_up(@village, old @kept_row(), @kept_row())
   claim if nobody_meets(old @village.creatures) { nobody_meets(@village.creatures) }
-  claim @lag == old @lag
+  claim @lag == old @lag and @ox.plough.stones == old @ox.plough.stones
   claim @ox.strides == old @ox.strides + 1 and @ox.plough.row >= old @ox.plough.row
   claim @village.top == old @village.top
     and @village.now == old @village.now
@@ -323,6 +333,7 @@ fn Field.roll_on(edit self) {
     sown.ripe_at() <= @ox.strides or @village.words.has(sown)
   }
 
+  claim keeps_stones(old self, self)
   claim keeps_words(old @village, @village) and @village.born_count == old @village.born_count
   claim identical(@village.creatures, old @village.creatures)
   claim identical(@village.meetings, old @village.meetings)

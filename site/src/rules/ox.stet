@@ -119,7 +119,7 @@ fn read_entry(take record: Record) -> (List<Word>, Record) {
 pub fn Ox.stride(edit self) -> Sown? {
   claim old @plough.row <= @plough.row <= old @plough.row + 1
   claim if result is some(sown) { sown.start.row == old @plough.row }
-  claim @plough.columns == old @plough.columns
+  claim @plough.columns == old @plough.columns and @plough.stones == old @plough.stones
   claim if result is some(sown) { sown.is_within(@plough.columns) }
 
   // No word is lost, repeated or taken out of turn, even one that a stone leaves no room for.

@@ -3,7 +3,7 @@ import ./commons { Commons, Pasture }
 import ./creature { Course, Creature, has_lived_once, lifetime, rising_ticks, step_toward }
 import ./errand { Pose }
 import ./meeting {
-  Meeting, are_mirror_words, find_pair, lying_ticks, nobody_meets, regarding_ticks,
+  Meeting, are_mirror_words, do_meet, find_pair, lying_ticks, nobody_meets, regarding_ticks,
 }
 import ./ox { Sown }
 import ./sheet { Cell, Point, Sheet }
@@ -287,6 +287,7 @@ pub fn Village.hold_meetings(edit self, sheet: Sheet) {
 
 spec fn have_just_met(pair: Meeting, creatures: [Creature], now: Int) -> Bool {
   pair.met_at == now
+    and do_meet(pair.one, pair.other)
     and pair.one.is_up()
     and pair.other.is_up()
     and is_among(pair.one, creatures)
