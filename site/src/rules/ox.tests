@@ -54,6 +54,12 @@ test "the longest word that's allowed fits on the narrowest sheet" {
   expect ox.dictate("Z".repeat(29)) fails Refusal.long_word
 }
 
+test "a letter with thousands of accents is refused, but a word of the longest emoji isn't" {
+  var ox = Ox(30, 1)
+  expect ox.dictate("a{"\u{301}".repeat(20_000)}") fails Refusal.long_word
+  ox.dictate("👩🏽\u{200d}❤\u{fe0f}\u{200d}💋\u{200d}👨🏿".repeat(28))
+}
+
 test "a blank sentence is refused, and so is one too many" {
   var ox = Ox(30, 1)
   expect ox.dictate("  ") fails Refusal.blank
