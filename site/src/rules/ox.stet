@@ -163,7 +163,8 @@ pub fn Ox.plan(self, last_row: Int) -> List<Sown> {
 
 // These are README.md's limits, written out so that a slip in the code's can't change them.
 pub spec fn Ox.has_room_for(self, words: [Word]) -> Bool {
-  0 < words.size <= 100 - @typed.size and every word in words { word.width <= 28 }
+  0 < words.size <= 100 - @typed.size
+    and every word in words { word.width <= 28 and word.text.size <= 1000 }
 }
 
 // A visitor's sentence goes ahead of the record, and behind any that were typed before it.
