@@ -11,6 +11,9 @@ pub const share_lag = 10
 pub const most_words_waiting = 100
 const longest_trail = 300
 
+// One letter can carry any number of accents, and each of them is drawn in every frame.
+const most_word_bytes = 1000
+
 // A word in the ground. Serial numbers count the words from the start of the record.
 pub data Sown { serial: Int, word: Word, start: Cell, begun_at: Int }
 
@@ -176,7 +179,10 @@ pub fn Ox.dictate(edit self, sentence: Str) {
 
   words = read_sentence(sentence, is_typed: true)
   if words.is_empty() { fail Refusal.blank }
-  if words.any(word => word.width > longest_word) { fail Refusal.long_word }
+  if words.any(word => word.width > longest_word or word.text.size > most_word_bytes) {
+    fail Refusal.long_word
+  }
+
   if @typed.size + words.size > most_words_waiting { fail Refusal.too_many_waiting }
   @typed.append(words)
 }
