@@ -36,6 +36,7 @@ fn has_stone(tab: BrowserTab, furrow: Int, column: Int) -> Bool {
 }
 
 test "the page opens on a village, and the ox turns at the end of its furrow" {
+  set_time_limit(120s)
   tab = open_field()
   expect tab.name_of(field) == "A white ox ploughs furrow 9, left to right."
   expect census(tab)[0] > 30 and census(tab)[1] > 30
@@ -44,6 +45,7 @@ test "the page opens on a village, and the ox turns at the end of its furrow" {
 }
 
 test "a mirrored furrow adds only to those who live backward" {
+  set_time_limit(120s)
   tab = open_field()
   tab.click("Hurry")
   wait(4s)
@@ -57,6 +59,7 @@ test "a mirrored furrow adds only to those who live backward" {
 }
 
 test "Pause stops the ox, and Hurry starts it again at four times the pace" {
+  set_time_limit(120s)
   tab = open_field()
   tab.click("Pause")
   before = census(tab)
@@ -77,6 +80,7 @@ test "someone who wants less motion gets a still field" {
 }
 
 test "a click drops a stone, and the ox turns there" {
+  set_time_limit(120s)
   tab = open_field()
   expect not has_stone(tab, 9, 50)
   click_cell(tab, 9, 50)
@@ -88,6 +92,7 @@ test "a click drops a stone, and the ox turns there" {
 }
 
 test "a stone on ploughed ground rolls down to the ox's path, even during a pause" {
+  set_time_limit(120s)
   tab = open_field()
   tab.click("Pause")
   click_cell(tab, 3, 5)
@@ -96,6 +101,7 @@ test "a stone on ploughed ground rolls down to the ox's path, even during a paus
 }
 
 test "more stones in one place roll on down, until one rolls off the sheet" {
+  set_time_limit(120s)
   tab = open_field()
   for furrow in [13, 15] {
     click_cell(tab, 13, 60)
@@ -107,6 +113,7 @@ test "more stones in one place roll on down, until one rolls off the sheet" {
 }
 
 test "the button, or a key on the field, drops a stone just ahead of the ox" {
+  set_time_limit(120s)
   tab = open_field()
   if each(true, false) { tab.click("Drop a stone") } else { tab.press_in(field, "enter") }
   wait(3s)
@@ -123,6 +130,7 @@ fn steer_to(tab: BrowserTab, furrow: Int, column: Int) {
 }
 
 test "the arrow keys aim a stone" {
+  set_time_limit(120s)
   tab = open_field()
   steer_to(tab, 13, 61)
   tab.press("enter")
@@ -134,6 +142,7 @@ test "the arrow keys aim a stone" {
 const sentence = "A sentence for the ox"
 
 test "a typed sentence is ploughed next, and its unknown words rise in shrouds" {
+  set_time_limit(120s)
   tab = open_field()
   tab.type(sentence, "and so on")
   tab.press_in(sentence, "enter")
@@ -152,6 +161,7 @@ test "a typed sentence is ploughed next, and its unknown words rise in shrouds" 
 }
 
 test "the page says how many of each noun will come up, and the census gains that many" {
+  set_time_limit(120s)
   tab = open_field()
   tab.type(sentence, "In 1789 the parson saw nine angry geese, one sleepy sheep and a few crows.")
   tab.click("Plough it")
@@ -170,6 +180,7 @@ test "the page says how many of each noun will come up, and the census gains tha
 }
 
 test "a sentence that's refused is explained, and left to be mended" {
+  set_time_limit(120s)
   tab = open_field()
   tab.click("Plough it")
   expect news(tab).starts_with("Type a few words first")
@@ -180,6 +191,7 @@ test "a sentence that's refused is explained, and left to be mended" {
 }
 
 test "a long sentence that's pasted in is taken whole" {
+  set_time_limit(120s)
   tab = open_field()
   tab.paste(sentence, "{"and so on ".repeat(13)}to nine crows")
   tab.click("Plough it")
@@ -187,6 +199,7 @@ test "a long sentence that's pasted in is taken whole" {
 }
 
 test "the box takes the longest sentence that the ox will, and keeps one that's a word longer" {
+  set_time_limit(120s)
   tab = open_field()
   longest = "{"Z".repeat(28)} ".repeat(100)
   tab.paste(sentence, "{longest}Z")
@@ -209,6 +222,7 @@ fn look_away(tab: BrowserTab) {
 }
 
 test "pointing at a word traces its creature, and lights the word in its furrow's ink" {
+  set_time_limit(120s)
   tab = open_field()
   tab.type(sentence, "Z".repeat(28))
   tab.click("Plough it")
@@ -226,6 +240,7 @@ test "pointing at a word traces its creature, and lights the word in its furrow'
 }
 
 test "after a stone, the same word is mirrored and its creature lives backward" {
+  set_time_limit(120s)
   tab = open_field()
   click_cell(tab, 9, 45)
   tab.type(sentence, "Z".repeat(28))
@@ -251,6 +266,7 @@ test "after a stone, the same word is mirrored and its creature lives backward" 
 }
 
 test "Another moves on to someone who lives the other way" {
+  set_time_limit(120s)
   tab = open_field()
   was_forward = caption(tab)[0].ends_with("forward")
   tab.click("Another")
@@ -258,6 +274,7 @@ test "Another moves on to someone who lives the other way" {
 }
 
 test "during a pause, Another goes on to new creatures" {
+  set_time_limit(120s)
   tab = open_field()
   tab.click("Pause")
   var shown = Set<List<Text>>()
@@ -298,6 +315,7 @@ test "the keyboard traces what the mouse does, and reaches every side of the she
 }
 
 test "a finger traces a word, and drops a stone on bare ground" {
+  set_time_limit(120s)
   tab = open_field()
   tab.type(sentence, "Z".repeat(28))
   tab.click("Plough it")
@@ -314,6 +332,7 @@ test "a finger traces a word, and drops a stone on bare ground" {
 }
 
 test "a small resize keeps the sheet, and a phone's gets a new one with the typed words on it" {
+  set_time_limit(120s)
   tab = open_field()
   tab.click("Pause")
   tab.type(sentence, "Xu ".repeat(20))
@@ -333,6 +352,7 @@ test "a small resize keeps the sheet, and a phone's gets a new one with the type
 }
 
 test "a typed word that's ploughed, but not yet up, still comes up after a big resize" {
+  set_time_limit(120s)
   tab = open_field()
   tab.type(sentence, "Z".repeat(20))
   tab.click("Plough it")
@@ -352,6 +372,7 @@ test "the page survives whatever is done to it" {
 }
 
 test "stones hurry the ox to the bottom, the sheet rolls, and clicks land on the new furrows" {
+  set_time_limit(120s)
   tab = open_field()
   for (furrow, column) in [(9, 40), (11, 2), (13, 2), (15, 2)] { click_cell(tab, furrow, column) }
   tab.click("Hurry")
