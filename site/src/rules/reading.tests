@@ -64,6 +64,11 @@ test "a comma in a figure, or before a closing quote, doesn't cut the word" {
   expect read_sentence("“Crows,” he said").map(word => word.text) == ["“CROWS,”", "HE", "SAID"]
 }
 
+test "a long paste that's full of commas is read in good time" {
+  (piece, count) = each((",", 1), ("123,", 1), ("hen,", 100_000), (";)", 1))
+  expect read_sentence(piece.repeat(100_000)).size == count
+}
+
 test "some sentences are misread, as README.md says" {
   expect raised(each("one of the crows", "no crows", "0 crows")) == "3 crows"
 }
