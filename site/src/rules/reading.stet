@@ -109,7 +109,7 @@ fn cut_into_words(sentence: Str) -> List<Text> {
 // Whether what follows a comma belongs to the word before it, as in “crows,” or in 1,000.
 fn is_end_of(word: Str, piece: Str) -> Bool {
   (digits, rest) = unicode.split_prefix_where(piece, letter => letter.is_digit())
-  is_figure = word.ends_with(",") and vocabulary.is_figure(bare(word)) and digits.size == 3
+  is_figure = word.bytes is [.., '0'..='9', ','] and digits.size == 3
   bare(rest).is_empty() and (digits.is_empty() or is_figure)
 }
 
