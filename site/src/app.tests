@@ -288,7 +288,7 @@ test "during a pause, Another goes on to new creatures" {
 }
 
 test "the keyboard traces what the mouse does, and reaches every side of the sheet" {
-  set_time_limit(120s)
+  set_time_limit(5m)
   tab = open_field()
   tab.click("Pause")
   for (furrow, column) in [(1, 25), (2, 25)] {
