@@ -91,6 +91,52 @@ test "a click drops a stone, and the ox turns there" {
   expect tab.name_of(field).contains("furrow 10,")
 }
 
+fn wait_for_furrow(tab: BrowserTab, furrow: Int) {
+  expect becomes_true(30s, () => tab.name_of(field).contains("furrow {furrow},"))
+}
+
+test "the page says that the ox will turn until it gets to the stone, and then that it did" {
+  set_time_limit(120s)
+  tab = open_field()
+  click_cell(tab, 10, 64)
+  tab.click("Pause")
+
+  // That's longer than the ox would have taken.
+  wait(30s)
+  expect news(tab).starts_with("The ox will turn early in furrow 10,")
+  tab.click("Hurry")
+  wait_for_furrow(tab, 10)
+
+  // It's now within 12 columns of the stone.
+  wait(1750ms)
+  expect news(tab).starts_with("The ox will turn early in furrow 10,")
+  wait_for_furrow(tab, 11)
+  expect news(tab) == "The ox turned early in furrow 10."
+}
+
+test "newer news stays when the ox turns at a stone" {
+  set_time_limit(120s)
+  tab = open_field()
+  click_cell(tab, 10, 64)
+  tab.type(sentence, "nine geese")
+  tab.click("Plough it")
+  tab.click("Hurry")
+  wait_for_furrow(tab, 11)
+  expect news(tab) == "The ox has your sentence. Up will come 9 geese."
+}
+
+test "the news of a second stone waits for the ox to turn at that one" {
+  set_time_limit(120s)
+  tab = open_field()
+  click_cell(tab, 10, 64)
+  click_cell(tab, 12, 64)
+  tab.click("Hurry")
+  wait_for_furrow(tab, 11)
+  expect news(tab).starts_with("The ox will turn early in furrow 12,")
+  wait_for_furrow(tab, 13)
+  expect news(tab) == "The ox turned early in furrow 12."
+}
+
 test "a stone on ploughed ground rolls down to the ox's path, even during a pause" {
   set_time_limit(120s)
   tab = open_field()
