@@ -1,3 +1,4 @@
+import random
 import test_tabs { BrowserTab, TestColor, becomes_true, css, open_blank_tab, open_tab, wait }
 
 with test_tabs
@@ -135,6 +136,62 @@ test "the news of a second stone waits for the ox to turn at that one" {
   expect news(tab).starts_with("The ox will turn early in furrow 12,")
   wait_for_furrow(tab, 13)
   expect news(tab) == "The ox turned early in furrow 12."
+}
+
+// The furrow that a line names, if it begins with these words.
+fn furrow_after(opening: Str, line: Str) -> Int? {
+  (try line.strip_prefix(opening)).cut(',').0.to_int()
+}
+
+fn ox_furrow(tab: BrowserTab) -> Int {
+  furrow_after("A white ox ploughs furrow ", tab.name_of(field)) else panic("it names a furrow")
+}
+
+test "whatever a visitor does, the latest news stays, and promises no turn that's past" (
+  seed: u32,
+) {
+  set_time_limit(120s)
+  var rng = random.new(seed)
+  tab = open_blank_tab()
+  tab.resize(390, 800)
+  tab.set_frame_rate(4)
+  tab.visit("/")
+  wait(1s)
+  tab.click("Hurry")
+
+  for _ in 0..8 {
+    match rng.below(6) {
+      0 => tab.click(if tab.is_visible("Pause") { "Pause" } else { "Go on" })
+      1 => {
+        tab.paste(sentence, "hen ".repeat(rng.below(2)))
+        tab.click("Plough it")
+      }
+      2 => tab.click("Drop a stone")
+      else => {
+        tab.point_at(field, 389.0 * rng.float(), 479.0 * rng.float())
+        tab.pointer_down()
+        tab.pointer_up()
+        expect not news(tab).contains("turned")
+      }
+    }
+
+    said = news(tab)
+    promised = furrow_after("The ox will turn early in furrow ", said)
+    for _ in 0..=rng.below(6) {
+      wait(250ms)
+      furrow = promised else {
+        expect news(tab) == said
+        continue
+      }
+
+      // The turn comes while the ox is in the stone's furrow.
+      if news(tab) == said {
+        expect ox_furrow(tab) <= furrow
+      } else {
+        expect news(tab) == "The ox turned early in furrow {furrow}." and ox_furrow(tab) >= furrow
+      }
+    }
+  }
 }
 
 test "a stone on ploughed ground rolls down to the ox's path, even during a pause" {
