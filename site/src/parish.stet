@@ -1,7 +1,7 @@
 // The page's state, and everything that changes it.
 import ./paint/lens { Lens, sheet_for }
 import ./paint/pencil { Fall, Survey }
-import ./rules/captions
+import ./rules/captions { News }
 import ./rules/field { Field, ticks_a_second }
 import ./rules/ox { count_reversed }
 import ./rules/reading { read_sentence }
@@ -23,8 +23,10 @@ pub live camera = Lens {
 pub var survey = Survey {}
 pub var latest_stone: Fall? = none
 
-pub var news =
-  "Click the field to drop a stone. The ox will turn early, and every later word will shift."
+var latest_news: News =
+  :said("Click the field to drop a stone. The ox will turn early, and every later word will shift.")
+
+pub live news = @latest_news.line(@world.ox.plough)
 
 pub var is_paused = Window.matches_media("(prefers-reduced-motion: reduce)")
 pub var is_hurried = false
@@ -43,7 +45,7 @@ pub fn fit_canvas(width: F64, height: F64) -> Bool {
 
   lay_new_sheet()
   if not is_first {
-    @news = "The window has changed shape, so the surveyor has laid a new sheet."
+    @latest_news = :said("The window has changed shape, so the surveyor has laid a new sheet.")
   }
 
   true
@@ -63,13 +65,13 @@ fn lay_new_sheet() {
 pub fn drop_stone(from: Point) {
   former = @world.plan()
   cell = @world.drop_stone(Cell.at(from)) else {
-    @news = "The ox won't pass that way, so the stone rolls off the sheet."
+    @latest_news = :said("The ox won't pass that way, so the stone rolls off the sheet.")
     return
   }
 
   @latest_stone = Fall { from, to: cell }
   @survey = Survey { plan: @world.plan(), former }
-  @news = captions.early_turn(cell.row, count_reversed(@survey.former, @survey.plan))
+  @latest_news = :stone(cell.row, count_reversed(@survey.former, @survey.plan))
 }
 
 pub fn drop_stone_ahead() { drop_stone(@world.cell_ahead().middle()) }
@@ -77,12 +79,12 @@ pub fn drop_stone_ahead() { drop_stone(@world.cell_ahead().middle()) }
 // Returns whether the ox took the sentence.
 pub fn dictate(sentence: Str) -> Bool {
   @world.dictate(sentence) catch refusal {
-    @news = captions.refused(refusal)
+    @latest_news = :said(captions.refused(refusal))
     return false
   }
 
   @survey = Survey { plan: @world.plan() }
-  @news = captions.forecast(read_sentence(sentence))
+  @latest_news = :said(captions.forecast(read_sentence(sentence)))
   true
 }
 

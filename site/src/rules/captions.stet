@@ -2,9 +2,21 @@
 import ./creature { Creature }
 import ./habits
 import ./ox { Refusal, most_words_waiting }
+import ./plough { Plough }
 import ./reading { Word, bare, longest_word }
 import ./sighting { Sighting }
 import ./vocabulary { Kind }
+
+// A stone's news is worded afresh from where the ox is, so that it can't go stale.
+pub type News = said(Text) | stone(row: Int, reversed: Int)
+
+pub fn News.line(self, plough: Plough) -> Text {
+  match self {
+    :said(text) => text
+    :stone(row, _) if plough.has_turned_in(row) => "The ox turned early in furrow {row + 1}."
+    :stone(row, reversed) => early_turn(row, reversed)
+  }
+}
 
 // What will come of a typed sentence.
 pub fn forecast(words: [Word]) -> Text {
@@ -23,7 +35,7 @@ pub fn forecast(words: [Word]) -> Text {
   "The ox has your sentence. Up will come {listed}."
 }
 
-pub fn early_turn(row: Int, reversed: Int) -> Text {
+fn early_turn(row: Int, reversed: Int) -> Text {
   words = if reversed == 0 { "but no word" } else { "and {reversed.with_noun("word", "words")}" }
   "The ox will turn early in furrow {row + 1}, {words} on this sheet will now sprout the other way."
 }

@@ -33,6 +33,9 @@ pub fn Plough.new(columns: Columns) -> Plough { Plough { columns } }
 
 pub fn Plough.way(self) -> Way { Way.of_row(@row) }
 
+// A turn counts from its first stride.
+pub fn Plough.has_turned_in(self, row: Int) -> Bool { @row > row or (@row == row and @turned > 0) }
+
 // The cell that the ox would enter after crossing `skipped` others.
 pub fn Plough.cell_ahead(self, skipped: Int) -> Cell {
   column = if @way() == :forward { @line + skipped } else { @line - 1 - skipped }
