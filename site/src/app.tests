@@ -147,11 +147,9 @@ fn ox_furrow(tab: BrowserTab) -> Int {
   furrow_after("A white ox ploughs furrow ", tab.name_of(field)) else panic("it names a furrow")
 }
 
-test "whatever a visitor does, the latest news stays, and promises no turn that's past" (
-  seed: u32,
-) {
+test "whatever a visitor does, the latest news stays, and promises no turn that's past" {
   set_time_limit(120s)
-  var rng = random.new(seed)
+  var rng = random.new(each(0..4))
   tab = open_blank_tab()
   tab.resize(390, 800)
   tab.set_frame_rate(4)
