@@ -5,10 +5,12 @@ import ./paint/pen { Pen }
 import ./paint/pencil { paint_aim, paint_crosshair }
 import ./paint/scene { paint_scene }
 import ./paint/tracing { paint_trace }
-import ./parish
+import ./parish { RandomSeeds, Seeds }
 import ./rules/crosshair { Crosshair }
 import ./rules/sheet { Point }
 import ./title_block { TitleBlock }
+
+with Seeds = RandomSeeds {}
 
 // A hidden tab gets no frames, so a longer gap than this counts as this.
 const longest_frame_ms = 250.0

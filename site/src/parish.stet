@@ -9,6 +9,15 @@ import ./rules/sheet { Cell, Point }
 
 const hurried_pace = 4.0
 
+// Where each new sheet gets its seed. It's a port so that a test can know what's on the sheet.
+pub port Seeds { next() -> Int }
+
+pub data RandomSeeds {}
+
+pub RandomSeeds is Seeds {
+  fn next(self) -> Int { Random.below(1_000_000) }
+}
+
 // The first sheet is replaced as soon as the canvas has been measured.
 pub var world = Field(sheet_for(0.0, 0.0), 0)
 var canvas_size = Point(0.0, 0.0)
@@ -54,7 +63,7 @@ pub fn fit_canvas(width: F64, height: F64) -> Bool {
 // The ox has been at work a while, so that there's a village to see at once.
 fn lay_new_sheet() {
   sheet = sheet_for(@camera.width, @camera.height)
-  var fresh = Field(sheet, Random.below(1_000_000))
+  var fresh = Field(sheet, Seeds.next())
   while fresh.ox.plough.row < sheet.rows / 4 * 2 or fresh.ox.plough.line < 16 { fresh.tick() }
   fresh.take_over_dictation(@world)
   @world = fresh

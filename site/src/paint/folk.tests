@@ -1,4 +1,7 @@
 import random
+import test_tabs { TestColor }
+import ../parish { Seeds }
+import ../replica { KnownSeed, Replica }
 import ../rules/field { Field, ticks_a_stride }
 import ../rules/ox { Sown }
 import ../rules/reading { read_sentence }
@@ -47,4 +50,70 @@ test "wherever twins meet, their word is on the sheet, and clear of any that it 
       }
     }
   }
+}
+
+const chalk = TestColor { r: 0xdc, g: 0xef, b: 0xff }
+const copper = TestColor { r: 0xff, g: 0xb7, b: 0x84 }
+const green = TestColor { r: 0xa5, g: 0xf5, b: 0xd2 }
+
+// Whether the canvas has a drawing in this ink. Parts may be behind other parts, or a passer-by.
+fn shows(page: Replica, drawing: Sketch, ink: TestColor) -> Bool {
+  points = drawing.strokes.flat_map(stroke => stroke.points)
+  colors = List.filled_by(12, index => page.color_at(points[index * points.size / 12]))
+  inked = colors.count(color => {
+    color.a > 80
+      and (color.r - ink.r).abs() + (color.g - ink.g).abs() + (color.b - ink.b).abs() < 30
+  })
+
+  2 * inked > colors.size
+}
+
+fn has_green_glow(page: Replica, pair: Meeting) -> Bool {
+  [(0.0, -30.0), (-8.0, -26.0), (8.0, -26.0), (0.0, -18.0)].any(((across, down)) => {
+    color = page.color_at(pair.place().moved(across, down))
+    color.a > 20 and color.g > color.r + 50 and color.g > color.b + 20
+  })
+}
+
+fn lain_word(pair: Meeting, sheet: Sheet) -> Sketch {
+  lettered(pair.word().upper_ascii()).scaled(0.66, 0.66).moved_to(lain_corner(pair, sheet))
+}
+
+// A twin as it stands at arm's length, facing the other.
+fn standing(twin: Creature, pair: Meeting) -> Sketch {
+  side = Side.of(twin.pose().place.x - pair.place().x).sign
+  in_place(twin, Pose {
+    place: pair.place().moved(side * 17.0, 0.0),
+    facing: Side.of(-side),
+    act: :standing,
+  })
+}
+
+test "twins are seen to stand in a green glow, to lie down, and to be a green word"
+    with test_tabs, Seeds = KnownSeed {} {
+  set_time_limit(120s)
+  var page = Replica.open(390, 800)
+  page.tab.click("Go on")
+  since = page.field.village.now
+  while not page.field.village.meetings.any(pair => pair.met_at > since) { page.next_frame() }
+  pair = page.field.village.meetings.last() else panic("twins have just met")
+  word = lain_word(pair, page.field.sheet)
+
+  // They take two frames to settle.
+  for _ in 0..2 { page.next_frame() }
+  while page.field.village.meetings.has(pair) {
+    lying = F64(page.field.village.now - pair.met_at - regarding_ticks) / F64(lying_ticks)
+    if lying <= 0.0 {
+      expect has_green_glow(page, pair) and not shows(page, word, green)
+    }
+
+    for twin in [pair.one, pair.other] {
+      ink = if lying > 0.6 { green } else if twin.way() == :forward { chalk } else { copper }
+      expect shows(page, morph(standing(twin, pair), word, lying), ink)
+    }
+
+    page.next_frame()
+  }
+
+  expect shows(page, word, green) and not has_green_glow(page, pair)
 }

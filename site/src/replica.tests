@@ -1,0 +1,56 @@
+// A page test can't read the page's vars. So it gives the page a known seed, and runs the same field
+// beside it, to know what the canvas should show and where.
+import test_tabs { BrowserTab, TestColor, css, open_blank_tab, wait }
+import ./paint/lens { Lens, sheet_for }
+import ./parish { Seeds }
+import ./rules/census { Census }
+import ./rules/field { Field }
+import ./rules/sheet { Point }
+
+const seed = 1
+
+pub data KnownSeed {}
+
+pub KnownSeed is Seeds {
+  fn next(self) -> Int { seed }
+}
+
+pub data Replica { tab: BrowserTab, field: Field, lens: Lens }
+
+// The page opens paused. It has two pixels to each of the window's, so that fine lines are solid.
+pub fn Replica.open(width: Int, height: Int) -> Replica {
+  tab = open_blank_tab()
+  tab.add_touch_screen()
+  tab.resize(width, height, pixel_ratio: 2.0)
+  tab.set_frame_rate(4)
+  tab.set_reduced_motion(true)
+  tab.visit("/")
+  wait(1s)
+
+  canvas = tab.bounding_box(css("#field"))
+  sheet = sheet_for(canvas.width, canvas.height)
+  var opening = Field(sheet, seed)
+  while opening.ox.plough.row < sheet.rows / 4 * 2 or opening.ox.plough.line < 16 { opening.tick() }
+  Replica { tab, field: opening, lens: Lens { sheet, width: canvas.width, height: canvas.height } }
+}
+
+// Lets a quarter of a second pass, on a page that isn't paused.
+pub fn Replica.next_frame(edit self) {
+  wait(250ms)
+  is_hurried = @tab.attribute("Hurry", "aria-pressed") == "true"
+  for _ in 0..(if is_hurried { 60 } else { 15 }) { @field.tick() }
+
+  // The two are still in step.
+  count = Census.of(@field.village)
+  figures = [count.forward, count.backward, count.shrouded, 2 * count.pairs_lain]
+  expect @tab.texts(css(".legend b")) == figures.map(figure => "{figure}")
+}
+
+pub fn Replica.pixel(self, point: Point) -> Point {
+  Lens { ..@lens, scroll: @field.scroll() }.on_canvas(point)
+}
+
+pub fn Replica.color_at(self, point: Point) -> TestColor {
+  pixel = @pixel(point)
+  @tab.color_at(css("#field"), pixel.x, pixel.y)
+}
