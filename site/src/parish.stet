@@ -10,7 +10,9 @@ import ./rules/sheet { Cell, Point }
 const hurried_pace = 4.0
 
 // Where each new sheet gets its seed. It's a port so that a test can know what's on the sheet.
-pub port Seeds { next() -> Int }
+pub port Seeds {
+  next() -> Int
+}
 
 pub data RandomSeeds {}
 

@@ -1,5 +1,5 @@
-// A page test can't read the page's vars. So it gives the page a known seed, and runs the same field
-// beside it, to know what the canvas should show and where.
+// A page test can't read the page's vars. So it gives the page a known seed, and runs the same
+// field beside it, to know what the canvas should show and where.
 import test_tabs { BrowserTab, TestColor, css, open_blank_tab, wait }
 import ./paint/lens { Lens, sheet_for }
 import ./parish { Seeds }

@@ -24,9 +24,9 @@ test "long-named twins who meet at the edge lie down where all their word can be
   expect -margin <= lain_corner(pair, phone_sheet).x <= 360.0 + margin - 28.0 * 6.6
 }
 
-fn twins_at(x: F64, letters: Int) -> Meeting {
+fn twins_at(x: F64, letters: Int, line: Int = 1) -> Meeting {
   word = read_sentence("z".repeat(letters))[0]
-  pose = Pose { place: Point(x, ground(1)), facing: :right, act: :walking }
+  pose = Pose { place: Point(x, ground(line)), facing: :right, act: :walking }
   twins = [0, 1].map(row => {
     origin = Sown { serial: row, word, start: Cell { row, column: 0 }, begun_at: 0 }
     Creature(row, origin, :following(pose))
@@ -52,20 +52,35 @@ test "wherever twins meet, their word is on the sheet, and clear of any that it 
   }
 }
 
+test "a lain word only covers one on its own line that it all but touches" (seed: u32) {
+  var rng = random.new(seed)
+  pairs =
+    List.filled_by(10, _ => twins_at(300.0 * rng.float(), 1 + rng.below(28), line: rng.below(2)))
+  for pair in pairs {
+    for other in pairs.filter(earlier => pair.covers(earlier, narrowest)) {
+      (corner, other_corner) = (lain_corner(pair, narrowest), lain_corner(other, narrowest))
+      letters_apart = (other_corner.x - corner.x) / 6.6
+      expect corner.y == other_corner.y
+      expect -F64(other.word().size + 1) < letters_apart < F64(pair.word().size + 1)
+    }
+  }
+}
+
 const chalk = TestColor { r: 0xdc, g: 0xef, b: 0xff }
 const copper = TestColor { r: 0xff, g: 0xb7, b: 0x84 }
 const green = TestColor { r: 0xa5, g: 0xf5, b: 0xd2 }
 
-// Whether the canvas has a drawing in this ink. Parts may be behind other parts, or a passer-by.
-fn shows(page: Replica, drawing: Sketch, ink: TestColor) -> Bool {
+// Whether most of a drawing's points pass a test. Some may be behind its other parts.
+fn is_mostly(page: Replica, drawing: Sketch, is_inked: fn(TestColor) -> Bool) -> Bool {
   points = drawing.strokes.flat_map(stroke => stroke.points)
   colors = List.filled_by(12, index => page.color_at(points[index * points.size / 12]))
-  inked = colors.count(color => {
-    color.a > 80
-      and (color.r - ink.r).abs() + (color.g - ink.g).abs() + (color.b - ink.b).abs() < 30
-  })
+  2 * colors.count(color => color.a > 80 and is_inked(color)) > colors.size
+}
 
-  2 * inked > colors.size
+fn shows(page: Replica, drawing: Sketch, ink: TestColor) -> Bool {
+  is_mostly(page, drawing, color => {
+    (color.r - ink.r).abs() + (color.g - ink.g).abs() + (color.b - ink.b).abs() < 30
+  })
 }
 
 fn has_green_glow(page: Replica, pair: Meeting) -> Bool {
@@ -116,4 +131,33 @@ test "twins are seen to stand in a green glow, to lie down, and to be a green wo
   }
 
   expect shows(page, word, green) and not has_green_glow(page, pair)
+}
+
+test "the green words are still seen after each of three rolls"
+    with test_tabs, Seeds = KnownSeed {} {
+  set_time_limit(120s)
+  var page = Replica.open(390, 800)
+  page.tab.click("Hurry")
+  while page.field.village.top < 3 {
+    before = copy page.field.village
+    page.next_frame()
+    (village, sheet) = (page.field.village, page.field.sheet)
+    if village.top == before.top { continue }
+
+    // A word may have been covered by now, or have someone standing in front of it.
+    newer = before.meetings + village.meetings
+    in_the_open = before.lain.filter(pair => {
+      Cell.at(pair.place()).row >= village.top
+        and not newer.any(later => later.covers(pair, sheet))
+        and not village.creatures.any(
+          creature => creature.pose().place.distance(pair.place()) < 20.0
+        )
+    })
+
+    // An old word has faded, and lamplight tints it, so this goes by its hue.
+    expect not in_the_open.is_empty()
+    for pair in in_the_open {
+      expect is_mostly(page, lain_word(pair, sheet), color => color.g > max(color.r, color.b) + 15)
+    }
+  }
 }

@@ -1,14 +1,14 @@
 // The whole field: the ox, the village, and the sheet that rolls up as the furrows go down it.
 import ./commons { Pasture }
 import ./creature { Creature, rising_ticks }
-import ./meeting { lying_ticks, nobody_meets, regarding_ticks }
+import ./meeting { Meeting, lying_ticks, nobody_meets, regarding_ticks }
 import ./ox { Ox, Sown, has_cut, has_landed, have_same_record, have_same_words, share_lag }
 import ./reading { Word, read_sentence }
 import ./scroll { eased, is_in_view, is_shown, parts_of_a_row }
 import ./sheet { Cell, Point, Sheet }
 import ./village {
-  Village, are_a_tick_on, brood_of, have_followed, is_a_tick_on, keeps_words, longest_delay,
-  outlasts_tick,
+  Village, are_a_tick_on, brood_of, has_pair, have_followed, is_a_tick_on, keeps_lain, keeps_words,
+  longest_delay, outlasts_tick,
 }
 
 part proofs/field
@@ -219,6 +219,22 @@ pub fn Field.tick(edit self) {
   // Whenever a stride is due, all the twins who have met are stopped.
   claim if @village.now % ticks_a_stride == 0 { nobody_meets(@village.creatures) }
 
+  // Twins stand where they met until they're a word.
+  claim every pair in old @village.meetings {
+    has_pair(@village.meetings, pair)
+      or has_pair(@village.lain, pair)
+      or Cell.at(pair.place()).row < @village.top
+  }
+
+  // That word stays where it is until its row rolls off, or twins lie down over it.
+  claim every pair in old @village.lain {
+    has_pair(@village.lain, pair)
+      or Cell.at(pair.place()).row < @village.top
+      or any later in old @village.meetings {
+        later.has_lain_down(@village.now) and later.covers(pair, @sheet)
+      }
+  }
+
   // Nobody from a typed word starts to sink before getting all the way up.
   claim are_typed_up(@village, old @kept_row(), @kept_row())
 
@@ -333,7 +349,7 @@ fn Field.roll_on(edit self) {
     sown.ripe_at() <= @ox.strides or @village.words.has(sown)
   }
 
-  claim keeps_stones(old self, self)
+  claim keeps_stones(old self, self) and keeps_lain(old @village, @village)
   claim keeps_words(old @village, @village) and @village.born_count == old @village.born_count
   claim identical(@village.creatures, old @village.creatures)
   claim identical(@village.meetings, old @village.meetings)

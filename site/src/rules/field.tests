@@ -305,6 +305,23 @@ test "twins who meet stand still for a while, and then are a word" {
   expect field.village.lain == [pair] and not field.village.meetings.has(pair)
 }
 
+test "a roll leaves each lain word where it was, if its row is still on the sheet" {
+  var field = Field(Sheet { columns: 60, rows: 14 }, each(1, 2, 3))
+  while field.village.top < 3 {
+    before = copy field.village
+    field.tick()
+    if field.village.top == before.top { continue }
+
+    newer = field.village.lain.filter(pair => not before.lain.has(pair))
+    staying = before.lain.filter(pair => {
+      pair.place().y >= 38.0 * F64(field.village.top)
+        and not newer.any(later => later.covers(pair, field.sheet))
+    })
+
+    expect not staying.is_empty() and staying.all(pair => field.village.lain.has(pair))
+  }
+}
+
 test "a neglected plot is given up, so that a third of a crowd still has work" {
   var field = Field(Sheet { columns: 90, rows: 14 }, 2)
   run(edit field, 1200)

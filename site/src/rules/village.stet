@@ -262,6 +262,12 @@ pub fn Village.hold_meetings(edit self, sheet: Sheet) {
 
   claim every creature in @creatures { is_among(creature, old @creatures) }
 
+  // Only their word can take another's place.
+  claim every earlier in old @lain {
+    has_pair(@lain, earlier)
+      or (lying == 1 and first is some(later) and later.covers(earlier, sheet))
+  }
+
   // No twins are left walking past each other, and nobody goes missing.
   claim nobody_meets(@creatures)
   claim @headcount() + 2 * @lain_count == old @headcount() + 2 * old @lain_count
@@ -270,9 +276,7 @@ pub fn Village.hold_meetings(edit self, sheet: Sheet) {
   claim @now == old @now and @born_count == old @born_count
 
   if @meetings.first() is some(pair) and pair.has_lain_down(@now) {
-    done = @meetings.remove(0)
-    @lain.retain(earlier => not done.covers(earlier, sheet))
-    @lain.push(done)
+    lay_word(edit @lain, @meetings.remove(0), sheet)
     @lain_count += 1
   }
 
@@ -283,6 +287,15 @@ pub fn Village.hold_meetings(edit self, sheet: Sheet) {
     give_up_plot(other, edit @commons, @now)
     @meetings.push(Meeting { one, other, met_at: @now })
   }
+}
+
+fn lay_word(edit lain: List<Meeting>, take done: Meeting, sheet: Sheet) {
+  claim identical(lain.last(), some(done))
+  claim every pair in lain { identical(pair, done) or has_pair(old lain, pair) }
+  claim every earlier in old lain { has_pair(lain, earlier) or done.covers(earlier, sheet) }
+
+  lain.retain(earlier => not done.covers(earlier, sheet))
+  lain.push(done)
 }
 
 spec fn have_just_met(pair: Meeting, creatures: [Creature], now: Int) -> Bool {
@@ -306,12 +319,24 @@ pub spec fn Village.has(self, creature: Creature) -> Bool {
     })
 }
 
+// Whether these very twins are in a list, and haven't moved.
+pub spec fn has_pair(pairs: [Meeting], pair: Meeting) -> Bool {
+  any other in pairs { identical(other, pair) }
+}
+
 pub fn Village.headcount(self) -> Int { @creatures.size + 2 * @meetings.size }
 
 // Whether no word has come, and none has gone that was still on the sheet.
 pub spec fn keeps_words(before: Village, after: Village) -> Bool {
   (every sown in after.words { before.words.has(sown) })
     and (every sown in before.words { sown.start.row < before.top or after.words.has(sown) })
+}
+
+// Whether no lain word has gone or moved, unless its row is off the sheet.
+pub spec fn keeps_lain(before: Village, after: Village) -> Bool {
+  every pair in before.lain {
+    Cell.at(pair.place()).row < after.top or has_pair(after.lain, pair)
+  }
 }
 
 pub spec fn Village.is_top_row_empty(self) -> Bool {
@@ -327,7 +352,7 @@ pub fn Village.roll(edit self) -> Bool {
   claim @top == old @top + (if result { 1 } else { 0 })
   claim identical(@creatures, old @creatures) and identical(@meetings, old @meetings)
   claim @now == old @now and @born_count == old @born_count
-  claim keeps_words(old self, self)
+  claim keeps_words(old self, self) and keeps_lain(old self, self)
 
   if @creatures.any(creature => creature.origin.start.row == @top) { return false }
   if @meetings.any(
