@@ -1,0 +1,54 @@
+import test_tabs { wait }
+import ../art/lettering { lettered }
+import ../parish { Seeds }
+import ../replica { KnownSeed, Replica }
+
+// What the ox goes on to plough on this sheet, if it's left alone.
+fn words_to_come(field: Field) -> List<Sown> {
+  var ox = copy field.ox, words = List<Sown>()
+  while ox.plough.row < field.village.top + field.sheet.rows {
+    if ox.stride() is some(sown) { words.push(sown) }
+  }
+
+  words
+}
+
+// Whether a word's first, middle and last strokes stand out from the gaps before their letters.
+fn is_pencilled(page: Replica, sown: Sown) -> Bool {
+  (corner, sign) = (word_corner(sown), F64(sown.way().sign))
+  strokes = lettered(sown.word.text).strokes
+  [0, strokes.size / 2, strokes.size - 1].all(index => {
+    spot = strokes[index].points[0].toward(strokes[index].points[1], 0.5)
+    gap = (spot.x / 10.0).floor() * 10.0
+    page.color_at(corner.moved(sign * spot.x, spot.y)).a
+      > page.color_at(corner.moved(sign * gap, spot.y)).a + 10
+  })
+}
+
+test "after each of five rolls, the words to come are pencilled down to the last row"
+    with test_tabs, Seeds = KnownSeed {} {
+  set_time_limit(120s)
+  is_disturbed = each(false, true)
+  var page = Replica.open(390, 800)
+  if is_disturbed {
+    page.tab.paste("A sentence for the ox", "and a hen ".repeat(20))
+    page.tab.click("Plough it")
+    page.field.dictate("and a hen ".repeat(20))
+    page.tab.click("Drop a stone")
+    _ = page.field.drop_stone(page.field.cell_ahead())
+
+    // The words slide to their new places.
+    wait(2s)
+  }
+
+  page.tab.click("Hurry")
+  for rolls in 1..=5 {
+    while page.field.village.top < rolls { page.next_frame() }
+
+    // The new row glides into view.
+    page.next_frame()
+    words = words_to_come(page.field)
+    expect words.any(sown => sown.start.row == page.field.last_row())
+    for sown in words { expect is_pencilled(page, sown) }
+  }
+}
