@@ -41,6 +41,7 @@ test "the page opens on a village, and the ox turns at the end of its furrow" {
   tab = open_field()
   expect tab.name_of(field) == "A white ox ploughs furrow 9, left to right."
   expect census(tab)[0] > 30 and census(tab)[1] > 30
+  expect tab.texts(css(".legend .shrouded")) == ["{census(tab)[2]} shrouded in all"]
   wait(16s)
   expect tab.name_of(field) == "A white ox ploughs furrow 10, right to left."
 }

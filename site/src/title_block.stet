@@ -21,7 +21,7 @@ view Legend() {
     <ul aria-label="Census">
       <li class="forward"><b>{@count.forward}</b>" living forward"</li>
       <li class="backward"><b>{@count.backward}</b>" living backward"</li>
-      <li class="shrouded"><b>{@count.shrouded}</b>" of them shrouded"</li>
+      <li class="shrouded"><b>{@count.shrouded}</b>" shrouded in all"</li>
       <li class="lain"><b>{2 * @count.pairs_lain}</b>" twins lain down"</li>
     </ul>
   </section>
