@@ -233,9 +233,16 @@ h1 {
   }
 }
 
+/* On a phone the legend goes last, so that the field, the controls and the detail show together. */
 @media (width < 46rem) {
   main {
-    grid-template: auto max(19rem, 100svh - 20rem) 11rem 11rem / minmax(0, 1fr);
+    grid-template: max(19rem, 100svh - 20rem) 9rem 11rem auto / minmax(0, 1fr);
+  }
+
+  .legend {
+    order: 1;
+    border-top: 3px double var(--rule);
+    border-bottom: 0;
   }
 
   .title-block > section + section {

@@ -1,0 +1,61 @@
+import test_tabs { BoundingBox, css, wait }
+import ./parish { Seeds }
+import ./replica { KnownSeed, Replica }
+import ./rules/creature { Creature }
+import ./rules/sighting { heart_of }
+
+with test_tabs, Seeds = KnownSeed {}
+
+const field = css("#field")
+
+const field_and_controls: List<Text> = [
+  field,
+  "A sentence for the ox",
+  "Plough it",
+  "Drop a stone",
+  "Pause",
+  "Hurry",
+  css("#news"),
+]
+
+fn is_inside(inner: BoundingBox, outer: BoundingBox) -> Bool {
+  outer.x <= inner.x <= outer.x + outer.width - inner.width
+    and outer.y <= inner.y <= outer.y + outer.height - inner.height
+}
+
+fn window_of(width: Int, height: Int) -> BoundingBox {
+  BoundingBox { x: 0.0, y: 0.0, width: F64(width), height: F64(height) }
+}
+
+fn is_reaping(creature: Creature) -> Bool {
+  creature.kind() == :reaper and creature.pose().act == :working
+}
+
+test "a phone shows the field, the controls and what a tapped reaper is doing, all at once" {
+  set_time_limit(120s)
+  (width, height, least_scale) = each((390, 800, 0.911), (360, 640, 0.9), (430, 930, 0.9))
+  var page = Replica.open(width, height)
+  (tab, window) = (page.tab, window_of(width, height))
+  tab.click("Go on")
+  for target in field_and_controls { expect is_inside(tab.bounding_box(target), window) }
+  expect page.lens.scale() >= least_scale
+
+  while not page.field.village.creatures.any(is_reaping) { page.next_frame() }
+  reaper = page.field.village.creatures.first_where(is_reaping) else panic("one is at work")
+  tab.click("Pause")
+  pixel = page.pixel(heart_of(reaper))
+  tab.finger_down(field, pixel.x, pixel.y)
+  tab.finger_up()
+
+  lines = css(".caption h2, .caption .doing")
+  expect tab.texts(lines) == match reaper.way() {
+    :forward => ["A reaper, living forward", "cutting the wheat"]
+    :backward => ["A reaper, living backward", "standing the wheat up again"]
+  }
+
+  for target in [field, css(".controls"), css(".caption")] {
+    expect is_inside(tab.bounding_box(target), window)
+  }
+
+  expect tab.bounding_boxes(lines).all(line => is_inside(line, tab.bounding_box(css(".caption"))))
+}
