@@ -234,9 +234,13 @@ h1 {
 }
 
 /* On a phone the legend goes last, so that the field, the controls and the detail show together. */
-@media (width < 46rem) {
+@media (width < 46rem), (width < 66rem) and (height < 36rem) {
   main {
-    grid-template: max(19rem, 100svh - 20rem) 9rem 11rem auto / minmax(0, 1fr);
+    grid-template: max(19rem, 100svh - 20rem) 9.5rem 10.5rem auto / minmax(0, 1fr);
+  }
+
+  .title-block > .controls {
+    padding-block: 0.25rem 0.125rem;
   }
 
   .legend {
@@ -251,5 +255,22 @@ h1 {
 
   .title-block > .detail {
     grid-template-columns: 9rem minmax(0, 1fr);
+  }
+}
+
+/* A phone on its side has room for just the field, one row of controls and the news. */
+@media (36rem <= width < 66rem) and (height < 36rem) {
+  main {
+    grid-template: 19rem auto 10.5rem auto / minmax(0, 1fr);
+  }
+
+  .title-block > .controls {
+    grid-template-columns: minmax(0, 1fr) auto;
+    gap: 0.125rem 0.5rem;
+  }
+
+  #news {
+    grid-column: 1 / -1;
+    height: auto;
   }
 }

@@ -1,4 +1,4 @@
-import test_tabs { BoundingBox, css, wait }
+import test_tabs { BoundingBox, BrowserTab, css }
 import ./parish { Seeds }
 import ./replica { KnownSeed, Replica }
 import ./rules/creature { Creature }
@@ -8,16 +8,6 @@ with test_tabs, Seeds = KnownSeed {}
 
 const field = css("#field")
 
-const field_and_controls: List<Text> = [
-  field,
-  "A sentence for the ox",
-  "Plough it",
-  "Drop a stone",
-  "Pause",
-  "Hurry",
-  css("#news"),
-]
-
 fn is_inside(inner: BoundingBox, outer: BoundingBox) -> Bool {
   outer.x <= inner.x <= outer.x + outer.width - inner.width
     and outer.y <= inner.y <= outer.y + outer.height - inner.height
@@ -25,6 +15,16 @@ fn is_inside(inner: BoundingBox, outer: BoundingBox) -> Bool {
 
 fn window_of(width: Int, height: Int) -> BoundingBox {
   BoundingBox { x: 0.0, y: 0.0, width: F64(width), height: F64(height) }
+}
+
+fn expect_field_and_controls(tab: BrowserTab, window: BoundingBox) {
+  controls = tab.bounding_box(css(".controls"))
+  expect is_inside(tab.bounding_box(field), window) and is_inside(controls, window)
+  for target in ["A sentence for the ox", "Plough it", "Drop a stone", "Pause", "Hurry"] {
+    expect is_inside(tab.bounding_box(target), controls)
+  }
+
+  expect is_inside(tab.bounding_box(css("#news")), controls)
 }
 
 fn is_reaping(creature: Creature) -> Bool {
@@ -37,7 +37,7 @@ test "a phone shows the field, the controls and what a tapped reaper is doing, a
   var page = Replica.open(width, height)
   (tab, window) = (page.tab, window_of(width, height))
   tab.click("Go on")
-  for target in field_and_controls { expect is_inside(tab.bounding_box(target), window) }
+  expect_field_and_controls(tab, window)
   expect page.lens.scale() >= least_scale
 
   while not page.field.village.creatures.any(is_reaping) { page.next_frame() }
@@ -58,4 +58,14 @@ test "a phone shows the field, the controls and what a tapped reaper is doing, a
   }
 
   expect tab.bounding_boxes(lines).all(line => is_inside(line, tab.bounding_box(css(".caption"))))
+}
+
+test "a phone on its side shows the whole field and the controls" {
+  set_time_limit(120s)
+  (width, height) = each((800, 380), (667, 380), (932, 430))
+  page = Replica.open(width, height)
+  (tab, window) = (page.tab, window_of(width, height))
+  tab.click("Go on")
+  expect_field_and_controls(tab, window)
+  expect page.lens.scale() >= 0.9 and not tab.overflows_horizontally(css("html"))
 }
