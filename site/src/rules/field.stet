@@ -1,7 +1,7 @@
 // The whole field: the ox, the village, and the sheet that rolls up as the furrows go down it.
 import ./commons { Pasture }
 import ./creature { Creature, rising_ticks }
-import ./meeting { Meeting, lying_ticks, nobody_meets, regarding_ticks }
+import ./meeting { lying_ticks, nobody_meets, regarding_ticks }
 import ./ox { Ox, Sown, has_cut, has_landed, have_same_record, have_same_words, share_lag }
 import ./reading { Word, read_sentence }
 import ./scroll { eased, is_in_view, is_shown, parts_of_a_row }
