@@ -29,10 +29,27 @@ pub fn forecast(words: [Word]) -> Text {
   shrouds = words.count(word => word.sense == :unknown)
   if shrouds > 0 { parts.push(shrouds.with_noun("shroud", "shrouds")) }
 
-  last =
-    parts.pop() else return "The ox has your sentence, but nothing in it will sprout. Try a noun."
-  listed = if parts.is_empty() { last } else { "{parts.join(", ")} and {last}" }
-  "The ox has your sentence. Up will come {listed}."
+  broods =
+    listed(parts) else return "The ox has your sentence, but nothing in it will sprout. Try a noun."
+  "The ox has your sentence. Up will come {broods}.{playbill(words)}"
+}
+
+// The sentence that a forecast adds about verbs, if any, with a space before it.
+fn playbill(words: [Word]) -> Text {
+  var scenes = List<Text>()
+  for word in words {
+    if word.role is :cues(verb, _) and not scenes.has(verb.scene) { scenes.push(verb.scene) }
+  }
+
+  if listed(scenes) is some(bill) { return " Watch for {bill}." }
+  idle = words.first_where(word => word.role is :idle_verb(_)) else return ""
+  name = bare(idle.text)
+  " “{name[..1].upper_ascii()}{name[1..]}” needs a known noun on each side."
+}
+
+fn listed(take parts: List<Text>) -> Text? {
+  last = try parts.pop()
+  if parts.is_empty() { last } else { "{parts.join(", ")} and {last}" }
 }
 
 fn early_turn(row: Int, reversed: Int) -> Text {

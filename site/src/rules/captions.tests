@@ -8,6 +8,35 @@ test "a forecast adds up each kind, and counts the unknown words as shrouds" {
   expect forecast(read_sentence("and so on")).ends_with("Try a noun.")
 }
 
+fn said_of(sentence: Str) -> Text {
+  forecast(read_sentence(sentence)).replace("The ox has your sentence. Up will come ", "")
+}
+
+test "a forecast names its scenes, each sort once, in order" {
+  expect said_of("nine geese chase the parson") == "9 geese and 1 parson. Watch for a chase."
+  expect said_of("a hen is carrying twelve cows") == "1 hen and 12 cows. Watch for a ride."
+  expect said_of("the quick brown fox jumps over the lazy dog")
+    == "1 fox and 1 dog. Watch for a leap."
+  expect said_of("the vicar is followed by five angry sheep!")
+    == "1 parson, 5 sheep and 1 shroud. Watch for a procession."
+  expect said_of("the dog chases the cat and carries the hen")
+    == "1 dog, 1 cat and 1 hen. Watch for a chase."
+  expect said_of("dogs chase cats, a cow jumped over the moon, foxes chase hens")
+    .ends_with("3 hens. Watch for a chase and a leap.")
+  expect said_of("pigs carry hens; follow; dogs chase cats; cows jump moons")
+    .ends_with("3 moons. Watch for a ride, a chase and a leap.")
+}
+
+test "a forecast with verbs but no scene names the first, if anything will sprout" {
+  expect said_of("the king chases the owl")
+    == "2 shrouds. “Chases” needs a known noun on each side."
+  expect said_of("nine geese, chase the parson")
+    == "9 geese and 1 parson. “Chase” needs a known noun on each side."
+  expect said_of("(JUMPING!) and carrying a hen")
+    == "1 hen. “Jumping” needs a known noun on each side."
+  expect said_of("chase") == "The ox has your sentence, but nothing in it will sprout. Try a noun."
+}
+
 test "the news of a stone counts the words that it turned round" {
   expect early_turn(8, 1).starts_with("The ox will turn early in furrow 9, and 1 word on")
   expect early_turn(0, 0).starts_with("The ox will turn early in furrow 1, but no word on")

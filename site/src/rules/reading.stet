@@ -1,30 +1,73 @@
 // Turns a sentence into words for the ox.
 import unicode
-import ./vocabulary { Brood, Sense }
+import ./vocabulary { Brood, Sense, Verb }
 
 // A word of this many letters fits on the narrowest sheet.
 pub const longest_word = 28
 
-pub data Word { text: Text, width: Size, sense: Sense, is_typed: Bool = false }
+// A scene is three words, in this order: a noun that opens it, the verb that cues it, and a noun
+// that closes it. The first noun's creatures are the doers, unless the verb is passive.
+pub type Role = bystander | idle_verb(Verb) | opens | cues(verb: Verb, is_passive: Bool) | closes
+
+pub data Word {
+  text: Text,
+  width: Size,
+  sense: Sense,
+  role: Role = :bystander,
+  is_typed: Bool = false,
+}
 
 pub fn read_sentence(sentence: Str, is_typed: Bool = false) -> List<Word> {
-  var words = List<Word>()
-  var number: Brood? = none
-  for piece in cut_into_words(as_seen(sentence)) {
+  cut_into_clauses(cut_into_words(as_seen(sentence)))
+    .flat_map(clause => read_clause(clause, is_typed))
+}
+
+// Neither a number nor a verb reaches across a stop, so what lies between stops is read by itself.
+fn cut_into_clauses(pieces: [Text]) -> List<List<Text>> {
+  var clauses = List<List<Text>>(), is_stopped = true
+  for piece in pieces {
     // A stop can come before its word, as in "five ...crows", as well as after it.
     (opening, rest) = unicode.split_prefix_where(piece, is_punctuation)
-    if has_stop(opening) { number = none }
-    name = bare(piece)
-    sense = read_word(name, edit number)
+    if is_stopped or has_stop(opening) { clauses.push([]) }
+    clauses[clauses.size - 1].push(piece)
 
     // The commas inside a figure aren't stops.
-    if has_stop(if vocabulary.is_figure(name) { rest[name.size..] } else { rest }) { number = none }
-
-    text = unicode.upper(piece)
-    words.push(Word { text, width: unicode.grapheme_count(text), sense, is_typed })
+    name = bare(piece)
+    is_stopped = has_stop(if vocabulary.is_figure(name) { rest[name.size..] } else { rest })
   }
 
+  clauses
+}
+
+fn read_clause(pieces: [Text], is_typed: Bool) -> List<Word> {
+  var words = List<Word>()
+  var number: Brood? = none
+  for piece in pieces {
+    (name, text) = (bare(piece), unicode.upper(piece))
+    sense = read_word(name, edit number)
+    role: Role = if vocabulary.verb_of(name) is some(verb) { :idle_verb(verb) } else { :bystander }
+    words.push(Word { text, width: unicode.grapheme_count(text), sense, role, is_typed })
+  }
+
+  cast(edit words)
   words
+}
+
+// Makes a scene of each two nouns in a row that have a verb between them, and no part yet.
+fn cast(edit clause: [Word]) {
+  var free_noun: Int? = none
+  for at in 0..clause.size {
+    if clause[at].sense is not :noun(_, _) { continue }
+    opener = replace(edit free_noun, at) else continue
+    for between in opener + 1..at {
+      :idle_verb(verb) = clause[between].role else continue
+      clause[opener].role = :opens
+      clause[between].role = :cues(verb, bare(clause[between + 1].text) == "by")
+      clause[at].role = :closes
+      free_noun = none
+      break
+    }
+  }
 }
 
 // `number` is the nearest one that's still waiting for a noun, as in "seven black crows".

@@ -29,7 +29,8 @@ fn raised(sentence: Str) -> Text {
 
 test "a singular raises one, whatever stands before it" {
   expect raised("At six the parson woke") == "1 parson"
-  expect raised("two owls chased the cat") == "1 cat and 1 shroud"
+  expect raised("two owls chased the cat")
+    == "1 cat and 1 shroud “Chased” needs a known noun on each side"
 }
 
 test "a number reaches across words, but not across a noun or a stop" {
@@ -128,6 +129,55 @@ test "any kind of space parts two words, and an emoji keeps its joiners" {
   expect read_sentence(farmer) == [Word { text: farmer, width: 1, sense: :unknown }]
 }
 
+// Each scene of a sentence, as its doers, its verb and the others.
+fn scenes(sentence: Str) -> List<Text> {
+  cast = read_sentence(sentence).filter(word => word.role is :opens | :cues(_, _) | :closes)
+  var found = List<Text>()
+  for scene in cast.chunks(3) {
+    expect scene[0].role == :opens and scene[2].role == :closes
+    :cues(verb, is_passive) = scene[1].role else panic("a verb lies between the nouns")
+    (first, last) = (bare(scene[0].text), bare(scene[2].text))
+    found.push(if is_passive { "{last} {verb.name} {first}" } else { "{first} {verb.name} {last}" })
+  }
+
+  found
+}
+
+test "a verb takes the nearest noun on each side, and “by” swaps them" {
+  expect scenes("hens and nine geese madly chase the old parson and a cat")
+    == ["geese chase parson"]
+  expect scenes("the vicar is followed by five angry sheep!") == ["sheep follow vicar"]
+  expect scenes("dogs chase 1,000 cats") == ["dogs chase cats"]
+}
+
+test "a verb does nothing if it lacks a noun, or if its noun has a part" {
+  expect scenes(
+    each("the king chases the owl", "nine geese, chase the parson", "dogs chase ...cats")
+  ) == []
+  expect scenes("the dog chases the cat and carries the hen") == ["dog chase cat"]
+  expect scenes("dogs chase and carry cats follow hens jump cows")
+    == ["dogs chase cats", "hens jump cows"]
+}
+
+test "some scenes are misread, as README.md says" {
+  expect scenes(each("dogs never chase cats", "do dogs chase cats?")) == ["dogs chase cats"]
+  expect scenes("dogs and foxes chase hens") == ["foxes chase hens"]
+  expect scenes("the dog of the parson chases a hen") == ["parson chase hen"]
+  expect scenes("the dog chases the parson's hen") == ["dog chase parson"]
+  expect scenes("the dog chases an owl to the church") == ["dog chase church"]
+  expect scenes("the cow is jumped over by a hare") == ["cow jump hare"]
+  expect scenes("the hen is chased away by a fox") == ["hen chase fox"]
+  expect scenes("the hare jumps by the mill") == ["mill jump hare"]
+  expect scenes(each("the dog, barking, chases the cat", "the cat that the dog chases")) == []
+  expect scenes("the parson saw the following sheep") == ["parson follow sheep"]
+  expect scenes("the hare jumps into the church") == ["hare jump church"]
+}
+
+test "a long paste that's full of verbs is read in good time" {
+  expect scenes("hen {"chase ".repeat(100_000)}fox") == ["hen chase fox"]
+  expect scenes("hen chase fox ".repeat(30_000)).size == 30_000
+}
+
 // A slow model of README.md's rule for counting, with its own word lists. It looks back from each
 // noun, where the ox only reads forward.
 const ones = "a an one 1"
@@ -191,7 +241,7 @@ fn counts(tokens: [Token]) -> List<Int> {
 
 // A sentence of up to eight words, of which about one in four has some punctuation.
 fn draw_sentence(edit rng: Rng) -> List<Token> {
-  sorts = [
+  draw_from(edit rng, [
     ones,
     "two 2 Eleven 11",
     dozens,
@@ -201,7 +251,10 @@ fn draw_sentence(edit rng: Rng) -> List<Token> {
     unknowns,
     "of the few many",
     "and no black -",
-  ]
+  ])
+}
+
+fn draw_from(edit rng: Rng, sorts: [Str]) -> List<Token> {
   marks = ", . ; : ! ? ... ( ) “ ?” - ,” ;) ,\""
   var tokens = List<Token>()
   for _ in 0..=rng.below(8) {
@@ -226,6 +279,54 @@ test "each word of a drawn sentence raises what the model says" (seed: u32) {
     expect (written(tokens), counts(tokens)) == (written(tokens), model_counts(tokens))
   }
 }
+
+// A slow model of README.md's rule for who plays. It looks both ways from each verb in turn.
+const verb_forms = """
+  chase chases chased chasing follow follows followed following
+  jump jumps jumped jumping carry carries carried carrying
+  """
+
+fn nearest_noun(tokens: [Token], from: Int, step: Int) -> Int? {
+  var at = from
+  while 0 <= at + step < tokens.size {
+    gap = tokens[min(at, at + step)].after + tokens[max(at, at + step)].before
+    if gap.bytes.any(byte => ",.;:!?".has(byte)) { return none }
+    at += step
+    if tokens[at].is_among(singulars) or tokens[at].is_among(plurals) { return at }
+  }
+
+  none
+}
+
+fn model_roles(tokens: [Token]) -> List<Role> {
+  var roles = List.filled(tokens.size, Role.bystander)
+  for at, token in tokens {
+    form = verb_forms.words().list().find(token.name) else continue
+    verb = [Verb.chase, Verb.follow, Verb.jump, Verb.carry][form / 4]
+    roles[at] = :idle_verb(verb)
+    before = nearest_noun(tokens, at, -1) else continue
+    after = nearest_noun(tokens, at, 1) else continue
+    if roles[before] != :bystander or roles[after] != :bystander { continue }
+
+    roles[before] = :opens
+    roles[at] = :cues(verb, tokens[at + 1].name == "by")
+    roles[after] = :closes
+  }
+
+  roles
+}
+
+test "each word of a drawn sentence has the role that the model says" (seed: u32) {
+  var rng = random.new(seed)
+  sorts = [singulars, plurals, verb_forms, verb_forms, "by", "the over 1,000 fluffy o'clock"]
+  for _ in 0..100 {
+    tokens = draw_from(edit rng, sorts) + draw_from(edit rng, sorts)
+    roles = read_sentence(written(tokens)).map(word => word.role)
+    expect (written(tokens), roles) == (written(tokens), model_roles(tokens))
+  }
+}
+
+expect senses(verb_forms) == List.filled(16, Sense.quiet)
 
 test "reading a drawn sentence keeps all its words, in order, and marks them as typed" (seed: u32) {
   var rng = random.new(seed)

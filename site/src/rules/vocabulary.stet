@@ -36,6 +36,14 @@ pub table Kind | one: Str      | many: Str      | others: Str {
   lantern      | "lantern"     | "lanterns"     | "lamp candle"
 }
 
+// Each verb that's acted out, with what the page calls its scene and says of its two sides.
+pub table Verb | scene: Str     | doing: Str     | done_to: Str     | forms: Str {
+  chase        | "a chase"      | "chasing"      | "chased by"      | "chases chased chasing"
+  follow       | "a procession" | "following"    | "followed by"    | "follows followed following"
+  jump         | "a leap"       | "jumping over" | "jumped over by" | "jumps jumped jumping"
+  carry        | "a ride"       | "carrying"     | "carried by"     | "carries carried carrying"
+}
+
 // What a word does once it's in the ground.
 pub type Sense = quiet | noun(kind: Kind, count: Brood) | unknown
 
@@ -58,7 +66,7 @@ const large_numbers: List<Text> = [
   "thousand",
 ]
 
-// The words that are known but aren't nouns, and so stay in the ground.
+// The other words that are known but aren't nouns, and so stay in the ground as the verbs do.
 const quiet_words = """
   a an the and or but nor so yet if as than then that this these those there here when where while
   who whom whose which what why how not no yes nothing none all any some each every both other
@@ -70,24 +78,37 @@ const quiet_words = """
   past round through till until toward
   am is are was were be been being has have had do does did will would shall should can could may
   might must
-  go goes went gone come comes came walk walks walked run runs ran fly flies flew flown jump jumps
-  jumped rise rises rose risen fall falls fell stand stands stood sit sits sat lie lies lay sleep
-  sleeps slept wake wakes woke see sees saw seen hear hears heard meet meets met eat eats ate sing
-  sings sang weep weeps wept love loves loved like likes follow follows followed dance dances danced
-  wait waits waited watch watches watched take takes took taken give gives gave given make makes
-  made say says said die dies died live lives lived keep keeps kept bring brings brought chase
-  chases chased carry carries carried know knows knew plough ploughs ploughed
+  go goes went gone come comes came walk walks walked run runs ran fly flies flew flown rise rises
+  rose risen fall falls fell stand stands stood sit sits sat lie lies lay sleep sleeps slept wake
+  wakes woke see sees saw seen hear hears heard meet meets met eat eats ate sing sings sang weep
+  weeps wept love loves loved like likes dance dances danced wait waits waited watch watches watched
+  take takes took taken give gives gave given make makes made say says said die dies died live lives
+  lived keep keeps kept bring brings brought know knows knew plough ploughs ploughed
   born baptised married buried paid owed lost found sold lent left strayed counted fined forgiven
   blessed mistaken frightened woken rang passed attended bequeathed led called quarrelled returned
   old young new good poor little small big great white black grey red brown green blue pale dark
   lame late early quick slow lazy quiet idle honest hungry happy sad thin fat wet cold stray
   """
 
+const verbs: Map<Text, Verb> = list_verbs()
+
+fn list_verbs() -> Map<Text, Verb> {
+  var found = Map<Text, Verb>()
+  for verb in Verb.all {
+    for form in "{verb.name} {verb.forms}".words() { found[form] = verb }
+  }
+
+  found
+}
+
+pub fn verb_of(word: Str) -> Verb? { verbs.get(word) }
+
 const senses: Map<Text, Sense> = list_senses()
 
 fn list_senses() -> Map<Text, Sense> {
   var found = Map<Text, Sense>()
   for word in quiet_words.words() { found[word] = :quiet }
+  for form, _ in verbs { found[form] = :quiet }
   for kind in Kind.all {
     for name in "{kind.one}/{kind.many} {kind.others}".words() {
       (singular, plural) = name.cut('/')
