@@ -11,7 +11,24 @@ import ./things
 pub fn figure(kind: Kind?, pose: Pose) -> Sketch {
   motion = Motion.of(pose)
   known = kind else return shroud(motion)
-  match known {
+  body = body_of(known, motion)
+  if motion.act == :running { at_a_run(body, motion) } else { body }
+}
+
+// A runner of any kind leans into its stride, bounds, and leaves streaks behind it.
+fn at_a_run(body: Sketch, motion: Motion) -> Sketch {
+  var sketch = Sketch {}
+  for (index, y) in [(0.0, -3.0), (1.0, -7.5), (2.0, -12.0)] {
+    x = -13.0 - 2.0 * index + 2.0 * wave(2.0 * motion.phase + index / 3.0)
+    sketch.line([(x, y), (x - 8.0, y)])
+  }
+
+  sketch.add(body, at: (0, -1.8 * motion.swing().abs()), turn: 0.2)
+  sketch
+}
+
+fn body_of(kind: Kind, motion: Motion) -> Sketch {
+  match kind {
     :reaper => people.reaper(motion)
     :lamplighter => people.lamplighter(motion)
     :mourner => people.mourner(motion)

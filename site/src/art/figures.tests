@@ -12,7 +12,8 @@ test "every kind has a drawing of its own, which moves" {
 }
 
 test "every figure keeps to its own row, in every pose" {
-  (act, beat) = (each(Act.walking, Act.working, Act.carrying, Act.standing), each(0..cycle))
+  (act, beat) =
+    (each(Act.walking, Act.working, Act.carrying, Act.standing, Act.running), each(0..cycle))
   for kind in Kind.all {
     for stroke in drawn(kind, act, beat).strokes {
       expect stroke.points.all(point => point.x.abs() < 30.0 and -38.0 < point.y < 8.0)

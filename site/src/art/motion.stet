@@ -10,7 +10,7 @@ pub fn Motion.of(pose: Pose) -> Motion {
   Motion { act: pose.act, phase: F64(pose.beat) / F64(frames), lift: pose.lift }
 }
 
-pub fn Motion.is_moving(self) -> Bool { @act is :walking | :carrying }
+pub fn Motion.is_moving(self) -> Bool { @act is :walking | :carrying | :running }
 
 // Where a leg is in its swing, from -1 to 1.
 pub fn Motion.swing(self, offset: F64 = 0.0) -> F64 {

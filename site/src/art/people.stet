@@ -109,7 +109,7 @@ pub fn mourner(motion: Motion) -> Sketch {
   grief = match motion.act {
     :working => ramp(motion.phase, 0.0, 0.2)
     :carrying => 1.0
-    :walking | :standing => 0.0
+    :walking | :standing | :running => 0.0
   }
 
   var tears = Sketch {}
