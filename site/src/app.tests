@@ -1,5 +1,6 @@
 import random
 import test_tabs { BrowserTab, TestColor, becomes_true, css, open_blank_tab, open_tab, wait }
+import ./replica { KnownSeed }
 
 with test_tabs
 
@@ -393,7 +394,9 @@ test "the keyboard traces what the mouse does, and reaches every side of the she
   set_time_limit(5m)
   tab = open_field()
   tab.click("Pause")
-  for (furrow, column) in [(1, 25), (2, 25)] {
+
+  // Each of these is on a noun whose creatures haven't all lain down.
+  for (furrow, column) in [(1, 50), (2, 23)] {
     (x, y) = pixel(furrow, column)
     tab.point_at(field, x, y + 7.0)
     pointed = caption(tab)
@@ -521,7 +524,8 @@ fn is_by_a_flame(tab: BrowserTab) -> Bool {
   })
 }
 
-test "a typed lamplighter is seen to light a lamp" {
+// On some sheets he finds no room for a lamp, or meets his twin first, so this one is known.
+test "a typed lamplighter is seen to light a lamp" with Seeds = KnownSeed {} {
   set_time_limit(120s)
   tab = open_field()
   tab.type(sentence, "a lamplighter")

@@ -7,7 +7,9 @@ import ./rules/census { Census }
 import ./rules/field { Field }
 import ./rules/sheet { Point }
 
-const seed = 1
+// On this seed's sheets, twins have lain down by the first roll, and the next pair meet in the
+// open.
+const seed = 11
 
 pub data KnownSeed {}
 

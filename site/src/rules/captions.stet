@@ -5,6 +5,7 @@ import ./ox { Refusal, most_words_waiting }
 import ./plough { Plough }
 import ./reading { Word, bare, longest_word }
 import ./sighting { Sighting }
+import ./staging { Part }
 import ./vocabulary { Kind }
 
 // A stone's news is worded afresh from where the ox is, so that it can't go stale.
@@ -82,8 +83,25 @@ pub fn doing(sighting: Sighting) -> Text {
   if sighting.has_met_twin { return "regarding its twin, and lying down" }
   if not creature.is_up() { return "half word and half drawing" }
 
+  if creature.part_in_play() is some(part) {
+    return if creature.way() == :forward { playing(part) } else { "{playing(part)}, in reverse" }
+  }
+
+  if creature.course is :acting(stint) {
+    if stint.script is not :alight(_, _) { return "taking its place" }
+    if stint.pose().height > 0.0 { return "coming down" }
+  }
+
   (forward, backward) = wordings(creature)
   if creature.way() == :forward { forward } else { backward }
+}
+
+fn playing(part: Part) -> Text {
+  staging = part.staging
+  match part.party {
+    :doers => "{staging.verb.doing} the {staging.others.name}"
+    :others => "{staging.verb.done_to} the {staging.doers.name}"
+  }
 }
 
 fn wordings(creature: Creature) -> (Str, Str) {

@@ -2,6 +2,8 @@
 import ./errand { Errand, Pose, Side, cycle, is_wound_for }
 import ./ox { Sown }
 import ./sheet { Point }
+import ./staging { Part }
+import ./stint { Script, Stint }
 import ./vocabulary { Kind }
 import ./way { Way }
 
@@ -13,7 +15,7 @@ pub const lifetime = 5400
 
 const shroud_speed = 2.2
 
-pub type Course = errand(Errand) | following(Pose)
+pub type Course = errand(Errand) | acting(Stint) | following(Pose)
 
 // A creature has no direction of its own. It has only its word, whose furrow has one.
 pub type Creature {
@@ -26,10 +28,11 @@ pub type Creature {
 }
   claim suits(@course, @origin)
 
-// A noun's creatures run errands, an unknown word's follows the ox, and no other word has any.
+// A noun's creatures run errands or act, an unknown word's follows the ox, and no other word has
+// any.
 pub spec fn suits(course: Course, origin: Sown) -> Bool {
   match origin.word.sense {
-    :noun(_, _) => course is :errand(_)
+    :noun(_, _) => course is :errand(_) or course is :acting(_)
     :unknown => course is :following(_)
     :quiet => false
   }
@@ -54,8 +57,13 @@ pub fn Creature.kind(self) -> Kind? {
 pub fn Creature.pose(self) -> Pose {
   match @course {
     :errand(errand) => errand.pose()
+    :acting(stint) => stint.pose()
     :following(pose) => pose
   }
+}
+
+pub fn Creature.part_in_play(self) -> Part? {
+  if @is_up() and @course is :acting(stint) { stint.part_in_play() } else { none }
 }
 
 pub fn Creature.is_up(self) -> Bool { @risen >= rising_ticks }
@@ -68,6 +76,11 @@ pub fn Creature.begin(edit self, errand: Errand) {
   proved require @kind() is not none and is_wound_for(errand, @way())
 
   @course = :errand(errand)
+}
+
+pub fn Creature.act(edit self, script: Script) {
+  :acting(last) = @course else panic("only a player is given a script")
+  @course = :acting(Stint(last.scene, script, @way()))
 }
 
 // Whether a creature has lived for exactly one tick, in the direction of its furrow. If its errand
@@ -105,6 +118,7 @@ pub fn Creature.live(edit self, station: Point) {
   @age = (@age + way.sign).clamp(0, lifetime)
   @course = match @course {
     :errand(errand) => :errand(errand.played(way))
+    :acting(stint) => :acting(stint.played(way))
     :following(pose) => :following(follow(pose, station, way))
   }
 }

@@ -44,8 +44,16 @@ pub fn Plot.is_ready_for(self, way: Way) -> Bool { @progress == starting_progres
 pub type Act = walking | working | carrying | standing | running
 
 // `beat` counts the frames of the work, or else of the gait. `lift` goes from 0 at either end of a
-// walk to 1 in the middle, for those that fly. One who leaps or is carried is `height` above `place`.
-pub data Pose { place: Point, facing: Side, act: Act, beat: Int = 0, lift: F64 = 0.0, height: F64 = 0.0 }
+// walk to 1 in the middle, for those that fly. One who leaps or is carried is `height` above
+// `place`.
+pub data Pose {
+  place: Point,
+  facing: Side,
+  act: Act,
+  beat: Int = 0,
+  lift: F64 = 0.0,
+  height: F64 = 0.0,
+}
 
 pub fn Pose.feet(self) -> Point { @place.moved(0.0, -@height) }
 

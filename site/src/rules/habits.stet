@@ -68,9 +68,9 @@ pub table speed(kind: Kind) -> F64 {
 // About how high a kind's back is, or its head or its roof, for a rider to sit on.
 pub table stature(kind: Kind) -> F64 {
   :fox or :cat or :hare or :crow or :goose or :hen => 8.0
-  :sheep or :pig or :dog => 11.0
+  :sheep or :pig or :dog                     => 11.0
   :cow or :horse or :child or :bee or :sheaf => 16.0
-  :church or :cottage or :bell or :lantern => 19.0
-  :clock or :moon or :oak or :cloud => 26.0
-  else => 23.0
+  :church or :cottage or :bell or :lantern   => 19.0
+  :clock or :moon or :oak or :cloud          => 26.0
+  else                                       => 23.0
 }

@@ -23,6 +23,13 @@ const entries = """
   # mourners came early for N.
   A P, mistaken for the T by # lamplighters.
   # masons and # woodcutters quarrelled over a pig.
+  # dogs chased # hares out of the H.
+  A P was chased by # geese.
+  # children followed the T.
+  # lambs jumped over a P.
+  A cow was seen jumping over the moon.
+  # masons carried the T away.
+  # B were carried home by a P.
   """
 
 pub const opening = "Here are counted seven crows, five sheep, three reapers and two lamplighters."

@@ -6,7 +6,9 @@ import ./meeting {
   Meeting, are_mirror_words, do_meet, find_pair, lying_ticks, nobody_meets, regarding_ticks,
 }
 import ./ox { Sown }
+import ./playhouse { Call, Playhouse }
 import ./sheet { Cell, Point, Sheet }
+import ./stint { Script, Stint, is_grounded }
 import ./vocabulary { largest_brood }
 
 part proofs/village
@@ -26,6 +28,7 @@ pub type Village {
   pub readonly lain: List<Meeting> = [],
   pub readonly lain_count: Int = 0,
   pub readonly commons: Commons,
+  playhouse: Playhouse = Playhouse(),
   pub readonly now: Int = 0,
   pub readonly born_count: Int = 0,
 }
@@ -86,13 +89,16 @@ pub fn Village.sprout(edit self, stride: Int, field: Pasture) {
 
   sown = @words.last_where(word => word.ripe_at() == stride and word.start.row >= @top) else return
   count = brood_size(sown)
+  scene = @playhouse.hear(sown)
   for index in 0..count {
     // A brood rises one by one, from all along its word.
     here = sown.start.middle().toward(sown.middle(), F64(2 * index + 1) / F64(count))
+    pose = Pose { place: here, facing: :right, act: :walking }
     course: Course = match sown.word.sense {
+      :noun(_, _) if scene is some(id) => :acting(Stint(id, Script.waiting_at(pose), sown.way()))
       :noun(kind, _) =>
         :errand(@commons.errand_for(kind, sown.way(), here, field.around(sown.start), @now))
-      else => :following(Pose { place: here, facing: :right, act: :walking })
+      else => :following(pose)
     }
 
     @born_count += 1
@@ -184,11 +190,19 @@ spec fn has_stepped(before: Creature, after: Creature, station: Point) -> Bool {
 pub fn Village.tick(edit self, kept_row: Int, field: Pasture, station: fn(Int) -> Point) {
   claim are_a_tick_on(old @creatures, @creatures, kept_row)
   claim have_followed(old @creatures, @creatures, kept_row, station)
-  claim identical(self, Village { ..old self, creatures: @creatures, commons: @commons, now: @now })
+  claim identical(self, Village {
+    ..old self,
+    creatures: @creatures,
+    commons: @commons,
+    playhouse: @playhouse,
+    now: @now,
+  })
+
   claim @now == old @now + 1
 
   @now += 1
   @commons.forget_neglected(@now)
+  calls = @playhouse.direct(@creatures, kept_row, field)
   var followers = 0
   for at, edit creature in @creatures {
     invariant every index in 0..at {
@@ -212,7 +226,10 @@ pub fn Village.tick(edit self, kept_row: Int, field: Pasture, station: fn(Int) -
     } else if not creature.is_up() {
       creature.rise()
     } else {
-      find_work(edit creature, edit @commons, field, @now)
+      if not stays_in_scene(edit creature, @playhouse, calls) {
+        find_work(edit creature, edit @commons, field, @now)
+      }
+
       creature.live(station(followers))
       if creature.kind() is none { followers += 1 }
     }
@@ -222,16 +239,34 @@ pub fn Village.tick(edit self, kept_row: Int, field: Pasture, station: fn(Int) -
   @creatures.retain(creature => creature.risen >= 0 or creature.origin.start.row >= kept_row)
 }
 
+// Gives a player its next script, if one is due. Returns false for anyone who's free to work.
+fn stays_in_scene(edit creature: Creature, playhouse: Playhouse, calls: [Call]) -> Bool {
+  :acting(stint) = creature.course else return false
+  (way, here) = (creature.way(), stint.pose())
+  if not playhouse.is_showing(stint.scene) {
+    if is_grounded(here) { return false }
+    if stint.script is not :alight(_, _) or stint.is_over(way) {
+      creature.act(Script.alighting(way, here))
+    }
+  } else if calls.first_where(due => due.scene == stint.scene) is some(call)
+      and call.part_for(creature) is some(part) {
+    creature.act(Script.playing(part, way, here, call.walking))
+  } else if stint.is_over(way) {
+    creature.act(Script.waiting_at(here))
+  }
+
+  true
+}
+
 fn find_work(edit creature: Creature, edit commons: Commons, field: Pasture, now: Int) {
   claim identical(creature.origin, old creature.origin)
 
   kind = creature.kind() else return
-  :errand(last) = creature.course else return
-  if not last.is_over(creature.way()) { return }
+  if creature.course is :errand(last) and not last.is_over(creature.way()) { return }
 
-  commons.take_back(last, now)
+  give_up_plot(creature, edit commons, now)
   pasture = field.around(creature.origin.start)
-  creature.begin(commons.errand_for(kind, creature.way(), last.pose().place, pasture, now))
+  creature.begin(commons.errand_for(kind, creature.way(), creature.pose().place, pasture, now))
 }
 
 fn give_up_plot(creature: Creature, edit commons: Commons, now: Int) {
@@ -309,6 +344,12 @@ spec fn have_just_met(pair: Meeting, creatures: [Creature], now: Int) -> Bool {
 
 spec fn is_among(creature: Creature, creatures: [Creature]) -> Bool {
   any other in creatures { identical(other, creature) }
+}
+
+// Whether a word is the verb of a scene that's being played.
+pub fn Village.is_lit(self, sown: Sown) -> Bool {
+  sown.word.role is :cues(_, _)
+    and @creatures.any(creature => creature.part_in_play()?.staging.cue == sown.serial)
 }
 
 // Whether this very creature is about, or is standing with its twin.

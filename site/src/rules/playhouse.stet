@@ -1,0 +1,137 @@
+// The scenes that are under way: who's in each, when it's played, and when it ends.
+import ./commons { Pasture }
+import ./creature { Creature }
+import ./errand { cycle }
+import ./ox { Sown }
+import ./reading
+import ./sheet { Cell }
+import ./staging { Part, Staging, Troupe }
+
+const playings = 3
+
+// Players go to their places at this pace, or faster if that would take more than so many cycles.
+const gathering_speed = 1.5
+const most_gathering_cycles = 4
+
+// A scene begins as its first noun sprouts, and gains its other two words as they ripen. It's known
+// by that noun's serial number.
+data Scene { opener: Sown, cue: Sown? = none, closer: Sown? = none, calls: Int = 0 }
+
+// The summons to one playing. It lists each side's ids by rank, and gives them all as long to walk.
+pub data Call { scene: Int, staging: Staging, doers: List<Int>, others: List<Int>, walking: u16 }
+
+pub fn Call.part_for(self, creature: Creature) -> Part? {
+  noun = creature.origin.serial
+  if noun == @staging.doers.noun {
+    return Part { staging: @staging, party: :doers, rank: try @doers.find(creature.id) }
+  }
+
+  if noun != @staging.others.noun { return none }
+  Part { staging: @staging, party: :others, rank: try @others.find(creature.id) }
+}
+
+pub type Playhouse { scenes: List<Scene> = [] }
+
+pub fn Playhouse.new() -> Playhouse { Playhouse {} }
+
+pub fn Playhouse.is_showing(self, scene: Int) -> Bool {
+  @scenes.any(other => other.opener.serial == scene)
+}
+
+// Takes note of a word that has ripened, and returns the scene that its creatures are in, if any.
+// Typed words can come in the middle of a record entry, so each can have a scene half heard.
+pub fn Playhouse.hear(edit self, sown: Sown) -> Int? {
+  if sown.word.role == :opens {
+    @scenes.push(Scene { opener: sown })
+    return sown.serial
+  }
+
+  // There's none if the first noun's creatures have all gone, or it was on an earlier sheet.
+  index = try @scenes.find_where(
+    scene => scene.closer is none and scene.opener.word.is_typed == sown.word.is_typed
+  )
+
+  edit scene = @scenes[index]
+  if sown.word.role is :cues(_, _) { scene.cue = sown }
+  if sown.word.role != :closes { return none }
+  scene.closer = sown
+  scene.opener.serial
+}
+
+// Ends the scenes that are over, and calls the players of those that are due to be played.
+pub fn Playhouse.direct(edit self, crowd: [Creature], kept_row: Int, field: Pasture) -> List<Call> {
+  @scenes.retain(scene => scene.goes_on(crowd, kept_row))
+
+  var calls = List<Call>()
+  for edit scene in @scenes {
+    if scene.next_call(crowd, field) is some(call) {
+      calls.push(call)
+      scene.calls += 1
+    }
+  }
+
+  calls
+}
+
+fn Scene.goes_on(self, crowd: [Creature], kept_row: Int) -> Bool {
+  has_somebody(@opener, crowd, kept_row)
+    and (@closer.map(noun => has_somebody(noun, crowd, kept_row)) else true)
+    and not (@calls == playings and @is_ready(crowd))
+}
+
+fn has_somebody(noun: Sown, crowd: [Creature], kept_row: Int) -> Bool {
+  noun.start.row >= kept_row and crowd.any(creature => creature.origin.serial == noun.serial)
+}
+
+// Whether all of a scene's players are up, and none is in the middle of a playing.
+fn Scene.is_ready(self, crowd: [Creature]) -> Bool {
+  crowd.all(creature => {
+    :acting(stint) = creature.course else return true
+    stint.scene != @opener.serial
+      or (creature.is_up() and (stint.script is :wait(_) or stint.is_over(creature.way())))
+  })
+}
+
+// Those who are left close ranks for each playing.
+fn Scene.next_call(self, crowd: [Creature], field: Pasture) -> Call? {
+  (cue, closer) = (try @cue, try @closer)
+  :cues(verb, is_passive) = cue.word.role else panic("only a verb cues a scene")
+  if not @is_ready(crowd) { return none }
+
+  (doer_word, other_word) = if is_passive { (closer, @opener) } else { (@opener, closer) }
+  (doers, others) = (ids_from(doer_word, crowd), ids_from(other_word, crowd))
+  (row, stage) = (cue.start.row, field.around(cue.start))
+  staging = Staging {
+    verb,
+    cue: cue.serial,
+    row,
+    left: Cell { row, column: stage.first_column }.middle().x,
+    right: Cell { row, column: stage.last_column }.middle().x,
+    doers: troupe(doer_word, doers.size),
+    others: troupe(other_word, others.size),
+  }
+
+  call = Call { scene: @opener.serial, staging, doers, others, walking: 0 }
+  Call { ..call, walking: frames_to_gather(call, crowd) }
+}
+
+fn ids_from(noun: Sown, crowd: [Creature]) -> List<Int> {
+  crowd.filter(creature => creature.origin.serial == noun.serial).map(creature => creature.id)
+}
+
+fn troupe(noun: Sown, size: Int) -> Troupe {
+  :noun(kind, _) = noun.word.sense else panic("only a noun has players")
+  Troupe { noun: noun.serial, name: reading.bare(noun.word.text), kind, size }
+}
+
+fn frames_to_gather(call: Call, crowd: [Creature]) -> u16 {
+  var farthest = 0.0
+  for creature in crowd {
+    part = call.part_for(creature) else continue
+    mark = part.pose(if creature.way() == :forward { 0 } else { call.staging.length() })
+    farthest = max(farthest, mark.place.distance(creature.pose().place))
+  }
+
+  cycles = (farthest / gathering_speed / F64(cycle)).ceil()
+  u16(cycles.to_int_clamped(1, most_gathering_cycles) * cycle)
+}

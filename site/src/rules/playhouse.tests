@@ -1,0 +1,262 @@
+import random
+import ./captions
+import ./field { Field, ticks_a_second }
+import ./reading { bare }
+import ./sheet { Sheet, ground }
+import ./sighting { Sighting }
+import ./vocabulary
+
+// A field that has a sentence in its first furrow or its second, and nobody else to come by.
+pub fn field_of(sentence: Str, row: Int = 0, columns: Int = 129) -> Field {
+  var field = Field(Sheet { columns, rows: 24 }, 1)
+  if row == 1 { field.dictate("nothing ".repeat(columns / 8)) }
+  field.dictate(sentence)
+  field.dictate("nothing ".repeat(70))
+  field
+}
+
+pub fn born_of(crowd: [Creature], word: Str) -> List<Creature> {
+  crowd.filter(creature => bare(creature.origin.word.text) == word)
+}
+
+// What a word's creatures are said to be doing, with each caption once.
+pub fn doings(crowd: [Creature], word: Str) -> List<Text> {
+  var said = List<Text>()
+  for creature in born_of(crowd, word) {
+    caption = captions.doing(Sighting { creature, has_met_twin: false })
+    if not said.has(caption) { said.push(caption) }
+  }
+
+  said
+}
+
+fn lit_words(field: Field) -> List<Text> {
+  field.village.words.filter(sown => field.village.is_lit(sown)).map(sown => sown.word.text)
+}
+
+// Runs to the end of the next playing, and returns the crowd at each of its ticks.
+fn next_playing(edit field: Field) -> List<List<Creature>> {
+  var last_rising = field.village.now
+  while lit_words(field).is_empty() {
+    // The players gather promptly, once all are up.
+    if not field.village.creatures.all(one => one.is_up()) { last_rising = field.village.now }
+    expect field.village.now - last_rising < 7 * ticks_a_second
+      or field.village.creatures.is_empty()
+    for creature in field.village.creatures {
+      if creature.is_up() and creature.course is :acting(_) {
+        expect captions.doing(Sighting { creature, has_met_twin: false }) == "taking its place"
+      }
+    }
+
+    field.tick()
+  }
+
+  var crowds = List<List<Creature>>()
+  while not lit_words(field).is_empty() {
+    crowds.push(field.village.creatures)
+    field.tick()
+  }
+
+  expect 4 * ticks_a_second <= crowds.size <= 10 * ticks_a_second
+  crowds
+}
+
+fn x_of(crowd: [Creature], word: Str) -> F64 { born_of(crowd, word)[0].pose().place.x }
+
+test "nine geese chase the parson three times, and then take up their habits" {
+  var field = field_of("nine geese chase the parson")
+  for _ in 0..3 {
+    crowds = next_playing(edit field)
+    for crowd in crowds {
+      expect crowd.size == 10 and crowd.all(creature => creature.pose().act == :running)
+      expect crowd.all(creature => Cell.at(creature.pose().place).row == 0)
+      expect doings(crowd, "geese") == ["chasing the parson"]
+      expect doings(crowd, "parson") == ["chased by the geese"]
+    }
+
+    gaps = crowds.map(crowd => x_of(crowd, "parson") - x_of(crowd, "geese"))
+    expect gaps == gaps.sorted().reversed() and 0.0 < gaps[gaps.size - 1] < gaps[0] / 2.0
+  }
+
+  for _ in 0..10 * ticks_a_second {
+    expect lit_words(field).is_empty()
+    expect doings(field.village.creatures, "geese")
+      .all(said => said is "cropping the grass" | "strolling")
+    expect doings(field.village.creatures, "parson")[0] is "praying while a candle burns down"
+      | "strolling"
+    field.tick()
+  }
+
+  expect field.village.creatures.all(creature => creature.course is :errand(_))
+}
+
+test "a mirrored ride is a forward ride from its last moment to its first" {
+  // The sheet is so narrow that both have the same stage.
+  sentence = "a hen is carrying twelve cows"
+  var forward = field_of(sentence, columns: 32), backward = field_of(sentence, row: 1, columns: 32)
+  (rode, unrode) = (next_playing(edit forward), next_playing(edit backward))
+  expect unrode.size == rode.size
+  for index, crowd in unrode {
+    expect crowd.size == 13 and crowd.all(creature => creature.way() == :backward)
+    expect doings(crowd, "hen") == ["carrying the cows, in reverse"]
+    expect doings(crowd, "cows") == ["carried by the hen, in reverse"]
+    for rank, creature in crowd {
+      pose = rode[rode.size - 1 - index][rank].pose()
+      expect creature.pose() == errand.Pose { ..pose, place: pose.place.moved(0.0, 38.0) }
+    }
+  }
+}
+
+test "a stone sets the two sides at cross purposes, along the verb's furrow" {
+  var field = field_of("nine geese chase the parson", columns: 60)
+  _ = field.drop_stone(Cell { row: 0, column: 24 })
+  crowds = next_playing(edit field)
+  for crowd in crowds {
+    expect crowd.all(creature => Cell.at(creature.pose().place).row == 0)
+    expect doings(crowd, "geese") == ["chasing the parson"]
+    expect doings(crowd, "parson") == ["chased by the geese, in reverse"]
+  }
+
+  (geese, parson) =
+    (crowds.map(crowd => x_of(crowd, "geese")), crowds.map(crowd => x_of(crowd, "parson")))
+  expect geese == geese.sorted() and parson == parson.sorted().reversed()
+  expect parson[0] > geese[geese.size - 1]
+}
+
+test "each side's caption names the other's word, and nobody else has a part" {
+  (sentence, said) = each(
+    (
+      "the quick brown fox jumps over the lazy dog",
+      "fox: jumping over the dog; dog: jumped over by the fox",
+    ),
+    (
+      "the vicar is followed by five angry sheep!",
+      "vicar: followed by the sheep; angry: following the ox; sheep: following the vicar",
+    ),
+    (
+      "the dog chases the “CAT” and carries the hen",
+      "dog: chasing the cat; cat: chased by the dog; hen: laying an egg",
+    ),
+  )
+
+  var field = field_of(sentence)
+  crowds = next_playing(edit field)
+  crowd = crowds[crowds.size - 1]
+  names = field.village.words.map(sown => bare(sown.word.text))
+  expect names.flat_map(name => doings(crowd, name).map(doing => "{name}: {doing}")).join("; ")
+    == said
+}
+
+// The verbs that are lit in the next half minute.
+fn verbs_played(edit field: Field) -> List<Text> {
+  var played = Set<Text>()
+  for _ in 0..30 * ticks_a_second {
+    field.tick()
+    for word in lit_words(field) { played.add(word) }
+  }
+
+  played.keys().sorted()
+}
+
+test "one sentence can have three scenes" {
+  var field = field_of("dogs chase cats, a cow jumped over the moon, foxes chased hens")
+  expect verbs_played(edit field) == ["CHASE", "CHASED", "JUMPED"]
+}
+
+test "a verb doesn't reach out of its sentence" {
+  var field = Field(Sheet { columns: 129, rows: 24 }, 1)
+  if each(true, false) {
+    field.dictate("nine geese")
+  } else {
+    // The record's REAPERS has no stop after it.
+    while field.village.words.last()?.word.text != "REAPERS" { field.tick() }
+  }
+
+  field.dictate("chase the parson {"nothing ".repeat(40)}")
+  expect verbs_played(edit field) == []
+  expect field.village.creatures.all(creature => creature.course is :errand(_))
+}
+
+test "a scene whose first noun was on an earlier sheet isn't played" {
+  var former = field_of("geese {"nothing ".repeat(6)}chase the parson", columns: 30)
+  while former.village.top == 0 { former.tick() }
+  var field = Field(Sheet { columns: 129, rows: 24 }, 1)
+  field.take_over_dictation(former)
+  expect field.ox.typed.any(word => word.text == "CHASE")
+  expect verbs_played(edit field) == []
+  expect born_of(field.village.creatures, "parson")[0].course is :errand(_)
+}
+
+test "twelve dogs and twelve hares keep within a phone's sides, wherever their verb is" {
+  verb = each("chase", "follow", "jump", "carry")
+  var field = field_of("{"so ".repeat(3 * each(0..8))}twelve dogs {verb} twelve hares", columns: 36)
+  for crowd in next_playing(edit field) {
+    expect crowd.size == 24 and crowd.all(creature => 20.0 <= creature.pose().place.x <= 340.0)
+  }
+}
+
+test "with nothing typed, the record has each of the four scenes played within ten minutes" {
+  set_time_limit(120s)
+  seed = each(0..4)
+  var field = Field(Sheet { columns: 129, rows: 16 }, seed), played = Set<vocabulary.Verb>()
+
+  // This is where the page opens.
+  while field.ox.plough.row < 8 or field.ox.plough.line < 16 { field.tick() }
+  since = field.village.now
+  while played.size < 4 {
+    expect field.village.now - since < 600 * ticks_a_second
+    field.tick()
+    for creature in field.village.creatures {
+      if creature.part_in_play() is some(part) { played.add(part.staging.verb) }
+    }
+  }
+}
+
+// The nouns on each side of a verb, among the words that came from where it did.
+fn nouns_round(cue: Int, words: [Sown]) -> List<Int> {
+  verb = words.first_where(sown => sown.serial == cue) else panic("the verb is on the sheet")
+  nouns = words.filter(
+    sown => sown.word.sense is :noun(_, _) and sown.word.is_typed == verb.word.is_typed
+  )
+  nearest = [
+    nouns.last_where(sown => sown.serial < cue),
+    nouns.first_where(sown => sown.serial > cue),
+  ]
+  nearest.filter_map(sown => sown?.serial)
+}
+
+fn everyone(field: Field) -> List<Creature> {
+  field.village.creatures + field.village.meetings.flat_map(pair => [pair.one, pair.other])
+}
+
+test "among stones, twins and rolls, players keep to their own scene, and nobody jumps" (
+  seed: u32,
+) {
+  set_time_limit(120s)
+  var rng = random.new(seed)
+  var field = Field(Sheet { columns: 30 + rng.below(40), rows: 8 + rng.below(5) }, seed)
+  nouns = ["a hen", "hens", "twelve oaks", "the oak", "crows"]
+  verbs = ["chase", "follow", "jump over", "carry", "are carried by", "follow and so on and so on"]
+  var cues = Map<Int, Int>()
+  for tick in 0..3000 {
+    if tick % 500 == 0 {
+      field.dictate("{nouns[rng.below(5)]} {verbs[rng.below(6)]} {nouns[rng.below(5)]}")
+    }
+
+    if rng.below(300) == 0 { _ = field.drop_stone(field.cell_ahead()) }
+    before = Map.of(everyone(field), creature => (creature.id, creature.pose().feet()))
+    field.tick()
+    for creature in everyone(field) {
+      if before.get(creature.id) is some(feet) {
+        expect creature.pose().feet().distance(feet) < 8.0
+      }
+    }
+
+    for creature in field.village.creatures {
+      part = creature.part_in_play() else continue
+      expect cues.get_or_insert(creature.id, part.staging.cue) == part.staging.cue
+      expect nouns_round(part.staging.cue, field.village.words).has(creature.origin.serial)
+      expect 20.0 <= creature.pose().place.x <= field.sheet.width() - 20.0
+    }
+  }
+}
