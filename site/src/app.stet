@@ -40,9 +40,7 @@ fn animate(canvas: HTMLCanvasElement) {
 fn paint(edit field_pen: Pen) {
   field_pen.begin(parish.camera.on_canvas(Point(0.0, 0.0)), parish.camera.scale())
   paint_scene(edit field_pen, parish.world, parish.survey, parish.latest_stone)
-  if detail.subject is some(seen) {
-    paint_trace(edit field_pen, parish.world.village, seen.creature)
-  }
+  if detail.subject is some(seen) { paint_trace(edit field_pen, parish.world.village, seen) }
 
   if @aim is some(aim) {
     paint_aim(edit field_pen, parish.world, aim.place(parish.world))

@@ -7,7 +7,7 @@ import ./parish
 import ./rules/captions
 import ./rules/creature { Creature }
 import ./rules/sheet { Point }
-import ./rules/sighting { Tour, creature_at, find_creature, heart_of }
+import ./rules/sighting { Tour, creature_at, find_creature }
 
 const magnification = 2.3
 
@@ -70,7 +70,7 @@ fn animate(canvas: HTMLCanvasElement) {
 }
 
 fn paint(edit detail_pen: Pen, middle: Point) {
-  focus = @subject.map(seen => heart_of(seen.creature)) else parish.world.ox.place_ago(3.0)
+  focus = @subject.map(seen => seen.heart()) else parish.world.ox.place_ago(3.0)
   detail_pen.begin(middle.moved(-focus.x * magnification, -focus.y * magnification), magnification)
   paint_scene(edit detail_pen, parish.world, parish.survey, parish.latest_stone)
   if @subject is some(seen) { single_out(edit detail_pen, parish.world, seen.creature) }

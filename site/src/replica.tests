@@ -4,6 +4,7 @@ import test_tabs { BrowserTab, TestColor, css, open_blank_tab, wait }
 import ./paint/lens { Lens, sheet_for }
 import ./parish { Seeds }
 import ./rules/census { Census }
+import ./rules/creature { Creature }
 import ./rules/field { Field }
 import ./rules/sheet { Point }
 
@@ -46,6 +47,32 @@ pub fn Replica.next_frame(edit self) {
   count = Census.of(@field.village)
   figures = [count.forward, count.backward, count.shrouded, 2 * count.pairs_lain]
   expect @tab.texts(css(".legend b")) == figures.map(figure => "{figure}")
+}
+
+// Types a sentence, and returns what the page says of it.
+pub fn Replica.dictate(edit self, sentence: Str) -> Text {
+  @tab.paste("A sentence for the ox", sentence)
+  @tab.click("Plough it")
+  @field.dictate(sentence)
+  @tab.texts(css("#news"))[0]
+}
+
+// The creatures of a typed word.
+pub fn Replica.born_of(self, text: Str) -> List<Creature> {
+  @field.village.creatures.filter(one => one.origin.word.is_typed and one.origin.word.text == text)
+}
+
+pub fn Replica.tap(self, point: Point) {
+  pixel = @pixel(point)
+  @tab.finger_down(css("#field"), pixel.x, pixel.y)
+  @tab.finger_up()
+}
+
+// Taps the first of a typed word's creatures, and returns its name and what it's said to be doing.
+pub fn Replica.caption_of(self, text: Str) -> List<Text> {
+  pose = @born_of(text)[0].pose()
+  @tap(pose.place.moved(0.0, -12.0 - pose.height))
+  @tab.texts(css(".caption h2, .caption .doing"))
 }
 
 pub fn Replica.pixel(self, point: Point) -> Point {

@@ -69,3 +69,23 @@ test "a phone on its side shows the whole field and the controls" {
   expect_field_and_controls(tab, window)
   expect page.lens.scale() >= 0.9 and not tab.overflows_horizontally(css("html"))
 }
+
+test "a phone shows the field, the forecast and what a tapped dog is doing, all at once" {
+  set_time_limit(120s)
+  var page = Replica.open(390, 800)
+  (tab, window) = (page.tab, window_of(390, 800))
+  forecast = "The ox has your sentence. Up will come 12 dogs and 12 hares. Watch for a chase."
+  expect page.dictate("twelve dogs chase twelve hares") == forecast
+  tab.click("Hurry")
+  while page.born_of("DOGS").first()?.part_in_play() is none { page.next_frame() }
+
+  dog = page.born_of("DOGS")[0]
+  manner = if dog.way() == :forward { "" } else { ", in reverse" }
+  expect page.caption_of("DOGS") == ["A dog, living {dog.way().name}", "chasing the hares{manner}"]
+  expect tab.texts(css("#news")) == [forecast]
+  expect_field_and_controls(tab, window)
+  caption = tab.bounding_box(css(".caption"))
+  expect is_inside(caption, window)
+  expect tab.bounding_boxes(css(".caption h2, .caption .doing"))
+    .all(line => is_inside(line, caption))
+}

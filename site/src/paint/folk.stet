@@ -22,7 +22,7 @@ fn size_of(creature: Creature) -> F64 { mix(0.8, 1.04, F64(creature.age) / F64(l
 
 pub fn paint_creature(edit pen: Pen, creature: Creature) {
   pose = creature.pose()
-  if creature.risen < 0 or not pen.can_see(pose.place) { return }
+  if creature.risen < 0 or not pen.can_see(pose.feet()) { return }
 
   pen.dip(Ink.of(creature.way()))
   if creature.is_up() { return paint_figure(edit pen, creature, pose) }
@@ -37,14 +37,14 @@ pub fn paint_creature(edit pen: Pen, creature: Creature) {
 fn paint_figure(edit pen: Pen, creature: Creature, pose: Pose) {
   (kind, size) = (creature.kind(), size_of(creature))
   rounded = Pose { ..pose, beat: pose.beat / 2 * 2, lift: (pose.lift * 10.0).round() / 10.0 }
-  pen.go_to(pose.place, across: pose.facing.sign * size, down: size)
+  pen.go_to(pose.feet(), across: pose.facing.sign * size, down: size)
   name = "{kind?.one else "shroud"} {rounded.act.name} {rounded.beat} {rounded.lift}"
   pen.stamp(name, () => figure(kind, rounded))
 }
 
 fn in_place(creature: Creature, pose: Pose) -> Sketch {
   size = size_of(creature)
-  figure(creature.kind(), pose).scaled(pose.facing.sign * size, size).moved_to(pose.place)
+  figure(creature.kind(), pose).scaled(pose.facing.sign * size, size).moved_to(pose.feet())
 }
 
 pub fn paint_meeting(edit pen: Pen, pair: Meeting, sheet: Sheet, now: Int) {
@@ -55,7 +55,7 @@ pub fn paint_meeting(edit pen: Pen, pair: Meeting, sheet: Sheet, now: Int) {
 
   side = Side.of(pair.one.pose().place.x - pair.other.pose().place.x)
   for (twin, sign) in [(pair.one, side.sign), (pair.other, -side.sign)] {
-    pose = regarding(twin.pose(), pair.place(), sign, ramp(ticks, 0.0, 25.0))
+    pose = regarding(twin.pose(), pair.place(), sign, pair.settled(now))
     pen.dip(if lying > 0.6 { :mint } else { Ink.of(twin.way()) }, width: 1.1)
     if lying <= 0.0 {
       paint_figure(edit pen, twin, pose)
@@ -74,6 +74,7 @@ fn regarding(pose: Pose, middle: Point, side: F64, settled: F64) -> Pose {
     facing: Side.of(-side),
     act: :standing,
     lift: pose.lift * (1.0 - settled),
+    height: pose.height * (1.0 - settled),
   }
 }
 

@@ -161,3 +161,105 @@ test "the green words are still seen after each of three rolls"
     }
   }
 }
+
+const straw = TestColor { r: 0xef, g: 0xe3, b: 0xa8 }
+
+fn typed_word(page: Replica, text: Str) -> Sown {
+  words = page.field.village.words + page.field.plan()
+  words.first_where(sown => sown.word.is_typed and sown.word.text == text)
+    else panic("it was typed")
+}
+
+fn is_seen_lit(page: Replica, text: Str) -> Bool {
+  sown = typed_word(page, text)
+  shows(page, lettered(text).scaled(F64(sown.way().sign), 1.0).moved_to(word_corner(sown)), straw)
+}
+
+// Goes on until the first of a word's creatures is playing, or else until it isn't.
+fn run_until(edit page: Replica, text: Str, is_playing: Bool) {
+  while (page.born_of(text).first()?.part_in_play() is not none) != is_playing { page.next_frame() }
+}
+
+test "nine geese are seen to chase the parson, and CHASE is lit three times"
+    with test_tabs, Seeds = KnownSeed {} {
+  set_time_limit(120s)
+  var page = Replica.open(1358, 790)
+  expect page.dictate("nine geese chase the parson")
+    == "The ox has your sentence. Up will come 9 geese and 1 parson. Watch for a chase."
+  since = page.field.village.now
+  page.tab.click("Hurry")
+
+  for playing in 0..3 {
+    run_until(edit page, "PARSON", true)
+    expect is_seen_lit(page, "CHASE") and not is_seen_lit(page, "THE")
+    expect page.caption_of("GEESE") == ["A goose, living forward", "chasing the parson"]
+    expect page.caption_of("PARSON") == ["A parson, living forward", "chased by the geese"]
+    if playing == 0 {
+      players = page.born_of("GEESE") + page.born_of("PARSON")
+      expect page.field.village.now - since < 20 * 60 and players.size == 10
+      expect players.all(one => one.pose().act == :running and Cell.at(one.pose().place).row == 8)
+      expect shows(page, in_place(players[9], players[9].pose()), chalk)
+    }
+
+    run_until(edit page, "PARSON", false)
+    expect not is_seen_lit(page, "CHASE")
+    if playing < 2 { expect page.caption_of("PARSON")[1] == "taking its place" }
+  }
+
+  page.next_frame()
+  expect page.caption_of("GEESE")[1] is "cropping the grass" | "strolling"
+  expect page.caption_of("PARSON")[1] is "praying while a candle burns down" | "strolling"
+}
+
+test "a backward hen is seen to bear twelve cows tail first" with test_tabs, Seeds = KnownSeed {} {
+  set_time_limit(120s)
+  var page = Replica.open(1358, 790)
+  page.tab.click("Hurry")
+  while page.field.ox.plough.row < 9 { page.next_frame() }
+  expect page.dictate("a hen is carrying twelve cows")
+    == "The ox has your sentence. Up will come 1 hen and 12 cows. Watch for a ride."
+
+  run_until(edit page, "HEN", true)
+  start = page.born_of("HEN")[0].pose().place
+  for _ in 0..2 { page.next_frame() }
+  (hen, cows) = (page.born_of("HEN")[0].pose(), page.born_of("COWS"))
+  expect is_seen_lit(page, "CARRYING") and hen.facing == :right and hen.place.x < start.x
+  expect page.caption_of("HEN") == ["A hen, living backward", "carrying the cows, in reverse"]
+
+  // The cow at the top of the heap is drawn there, and can be tapped there.
+  (top, pose) = (cows[11], cows[11].pose())
+  drawing = in_place(top, Pose { ..pose, height: 0.0 }).moved_to(Point(0.0, -pose.height))
+  expect pose.height > 60.0 and shows(page, drawing, copper)
+  page.tap(pose.place.moved(0.0, -12.0 - pose.height))
+  expect page.tab.is_visible("carried by the hen, in reverse")
+}
+
+test "a stone on the pencilled PARSON has him run backward toward the geese"
+    with test_tabs, Seeds = KnownSeed {} {
+  set_time_limit(120s)
+  var page = Replica.open(1358, 790)
+  _ = page.dictate("nine geese chase the parson")
+  middle = typed_word(page, "PARSON").middle().moved(0.0, 8.0)
+  page.tap(middle)
+  _ = page.field.drop_stone(Cell.at(middle))
+  expect ["GEESE", "CHASE", "PARSON"].map(text => typed_word(page, text).start.row) == [8, 8, 9]
+
+  page.tab.click("Hurry")
+  run_until(edit page, "PARSON", true)
+  before = ["GEESE", "PARSON"].map(text => page.born_of(text)[0].pose().place)
+  page.next_frame()
+  after = ["GEESE", "PARSON"].map(text => page.born_of(text)[0].pose().place)
+  expect before[0].x < after[0].x < after[1].x < before[1].x
+  expect after.all(place => place.y == ground(8))
+  expect page.caption_of("GEESE") == ["A goose, living forward", "chasing the parson"]
+  expect page.caption_of("PARSON")
+    == ["A parson, living backward", "chased by the geese, in reverse"]
+}
+
+test "a twin who's stopped aloft is drawn coming down, and lies down on the ground" {
+  pair = twins_at(100.0, 3)
+  aloft = Pose { ..pair.one.pose(), height: 64.0 }
+  heights = List.filled_by(30, now => regarding(aloft, pair.place(), 1.0, pair.settled(now)).height)
+  expect heights[0] == 64.0 and heights[29] == 0.0
+  for now in 1..30 { expect 0.0 <= heights[now - 1] - heights[now] < 4.0 }
+}

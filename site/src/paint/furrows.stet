@@ -52,14 +52,26 @@ pub fn word_corner(sown: Sown) -> Point {
   sown.start.middle().moved(-F64(sown.way().sign) * column_width / 2.0, 3.0)
 }
 
+// The glow of each verb that's being played. It goes under the players, so as not to tint their ink.
+pub fn paint_footlights(pen: Pen, field: Field) {
+  for sown in field.village.words {
+    if field.village.is_lit(sown) { pen.glow(sown.middle().moved(0.0, 8.0), 60.0, "255 214 120", 0.55) }
+  }
+}
+
 pub fn paint_words(edit pen: Pen, field: Field) {
   for sown in field.village.words {
     cut = field.ox.strides - sown.begun_at - share_lag
     if cut <= 0 or not pen.can_see(sown.middle()) { continue }
 
     (word, ink) = (sown.word, Ink.of(sown.way()))
-    opacity = if word.sense == :quiet { 0.55 } else { 0.95 }
-    pen.dip(ink, opacity: opacity, width: if word.is_typed { 1.7 } else { 0.95 }, fill: ink)
+    if field.village.is_lit(sown) {
+      pen.dip(:straw, width: 2.2)
+    } else {
+      opacity = if word.sense == :quiet { 0.55 } else { 0.95 }
+      pen.dip(ink, opacity: opacity, width: if word.is_typed { 1.7 } else { 0.95 }, fill: ink)
+    }
+
     pen.go_to(word_corner(sown), across: F64(sown.way().sign))
     paint_text(
       edit pen,

@@ -12,6 +12,7 @@ pub fn paint_scene(edit pen: Pen, field: Field, survey: Survey, latest_stone: Fa
   pencil.paint_plan(edit pen, field, survey)
   pencil.paint_stones(edit pen, field.ox.plough.stones, latest_stone)
   ground.paint_plots(edit pen, field.village)
+  furrows.paint_footlights(pen, field)
   folk.paint_folk(edit pen, field.village, field.sheet)
 
   // The words go over the crowd, so that nobody can hide one by standing on it.

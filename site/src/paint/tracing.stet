@@ -3,25 +3,28 @@ import browser
 import math { tau }
 import ../art/sketch { Sketch }
 import ../rules/creature { Creature }
-import ../rules/sheet { column_width }
-import ../rules/sighting { heart_of }
+import ../rules/sheet { Point, column_width }
+import ../rules/sighting { Sighting, heart_of }
 import ../rules/village { Village }
 import ./furrows { paint_text, word_corner }
 import ./pen { Ink, Pen }
 
 const ring_radius = 21.0
 
-pub fn paint_trace(edit pen: Pen, village: Village, subject: Creature) {
+pub fn paint_trace(edit pen: Pen, village: Village, seen: Sighting) {
+  subject = seen.creature
   ink = Ink.of(subject.way())
   pen.go_home()
   pen.dip(ink, opacity: 0.22)
   for sibling in village.creatures {
-    if sibling.origin.serial == subject.origin.serial { pen.draw(leader(sibling, 8.0)) }
+    if sibling.origin.serial == subject.origin.serial {
+      pen.draw(leader(sibling, heart_of(sibling), 8.0))
+    }
   }
 
-  heart = heart_of(subject)
+  heart = seen.heart()
   pen.dip(ink, width: 1.1)
-  pen.draw(leader(subject, ring_radius))
+  pen.draw(leader(subject, heart, ring_radius))
   pen.context.begin_path()
   pen.context.arc(heart.x, heart.y, ring_radius, 0, tau)
   pen.context.stroke()
@@ -38,9 +41,9 @@ pub fn paint_trace(edit pen: Pen, village: Village, subject: Creature) {
   paint_text(edit pen, subject.origin.word.text)
 }
 
-// A line from a creature's word, which stops this far short of the creature.
-fn leader(creature: Creature, short_by: F64) -> Sketch {
-  (word, heart) = (creature.origin.middle().moved(0.0, 7.0), heart_of(creature))
+// A line from a creature's word, which stops this far short of its heart.
+fn leader(creature: Creature, heart: Point, short_by: F64) -> Sketch {
+  word = creature.origin.middle().moved(0.0, 7.0)
   tip = heart.toward(word, short_by / max(heart.distance(word), short_by))
   var sketch = Sketch {}
   sketch.line([(word.x, word.y), (tip.x, tip.y)])

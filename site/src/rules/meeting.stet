@@ -7,6 +7,7 @@ import ./sheet { Cell, Point, Sheet, column_width, row_height }
 
 pub const regarding_ticks = 150
 pub const lying_ticks = 110
+const settling_ticks = 25.0
 
 // The word that twins become is smaller than those in the furrows.
 pub const lain_scale = 0.66
@@ -92,6 +93,12 @@ pub data Meeting { one: Creature, other: Creature, met_at: Int }
 pub fn Meeting.has(self, id: Int) -> Bool { @one.id == id or @other.id == id }
 
 pub fn Meeting.place(self) -> Point { @one.pose().place.toward(@other.pose().place, 0.5) }
+
+// How far they are, from 0 to 1, through coming to a stand on the ground.
+pub fn Meeting.settled(self, now: Int) -> F64 {
+  share = min(F64(now - @met_at) / settling_ticks, 1.0)
+  share * share * (3.0 - 2.0 * share)
+}
 
 pub fn Meeting.has_lain_down(self, now: Int) -> Bool {
   now >= @met_at + regarding_ticks + lying_ticks

@@ -1,15 +1,27 @@
 // Picking one creature out of the crowd.
 import ./creature { Creature }
 import ./errand { work_frames }
+import ./meeting { Meeting }
 import ./sheet { Point, column_width }
 import ./village { Village }
 
 const pointing_reach = 15.0
 
-pub data Sighting { creature: Creature, has_met_twin: Bool }
+// A twin keeps the pose that it was stopped in, and has since come down by `descent` if it was
+// aloft.
+pub data Sighting { creature: Creature, has_met_twin: Bool, descent: F64 = 0.0 }
 
-fn everyone(village: Village) -> List<Creature> {
-  village.creatures + village.meetings.flat_map(pair => [pair.one, pair.other])
+pub fn Sighting.heart(self) -> Point { heart_of(@creature).moved(0.0, @descent) }
+
+fn twin_sighting(twin: Creature, pair: Meeting, now: Int) -> Sighting {
+  Sighting { creature: twin, has_met_twin: true, descent: twin.pose().height * pair.settled(now) }
+}
+
+fn everyone(village: Village) -> List<Sighting> {
+  village.creatures.map(creature => Sighting { creature, has_met_twin: false })
+    + village.meetings.flat_map(
+      pair => [pair.one, pair.other].map(twin => twin_sighting(twin, pair, village.now))
+    )
 }
 
 pub fn find_creature(village: Village, id: Int) -> Sighting? {
@@ -18,22 +30,22 @@ pub fn find_creature(village: Village, id: Int) -> Sighting? {
   }
 
   pair = try village.meetings.first_where(twins => twins.has(id))
-  Sighting { creature: if pair.one.id == id { pair.one } else { pair.other }, has_met_twin: true }
+  twin_sighting(if pair.one.id == id { pair.one } else { pair.other }, pair, village.now)
 }
 
-pub fn heart_of(creature: Creature) -> Point { creature.pose().place.moved(0.0, -12.0) }
+pub fn heart_of(creature: Creature) -> Point { creature.pose().feet().moved(0.0, -12.0) }
 
 // The creature that's at this point, or else one that rose from the word that's there.
 pub fn creature_at(village: Village, point: Point) -> Creature? {
   crowd = everyone(village)
-  nearest = try crowd.min_by(creature => heart_of(creature).distance(point))
-  if heart_of(nearest).distance(point) <= pointing_reach { return nearest }
+  nearest = try crowd.min_by(seen => seen.heart().distance(point))
+  if nearest.heart().distance(point) <= pointing_reach { return nearest.creature }
 
-  crowd.first_where(creature => {
-    middle = creature.origin.middle()
-    (point.x - middle.x).abs() <= F64(creature.origin.word.width) * column_width / 2.0
+  crowd.first_where(seen => {
+    middle = seen.creature.origin.middle()
+    (point.x - middle.x).abs() <= F64(seen.creature.origin.word.width) * column_width / 2.0
       and 0.0 <= point.y - middle.y <= 14.0
-  })
+  })?.creature
 }
 
 // The ids of those who have been shown and are still about, with the latest last.

@@ -162,8 +162,8 @@ fn arch(across: F64, half_width: F64) -> F64 {
 fn Part.ride(self, frame: Int) -> Pose {
   (doers, others) = (@staging.doers, @staging.others)
   gaps = doers.size + others.size - 2
-  (left, span) = @staging.stretch(280.0 + 12.0 * F64(gaps))
-  (step, reach) = (spacing(12.0, gaps, 0.4 * span), 28.0)
+  (left, span) = @staging.stretch(280.0 + 18.0 * F64(gaps))
+  (step, reach) = (spacing(18.0, gaps, 0.4 * span), 28.0)
   half_width = F64(doers.size - 1) * step / 2.0
 
   (lifted_at, arrived_at) = (cycle, @staging.length() - cycle)

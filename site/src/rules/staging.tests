@@ -137,7 +137,7 @@ test "in a ride the doers lift all the others, bear them along, and set them dow
     // Each sits on a bearer or on another rider, and has the seat to itself.
     for rider in riders {
       expect (bearers + riders).any(below => {
-        (rider.place.x - below.place.x).abs() < 7.0 and 10.0 < rider.height - below.height <= 16.0
+        (rider.place.x - below.place.x).abs() < 10.0 and 10.0 < rider.height - below.height <= 16.0
       })
 
       expect riders.count(other => other.feet() == rider.feet()) == 1

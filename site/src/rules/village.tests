@@ -1,5 +1,6 @@
 import ./errand { Errand, Route }
 import ./playhouse { born_of, doings, field_of }
+import ./sighting
 
 const narrow_sheet = Sheet { columns: 40, rows: 24 }
 const pasture = Pasture { first_row: 2, last_row: 3, first_column: 2, last_column: 37 }
@@ -68,6 +69,20 @@ test "the hen stops for her twin in the middle of a ride, and the cow comes down
   expect doings(village.creatures, "cow")[0] is "cropping the grass" | "strolling"
   expect born_of(village.creatures, "cow")[0].pose().place != last.place
   expect village.lain_count == 1 and not is_playing(village)
+}
+
+test "a rider stops for its twin too, and is pointed at where it has come down" {
+  var village = in_play("a hen carries twelve cows", "bull", 240)
+  bring_twin(edit village, "cows")
+  run(edit village, 1)
+  cow = village.meetings[0].one
+  expect cow.pose().height > 0.0 and is_playing(village)
+  expect sighting.find_creature(village, cow.id)?.heart() == sighting.heart_of(cow)
+
+  run(edit village, 30)
+  heart = cow.pose().place.moved(0.0, -12.0)
+  expect sighting.find_creature(village, cow.id)?.heart() == heart
+  expect sighting.creature_at(village, heart)?.id == cow.id
 }
 
 test "when the bearer's row sinks, the riders from the next row come down" {
