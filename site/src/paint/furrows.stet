@@ -52,10 +52,13 @@ pub fn word_corner(sown: Sown) -> Point {
   sown.start.middle().moved(-F64(sown.way().sign) * column_width / 2.0, 3.0)
 }
 
-// The glow of each verb that's being played. It goes under the players, so as not to tint their ink.
+// The glow of each verb that's being played. It goes under the players, so as not to tint their
+// ink.
 pub fn paint_footlights(pen: Pen, field: Field) {
   for sown in field.village.words {
-    if field.village.is_lit(sown) { pen.glow(sown.middle().moved(0.0, 8.0), 60.0, "255 214 120", 0.55) }
+    if field.village.is_lit(sown) {
+      pen.glow(sown.middle().moved(0.0, 8.0), 60.0, "255 214 120", 0.55)
+    }
   }
 }
 

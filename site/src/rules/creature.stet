@@ -32,10 +32,17 @@ pub type Creature {
 // any.
 pub spec fn suits(course: Course, origin: Sown) -> Bool {
   match origin.word.sense {
-    :noun(_, _) => course is :errand(_) or course is :acting(_)
+    :noun(_, _) =>
+      course is :errand(_) or (course is :acting(stint) and is_cast_for(stint.script, origin))
     :unknown => course is :following(_)
     :quiet => false
   }
+}
+
+// Only a noun of a scene has players, and any part that they're given is that very word's.
+pub spec fn is_cast_for(script: Script, origin: Sown) -> Bool {
+  (origin.word.role is :opens | :closes)
+    and if script is :play(playing) { playing.part.troupe().noun == origin.serial } else { true }
 }
 
 // Those from mirrored furrows are born old.
@@ -79,12 +86,15 @@ pub fn Creature.begin(edit self, errand: Errand) {
 }
 
 pub fn Creature.act(edit self, script: Script) {
+  proved require is_cast_for(script, @origin) and script.starts_from(@pose(), @way())
+
   :acting(last) = @course else panic("only a player is given a script")
   @course = :acting(Stint(last.scene, script, @way()))
 }
 
 // Whether a creature has lived for exactly one tick, in the direction of its furrow. If its errand
-// was over, it's one frame into the next.
+// was over, it's one frame into the next. A player only ever takes up a script or an errand that
+// starts where it stands, and nobody comes to a scene from an errand or from another scene.
 pub spec fn has_lived_once(before: Creature, after: Creature) -> Bool {
   step = if before.origin.start.row.floor_mod(2) == 0 { 1 } else { -1 }
   after.age == (before.age + step).clamp(0, lifetime) and match (before.course, after.course) {
@@ -93,6 +103,13 @@ pub spec fn has_lived_once(before: Creature, after: Creature) -> Bool {
     } else {
       next.frame == if step == 1 { 1 } else { next.film.length() - 1 }
     }
+    (:acting(last), :acting(next)) => next.scene == last.scene
+      and ((identical(next.script, last.script) and next.frame == last.frame + step)
+        or (next.script.starts_from(last.pose(), before.origin.way())
+          and next.frame == if step == 1 { 1 } else { next.script.length() - 1 }))
+    (:acting(last), :errand(next)) => last.pose().height == 0.0
+      and identical(last.pose().place, if step == 1 { next.film.start } else { next.film.end })
+      and next.frame == if step == 1 { 1 } else { next.film.length() - 1 }
     (:following(last), :following(next)) => next.beat == (last.beat + step).floor_mod(cycle)
     else => false
   }
@@ -106,6 +123,10 @@ pub fn Creature.live(edit self, station: Point) {
   claim identical(@origin, old @origin)
   claim if old @course is :errand(errand) {
     identical(@course, :errand(errand.played(if is_mirrored { :backward } else { :forward })))
+  }
+
+  claim if old @course is :acting(stint) {
+    identical(@course, :acting(stint.played(if is_mirrored { :backward } else { :forward })))
   }
 
   claim if old @course is :following(pose) {

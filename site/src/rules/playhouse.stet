@@ -6,6 +6,7 @@ import ./ox { Sown }
 import ./reading
 import ./sheet { Cell }
 import ./staging { Part, Staging, Troupe }
+import ./vocabulary { Brood }
 
 const playings = 3
 
@@ -19,6 +20,7 @@ data Scene { opener: Sown, cue: Sown? = none, closer: Sown? = none, calls: Int =
 
 // The summons to one playing. It lists each side's ids by rank, and gives them all as long to walk.
 pub data Call { scene: Int, staging: Staging, doers: List<Int>, others: List<Int>, walking: u16 }
+  where walking > 0
 
 pub fn Call.part_for(self, creature: Creature) -> Part? {
   noun = creature.origin.serial
@@ -41,6 +43,8 @@ pub fn Playhouse.is_showing(self, scene: Int) -> Bool {
 // Takes note of a word that has ripened, and returns the scene that its creatures are in, if any.
 // Typed words can come in the middle of a record entry, so each can have a scene half heard.
 pub fn Playhouse.hear(edit self, sown: Sown) -> Int? {
+  claim result is none or sown.word.role is :opens | :closes
+
   if sown.word.role == :opens {
     @scenes.push(Scene { opener: sown })
     return sown.serial
@@ -94,6 +98,19 @@ fn Scene.is_ready(self, crowd: [Creature]) -> Bool {
 
 // Those who are left close ranks for each playing.
 fn Scene.next_call(self, crowd: [Creature], field: Pasture) -> Call? {
+  // The parts are for the scene's own two nouns, and the verb says which are the doers.
+  claim if result is some(call) {
+    @cue is some(verb)
+      and @closer is some(last)
+      and call.staging.row == verb.start.row
+      and (call.staging.doers.noun, call.staging.others.noun)
+        == if verb.word.role is :cues(_, true) {
+          (last.serial, @opener.serial)
+        } else {
+          (@opener.serial, last.serial)
+        }
+  }
+
   (cue, closer) = (try @cue, try @closer)
   :cues(verb, is_passive) = cue.word.role else panic("only a verb cues a scene")
   if not @is_ready(crowd) { return none }
@@ -111,7 +128,7 @@ fn Scene.next_call(self, crowd: [Creature], field: Pasture) -> Call? {
     others: troupe(other_word, others.size),
   }
 
-  call = Call { scene: @opener.serial, staging, doers, others, walking: 0 }
+  call = Call { scene: @opener.serial, staging, doers, others, walking: 1 }
   Call { ..call, walking: frames_to_gather(call, crowd) }
 }
 
@@ -119,7 +136,7 @@ fn ids_from(noun: Sown, crowd: [Creature]) -> List<Int> {
   crowd.filter(creature => creature.origin.serial == noun.serial).map(creature => creature.id)
 }
 
-fn troupe(noun: Sown, size: Int) -> Troupe {
+fn troupe(noun: Sown, size: Brood) -> Troupe {
   :noun(kind, _) = noun.word.sense else panic("only a noun has players")
   Troupe { noun: noun.serial, name: reading.bare(noun.word.text), kind, size }
 }

@@ -3,12 +3,12 @@
 import ./errand { Act, Pose, Side, cycle }
 import ./habits { stature }
 import ./sheet { Point, ground }
-import ./vocabulary { Kind, Verb }
+import ./vocabulary { Brood, Kind, Verb }
 
 pub type Party = doers | others
 
 // The players on one side of a scene. `noun` is their word's serial number.
-pub data Troupe { noun: Int, name: Text, kind: Kind, size: Int }
+pub data Troupe { noun: Int, name: Text, kind: Kind, size: Brood }
 
 // One playing. `cue` is the verb's serial number, and the players keep between `left` and `right`.
 pub data Staging {
@@ -22,7 +22,7 @@ pub data Staging {
 }
 
 // Each side's ranks are counted from 0, at the front.
-pub data Part { staging: Staging, party: Party, rank: Int }
+pub data Part { staging: Staging, party: Party, rank: Size }
 
 pub fn Part.troupe(self) -> Troupe {
   if @party == :doers { @staging.doers } else { @staging.others }
@@ -189,11 +189,12 @@ fn Part.ride(self, frame: Int) -> Pose {
 // A rider's layer, and how many gaps it is from the middle. The bottom layer has a rider for each
 // bearer, and a heap on one or two bearers widens to three.
 fn place_in_heap(rank: Int, bearers: Int, riders: Int) -> (Int, F64) {
-  var layer = 0, below = 0
-  loop {
+  var below = 0
+  for layer in 0..riders {
     width = min(min(bearers + layer, max(bearers, 3)), riders - below)
     if rank < below + width { return (layer, F64(rank - below) - F64(width - 1) / 2.0) }
     below += width
-    layer += 1
   }
+
+  panic("every rider has a place in the heap")
 }

@@ -1,7 +1,7 @@
 import ../art/figures { figure }
 
 // The narrowest stage is 250 units long, and the longest 600.
-fn staged(verb: Verb, doers: Int, others: Int, span: F64, kind: Kind = :oak) -> Staging {
+fn staged(verb: Verb, doers: Brood, others: Brood, span: F64, kind: Kind = :oak) -> Staging {
   Staging {
     verb,
     cue: 2,

@@ -23,6 +23,18 @@ pub fn Script.length(self) -> Int {
 }
 
 fn Script.pose(self, frame: Int) -> Pose {
+  claim every here: Pose {
+    if (frame == 0 and @starts_from(here, :forward))
+        or (frame == @length() and @starts_from(here, :backward)) {
+      is_at(result, here)
+    }
+  }
+
+  // A part's frames are in the film in order, so whoever plays it backward has them in reverse.
+  claim if self is :play(playing) and playing.coming <= frame <= @length() - playing.going {
+    identical(result, playing.part.pose(frame - playing.coming))
+  }
+
   match self {
     :wait(pose) => Pose { ..pose, beat: frame % cycle }
     :play(playing) => playing.pose(frame)
@@ -58,6 +70,20 @@ pub data Stint { scene: Int, script: Script, frame: Int } where 0 <= frame <= sc
 
 pub fn Stint.new(scene: Int, script: Script, way: Way) -> Stint {
   Stint { scene, script, frame: if way == :forward { 0 } else { script.length() } }
+}
+
+// Whether the first frame for someone who lives this way has them just where they are.
+pub spec fn Script.starts_from(self, here: Pose, way: Way) -> Bool {
+  match self {
+    :wait(pose) => is_at(pose, here)
+    :play(playing) => is_at(playing.spot, here)
+      and (if way == :forward { playing.coming } else { playing.going }) > 0
+    :alight(from, to) => is_at(if way == :forward { from } else { to }, here)
+  }
+}
+
+spec fn is_at(one: Pose, other: Pose) -> Bool {
+  identical(one.place, other.place) and identical(one.height, other.height)
 }
 
 pub fn Script.waiting_at(here: Pose) -> Script { :wait(Pose { ..here, act: :standing }) }
