@@ -177,6 +177,27 @@ test "a verb doesn't reach out of its sentence" {
   expect field.village.creatures.all(creature => creature.course is :errand(_))
 }
 
+test "a scene that's typed in the middle of the record's is played, and so is the record's" {
+  var field = Field(Sheet { columns: 129, rows: 24 }, 1)
+  while field.village.words.last()?.word.role != :opens { field.tick() }
+  opener = field.village.words[field.village.words.size - 1].serial
+  field.dictate("bees carry clocks")
+
+  // Each side that's seen to play, and how many words its noun is after the record's first.
+  var sides = Set<(Bool, Int)>()
+  for _ in 0..30 * ticks_a_second {
+    field.tick()
+    for creature in field.village.creatures {
+      part = creature.part_in_play() else continue
+      is_typed = part.staging.cue == opener + 2
+      expect creature.origin.word.is_typed == is_typed
+      sides.add((is_typed, creature.origin.serial - opener))
+    }
+  }
+
+  expect sides.has((true, 1)) and sides.has((true, 3)) and sides.has((false, 0))
+}
+
 test "a scene whose first noun was on an earlier sheet isn't played" {
   var former = field_of("geese {"nothing ".repeat(6)}chase the parson", columns: 30)
   while former.village.top == 0 { former.tick() }
