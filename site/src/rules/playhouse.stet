@@ -83,17 +83,22 @@ fn Scene.goes_on(self, crowd: [Creature], kept_row: Int) -> Bool {
     and not (@calls == playings and @is_ready(crowd))
 }
 
+// This and `is_ready` run in every tick, so they search from the end, where the newest-born are.
 fn has_somebody(noun: Sown, crowd: [Creature], kept_row: Int) -> Bool {
-  noun.start.row >= kept_row and crowd.any(creature => creature.origin.serial == noun.serial)
+  noun.start.row >= kept_row
+    and crowd.find_last_where(creature => creature.origin.serial == noun.serial) is not none
 }
 
 // Whether all of a scene's players are up, and none is in the middle of a playing.
 fn Scene.is_ready(self, crowd: [Creature]) -> Bool {
-  crowd.all(creature => {
-    :acting(stint) = creature.course else return true
-    stint.scene != @opener.serial
-      or (creature.is_up() and (stint.script is :wait(_) or stint.is_over(creature.way())))
-  })
+  for creature in reverse crowd {
+    :acting(stint) = creature.course else continue
+    if stint.scene != @opener.serial { continue }
+    is_free = stint.script is :wait(_) or stint.is_over(creature.way())
+    if not (creature.is_up() and is_free) { return false }
+  }
+
+  true
 }
 
 // Those who are left close ranks for each playing.
