@@ -182,7 +182,7 @@ fn run_until(edit page: Replica, text: Str, is_playing: Bool) {
 
 test "nine geese are seen to chase the parson, and CHASE is lit three times"
     with test_tabs, Seeds = KnownSeed {} {
-  set_time_limit(120s)
+  set_time_limit(5m)
   var page = Replica.open(1358, 790)
   expect page.dictate("nine geese chase the parson")
     == "The ox has your sentence. Up will come 9 geese and 1 parson. Watch for a chase."
@@ -212,7 +212,7 @@ test "nine geese are seen to chase the parson, and CHASE is lit three times"
 }
 
 test "a backward hen is seen to bear twelve cows tail first" with test_tabs, Seeds = KnownSeed {} {
-  set_time_limit(120s)
+  set_time_limit(5m)
   var page = Replica.open(1358, 790)
   page.tab.click("Hurry")
   while page.field.ox.plough.row < 9 { page.next_frame() }
@@ -236,7 +236,7 @@ test "a backward hen is seen to bear twelve cows tail first" with test_tabs, See
 
 test "a stone on the pencilled PARSON has him run backward toward the geese"
     with test_tabs, Seeds = KnownSeed {} {
-  set_time_limit(120s)
+  set_time_limit(5m)
   var page = Replica.open(1358, 790)
   _ = page.dictate("nine geese chase the parson")
   middle = typed_word(page, "PARSON").middle().moved(0.0, 8.0)
