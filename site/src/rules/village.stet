@@ -316,8 +316,13 @@ pub fn Village.hold_meetings(edit self, sheet: Sheet) {
   }
 
   while find_pair(@creatures) is some((earlier, later)) {
+    // These steps spare the prover a long search through the scenes' poses.
+    prove is_among(@creatures[earlier], old @creatures)
+    prove is_among(@creatures[later], old @creatures)
+    prove @creatures[earlier].is_up() and @creatures[later].is_up()
     other = @creatures.remove(later)
     one = @creatures.remove(earlier)
+    prove do_meet(one, other)
     give_up_plot(one, edit @commons, @now)
     give_up_plot(other, edit @commons, @now)
     @meetings.push(Meeting { one, other, met_at: @now })
