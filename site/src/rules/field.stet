@@ -3,7 +3,7 @@ import ./commons { Pasture }
 import ./creature { Creature, rising_ticks }
 import ./meeting { lying_ticks, nobody_meets, regarding_ticks }
 import ./ox { Ox, Sown, has_cut, has_landed, have_same_record, have_same_words, share_lag }
-import ./reading { Word, read_sentence }
+import ./reading { Word, read_typed }
 import ./scroll { eased, is_in_view, is_shown, parts_of_a_row }
 import ./sheet { Cell, Point, Sheet }
 import ./village {
@@ -39,6 +39,10 @@ pub type Field {
     is_in_view(pair.one.origin.start.row, @village.top, @sheet.rows, @lag)
       and is_in_view(pair.other.origin.start.row, @village.top, @sheet.rows, @lag)
   }
+  // Whatever rises from a mirrored sentence lives backward.
+  claim every sown in @village.words { not sown.word.is_mirrored or sown.way() == :backward }
+  claim every creature in @village.creatures { lives_as_asked(creature) }
+  claim every pair in @village.meetings { lives_as_asked(pair.one) and lives_as_asked(pair.other) }
   // The picture will have reached each unripe word by the time that it sprouts.
   claim is_catching_up(@sheet, @village, @ox.strides, @lag, @village.now % ticks_a_stride)
   // No word runs off either side.
@@ -55,6 +59,10 @@ pub type Field {
   claim every sown in @village.words {
     sown.ripe_at() <= @ox.strides or sown.start.row >= @village.top
   }
+
+spec fn lives_as_asked(creature: Creature) -> Bool {
+  not creature.origin.word.is_mirrored or creature.way() == :backward
+}
 
 pub fn Field.new(sheet: Sheet, seed: Int) -> Field {
   Field { sheet, ox: Ox(sheet.columns, seed), village: Village(seed) }
@@ -82,13 +90,13 @@ pub fn Field.scroll(self) -> F64 {
 // The surveyor's plan of the words to come, down to the bottom of the sheet.
 pub fn Field.plan(self) -> List<Sown> { @ox.plan(@last_row()) }
 
-pub fn Field.dictate(edit self, sentence: Str) {
-  spec said = read_sentence(sentence, is_typed: true)
+pub fn Field.dictate(edit self, sentence: Str, is_mirrored: Bool = false) {
+  spec said = read_typed(sentence, is_mirrored: is_mirrored)
   claim succeeds == (old @ox).has_room_for(said)
   claim if fails { identical(self, old self) } else { identical(@ox.typed, old @ox.typed + said) }
   claim have_same_record(@ox, old @ox) and identical(@village, old @village)
 
-  @ox.dictate(sentence)
+  @ox.dictate(sentence, is_mirrored: is_mirrored)
 }
 
 // Has the ox plough the words that were typed on another field, starting with those on its sheet.
@@ -150,7 +158,8 @@ fn Field.is_ox_waiting(self) -> Bool {
   })
 }
 
-// Whether the only word to have left the ox's list, if any, is now in the ground, and yet to ripen.
+// Whether the only word to have left the ox's lists, if any, is now in the ground, and yet to
+// ripen.
 spec fn has_sown_next(before: Ox, after: Ox, village: Village) -> Bool {
   if after.strides == before.strides { return have_same_words(after, before) }
   if after.sown_count == before.sown_count { return has_cut(before, after, []) }
@@ -194,7 +203,7 @@ spec fn are_typed_up(village: Village, from_row: Int, to_row: Int) -> Bool {
 }
 
 pub fn Field.tick(edit self) {
-  // Each word goes from the ox's list into the ground, and raises its brood once it's ripe.
+  // Each word goes from the ox's lists into the ground, and raises its brood once it's ripe.
   claim has_sown_next(old @ox, @ox, @village)
   claim has_sprouted(old self, self)
 

@@ -2,7 +2,7 @@ import random
 import ./captions { forecast }
 import ./creature { Creature }
 import ./errand { Side, full_progress }
-import ./reading { read_sentence }
+import ./reading { read_sentence, read_typed }
 import ./way { Way }
 
 fn small_field() -> Field { Field(Sheet { columns: 30, rows: 8 }, 1) }
@@ -94,9 +94,9 @@ test "each noun of a typed sentence raises its own number" {
 
 // Runs the field with a stone before the ox's nose at each stride from `from` up to `to`, and
 // returns everyone from a typed word who got all the way up.
-fn risen_among_stones(edit field: Field, from: Int, to: Int) -> List<Creature> {
+fn risen_among_stones(edit field: Field, from: Int, to: Int, strides: Int = 200) -> List<Creature> {
   var risen = Map<Int, Creature>()
-  for _ in 0..200 * ticks_a_stride {
+  for _ in 0..strides * ticks_a_stride {
     if from <= field.ox.strides < to { _ = field.drop_stone(field.ox.plough.cell_ahead(0)) }
     field.tick()
     for creature in field.village.creatures {
@@ -185,13 +185,34 @@ test "whenever new sheets are laid, the last has the whole sentence, once" (wait
     field = fresh
   }
 
-  expect field.ox.typed == read_sentence("nine hens met Xu", is_typed: true)
+  expect field.ox.typed == read_typed("nine hens met Xu")
   expect risen_among_stones(edit field, 0, 0).size == 10
 
   // By now its row has rolled off, so it isn't ploughed again.
   var later = small_field()
   later.take_over_dictation(field)
   expect field.village.top == 1 and later.ox.typed.is_empty()
+}
+
+test "all of a mirrored sentence comes up backward, whatever stones fall and sheets are laid" (
+  seed: u32,
+) {
+  set_time_limit(120s)
+  var rng = random.new(seed)
+  var field = Field(Sheet { columns: 30 + rng.below(30), rows: 12 }, seed)
+  run(edit field, rng.below(90))
+  field.dictate("nine hens met Xu and a fox", is_mirrored: true)
+  if rng.below(2) == 0 {
+    run(edit field, rng.below(90))
+    var fresh = small_field()
+    fresh.take_over_dictation(field)
+    field = fresh
+  }
+
+  // After the last stone, the sentence may have two mirrored furrows still to wait for.
+  first_stone = field.ox.strides + rng.below(40)
+  risen = risen_among_stones(edit field, first_stone, first_stone + rng.below(40), strides: 400)
+  expect risen.map(creature => creature.way()) == List.filled(11, Way.backward)
 }
 
 test "those who live backward undo the very plots that the others have done" {
@@ -257,7 +278,7 @@ test "hundreds crowd a full sheet, and nothing piles up as it rolls on" {
   expect field.village.words.size <= 350 and field.village.commons.idle.size <= 250
 }
 
-type Meddling = wait(u8) | stone(u8, u8) | sentence(Text) | crows
+type Meddling = wait(u8) | stone(u8, u8) | sentence(Text) | crows | mirrored_crows
 
 test "whatever a visitor does, the ox goes on and each plot has one keeper" (
   steps: List<Meddling>,
@@ -271,6 +292,7 @@ test "whatever a visitor does, the ox goes on and each plot has one keeper" (
         _ = field.drop_stone(Cell { row: field.village.top + row % 8, column: column % 30 })
       :sentence(text) => field.dictate(text) catch _ { continue }
       :crows => field.dictate("nine crows") catch _ { continue }
+      :mirrored_crows => field.dictate("nine crows", is_mirrored: true) catch _ { continue }
     }
   }
 

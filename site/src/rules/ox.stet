@@ -1,6 +1,6 @@
 // The ox at work: it takes words from the record, or from a visitor, and cuts them into furrows.
 import ./plough { Plough, strides_to_turn }
-import ./reading { Word, longest_word, read_sentence }
+import ./reading { Word, longest_word, read_sentence, read_typed }
 import ./record { Record }
 import ./sheet { Cell, Columns, Point, column_width }
 import ./way { Way }
@@ -80,13 +80,11 @@ pub type Ox {
   // Where the ox has been after each stride, with the latest last.
   trail: List<Point> = [],
 }
+  claim every word in @recorded { not word.is_mirrored }
 
 pub fn Ox.new(columns: Columns, seed: Int) -> Ox {
   Ox { plough: Plough(columns), record: Record(seed), recorded: read_sentence(record.opening) }
 }
-
-// The words that the ox has been given and hasn't begun, in the order that it has to cut them.
-pub spec fn Ox.uncut(self) -> [Word] { @typed + @recorded }
 
 // Whether two oxen have cut as many words, and have all the same ones to come.
 pub spec fn have_same_words(one: Ox, other: Ox) -> Bool {
@@ -99,16 +97,24 @@ pub spec fn have_same_record(one: Ox, other: Ox) -> Bool {
     and identical(one.record, other.record)
 }
 
-// Whether an ox has taken just these words from the front of its list. It adds the record's next
-// entry to that list, whole, if it had finished the last.
+// Whether an ox has taken just these words from the front of the list that was due, and none from
+// the other. The record is due when nothing's typed, or when the first typed word is waiting to be
+// mirrored. The ox reads the record's next entry, whole, if it had finished the last.
 pub spec fn has_cut(before: Ox, after: Ox, cut: [Word]) -> Bool {
+  (recorded, rest) = if before.recorded.is_empty() {
+    read_entry(before.record)
+  } else {
+    (before.recorded, before.record)
+  }
+
+  is_record_due =
+    before.typed.is_empty() or (before.typed[0].is_mirrored and before.plough.row.floor_mod(2) == 0)
   after.sown_count == before.sown_count + cut.size
-    and after.typed.size == max(before.typed.size - cut.size, 0)
-    and if before.recorded.is_empty() {
-      (entry, rest) = read_entry(before.record)
-      identical(cut + after.uncut(), before.uncut() + entry) and identical(after.record, rest)
+    and identical(after.record, rest)
+    and if is_record_due {
+      identical(cut + after.recorded, recorded) and identical(after.typed, before.typed)
     } else {
-      identical(cut + after.uncut(), before.uncut()) and identical(after.record, before.record)
+      identical(cut + after.typed, before.typed) and identical(after.recorded, recorded)
     }
 }
 
@@ -118,12 +124,19 @@ fn read_entry(take record: Record) -> (List<Word>, Record) {
   (words, record)
 }
 
+// A mirrored word waits for a furrow that runs right to left, and later typed words wait behind it.
+fn Ox.is_typed_due(self) -> Bool {
+  next = @typed.first() else return false
+  not next.is_mirrored or @plough.way() == :backward
+}
+
 // Takes one stride, and returns the word that it begins, if any.
 pub fn Ox.stride(edit self) -> Sown? {
   claim old @plough.row <= @plough.row <= old @plough.row + 1
   claim if result is some(sown) { sown.start.row == old @plough.row }
   claim @plough.columns == old @plough.columns and @plough.stones == old @plough.stones
   claim if result is some(sown) { sown.is_within(@plough.columns) }
+  claim if result is some(sown) and sown.word.is_mirrored { sown.way() == :backward }
 
   // No word is lost, repeated or taken out of turn, even one that a stone leaves no room for.
   claim has_cut(old self, self, if result is some(sown) { [sown.word] } else { [] })
@@ -139,7 +152,7 @@ pub fn Ox.stride(edit self) -> Sown? {
   }
 
   if @recorded.is_empty() { (@recorded, @record) = read_entry(@record) }
-  edit waiting = if @typed.is_empty() { @recorded } else { @typed }
+  edit waiting = if @is_typed_due() { @typed } else { @recorded }
   begun = @plough.stride(waiting[0].width)
   @strides += 1
   @trail.push(@plough.place())
@@ -170,14 +183,14 @@ pub spec fn Ox.has_room_for(self, words: [Word]) -> Bool {
     and every word in words { word.width <= 28 and word.text.size <= 1000 }
 }
 
-// A visitor's sentence goes ahead of the record, and behind any that were typed before it.
-pub fn Ox.dictate(edit self, sentence: Str) {
-  spec said = read_sentence(sentence, is_typed: true)
+// A visitor's sentence goes behind any that were typed before it, mirrored or not.
+pub fn Ox.dictate(edit self, sentence: Str, is_mirrored: Bool = false) {
+  spec said = read_typed(sentence, is_mirrored: is_mirrored)
   claim succeeds == (old self).has_room_for(said)
   claim if fails { identical(self, old self) } else { identical(@typed, old @typed + said) }
   claim identical(@plough, old @plough) and have_same_record(self, old self)
 
-  words = read_sentence(sentence, is_typed: true)
+  words = read_typed(sentence, is_mirrored: is_mirrored)
   if words.is_empty() { fail Refusal.blank }
   if words.any(word => word.width > longest_word or word.text.size > most_word_bytes) {
     fail Refusal.long_word

@@ -1,3 +1,5 @@
+import random
+
 fn texts(words: [Sown]) -> Text { words.map(sown => sown.word.text).join(" ") }
 
 fn furrow(plan: [Sown], row: Int) -> Text { texts(plan.filter(sown => sown.start.row == row)) }
@@ -74,4 +76,92 @@ test "an ox that takes over another's typed words keeps its own too" {
   _ = other.stride()
   ox.take_over_dictation(other.typed)
   expect furrow(ox.plan(0), 0) == "A CAT GREY OWLS HERE ARE COUNTED SEVEN"
+}
+
+test "a mirrored sentence waits for the ox to turn, and the record goes on meanwhile" {
+  var ox = Ox(30, 1)
+  _ = ox.stride()
+  undisturbed = ox.plan(0)
+  ox.dictate("a fox", is_mirrored: true)
+  expect ox.plan(0) == undisturbed
+  expect furrow(ox.plan(1), 1) == "A FOX FIVE SHEEP, THREE"
+}
+
+test "a mirrored sentence comes next if the ox is going right to left" {
+  var ox = Ox(30, 1)
+  while ox.stride()?.word.text != "FIVE" {}
+  ox.dictate("three crows", is_mirrored: true)
+  expect furrow(ox.plan(1), 1) == "THREE CROWS SHEEP, THREE"
+}
+
+test "typed sentences keep their order, whether they're mirrored or not" {
+  var ox = Ox(30, 1)
+  ox.dictate("two hens")
+  ox.dictate("a fox", is_mirrored: true)
+  ox.dictate("a cat")
+  expect furrow(ox.plan(1), 0) == "TWO HENS HERE ARE COUNTED"
+  expect furrow(ox.plan(1), 1) == "A FOX A CAT SEVEN CROWS, FIVE"
+}
+
+test "the rest of a mirrored sentence skips a furrow, but a plain one behind it doesn't" {
+  var ox = Ox(30, 1)
+  ox.dictate("twelve lamplighters chase twelve woodcutters", is_mirrored: true)
+  ox.dictate("a cat and a dog")
+  plan = ox.plan(4)
+  expect furrow(plan, 1) == "TWELVE LAMPLIGHTERS CHASE"
+  expect furrow(plan, 2) == "FIVE SHEEP, THREE REAPERS AND"
+  expect furrow(plan, 3) == "TWELVE WOODCUTTERS A CAT AND"
+  expect furrow(plan, 4).starts_with("A DOG TWO LAMPLIGHTERS.")
+}
+
+test "a mirrored word waits for a mirrored furrow that has room for it" {
+  var ox = Ox(sheet.fewest_columns, 1)
+  ox.dictate("Z".repeat(28), is_mirrored: true)
+  _ = ox.drop_stone(Cell { row: 0, column: 24 }, 3)
+  plan = ox.plan(3)
+  expect furrow(plan, 1) == "" and furrow(plan, 2) == "CROWS, FIVE SHEEP, THREE"
+  expect furrow(plan, 3) == "Z".repeat(28)
+}
+
+test "a mirrored sentence has the same refusals, and shares the room for waiting words" {
+  var ox = Ox(30, 1)
+  expect ox.dictate("  ", is_mirrored: true) fails Refusal.blank
+  expect ox.dictate("Z".repeat(29), is_mirrored: true) fails Refusal.long_word
+  ox.dictate("hen ".repeat(50))
+  ox.dictate("fox ".repeat(50), is_mirrored: true)
+  expect ox.dictate("cat", is_mirrored: each(false, true)) fails Refusal.too_many_waiting
+}
+
+test "among stones, every typed word is ploughed once and in order, and the record is kept" (
+  seed: u32,
+) {
+  var rng = random.new(seed)
+  columns = 30 + rng.below(20)
+  var ox = Ox(columns, seed), cut = List<Sown>()
+
+  // Each word that was typed, and whether it was to be mirrored.
+  var asked = List<(Text, Bool)>()
+  for _ in 0..10 {
+    words = List.filled_by(1 + rng.below(6), at => "{asked.size + at}{"Z".repeat(rng.below(27))}")
+    is_mirrored = rng.below(3) > 0
+    ox.dictate(words.join(" "), is_mirrored: is_mirrored)
+    for word in words { asked.push((word, is_mirrored)) }
+
+    for _ in 0..rng.below(120) {
+      if rng.below(30) == 0 {
+        _ = ox.drop_stone(ox.plough.cell_ahead(rng.below(20)), ox.plough.row + 3)
+      }
+
+      if ox.stride() is some(sown) { cut.push(sown) }
+    }
+  }
+
+  // Once it's past the stones, the ox takes no more than two furrows to a word.
+  cut.append(ox.plan(ox.plough.row + 5 + 2 * ox.typed.size))
+  typed = cut.filter(sown => sown.word.is_typed)
+  expect typed.map(sown => sown.word.text) == asked.map(((text, _)) => text)
+  for at, (_, is_mirrored) in asked { expect not is_mirrored or typed[at].start.row % 2 == 1 }
+
+  record = texts(Ox(140, seed).plan(ox.plough.row + 130))
+  expect record.starts_with(texts(cut.filter(sown => not sown.word.is_typed)))
 }

@@ -198,6 +198,17 @@ test "a scene that's typed in the middle of the record's is played, and so is th
   expect sides.has((true, 1)) and sides.has((true, 3)) and sides.has((false, 0))
 }
 
+test "a mirrored scene is played backward, though a furrow of the record comes in the middle" {
+  var field = Field(Sheet { columns: 30, rows: 24 }, 1)
+  field.dictate("twelve woodcutters chase three laundresses", is_mirrored: true)
+  while not lit_words(field).has("CHASE") { field.tick() }
+
+  players = field.village.creatures.filter(creature => creature.origin.word.is_typed)
+  expect Set.of(players.map(creature => creature.origin.start.row)) == Set.of([1, 3])
+  expect doings(players, "woodcutters") == ["chasing the laundresses, in reverse"]
+  expect doings(players, "laundresses") == ["chased by the woodcutters, in reverse"]
+}
+
 test "a scene whose first noun was on an earlier sheet isn't played" {
   var former = field_of("geese {"nothing ".repeat(6)}chase the parson", columns: 30)
   while former.village.top == 0 { former.tick() }
@@ -254,6 +265,7 @@ test "among stones, twins and rolls, players keep to their own scene, and nobody
   seed: u32,
 ) {
   set_time_limit(120s)
+  has_mirrors = each(false, true)
   var rng = random.new(seed)
   var field = Field(Sheet { columns: 30 + rng.below(40), rows: 8 + rng.below(5) }, seed)
   nouns = ["a hen", "hens", "twelve oaks", "the oak", "crows"]
@@ -261,7 +273,8 @@ test "among stones, twins and rolls, players keep to their own scene, and nobody
   var cues = Map<Int, Int>()
   for tick in 0..3000 {
     if tick % 500 == 0 {
-      field.dictate("{nouns[rng.below(5)]} {verbs[rng.below(6)]} {nouns[rng.below(5)]}")
+      sentence = "{nouns[rng.below(5)]} {verbs[rng.below(6)]} {nouns[rng.below(5)]}"
+      field.dictate(sentence, is_mirrored: has_mirrors and rng.below(3) > 0)
     }
 
     if rng.below(300) == 0 { _ = field.drop_stone(field.cell_ahead()) }

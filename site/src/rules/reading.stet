@@ -15,11 +15,21 @@ pub data Word {
   sense: Sense,
   role: Role = :bystander,
   is_typed: Bool = false,
+  // A visitor has asked for this word to be ploughed right to left.
+  is_mirrored: Bool = false,
 }
 
-pub fn read_sentence(sentence: Str, is_typed: Bool = false) -> List<Word> {
-  cut_into_clauses(cut_into_words(as_seen(sentence)))
-    .flat_map(clause => read_clause(clause, is_typed))
+pub fn read_sentence(sentence: Str) -> List<Word> {
+  claim every word in result { not word.is_mirrored }
+
+  cut_into_clauses(cut_into_words(as_seen(sentence))).flat_map(read_clause)
+}
+
+// A visitor's sentence is read just as the record is, and each word is marked as theirs.
+pub fn read_typed(sentence: Str, is_mirrored: Bool = false) -> List<Word> {
+  claim every word in result { word.is_typed and word.is_mirrored == is_mirrored }
+
+  read_sentence(sentence).map(word => Word { ..word, is_typed: true, is_mirrored })
 }
 
 // Neither a number nor a verb reaches across a stop, so what lies between stops is read by itself.
@@ -39,14 +49,14 @@ fn cut_into_clauses(pieces: [Text]) -> List<List<Text>> {
   clauses
 }
 
-fn read_clause(pieces: [Text], is_typed: Bool) -> List<Word> {
+fn read_clause(pieces: [Text]) -> List<Word> {
   var words = List<Word>()
   var number: Brood? = none
   for piece in pieces {
     (name, text) = (bare(piece), unicode.upper(piece))
     sense = read_word(name, edit number)
     role: Role = if vocabulary.verb_of(name) is some(verb) { :idle_verb(verb) } else { :bystander }
-    words.push(Word { text, width: unicode.grapheme_count(text), sense, role, is_typed })
+    words.push(Word { text, width: unicode.grapheme_count(text), sense, role })
   }
 
   cast(edit words)

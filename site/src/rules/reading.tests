@@ -332,7 +332,7 @@ test "reading a drawn sentence keeps all its words, in order, and marks them as 
   var rng = random.new(seed)
   for _ in 0..20 {
     sentence = written(draw_sentence(edit rng))
-    words = read_sentence(sentence, is_typed: true)
+    words = read_typed(sentence)
     expect words.map(word => word.text).join(" ") == sentence.upper_ascii()
     expect words.all(word => word.is_typed and word.width == word.text.char_count())
   }
