@@ -24,7 +24,7 @@ pub fn paint_plan(edit pen: Pen, field: Field, survey: Survey) {
   for sown in survey.plan {
     if sown.begun_at < strides { continue }
     was = if survey.seconds < flash_seconds {
-      survey.former.first_where(earlier => earlier.serial == sown.serial)
+      survey.former.first_where(earlier => earlier.is_same_word(sown))
     } else {
       none
     }

@@ -14,8 +14,15 @@ const longest_trail = 300
 // One letter can carry any number of accents, and each of them is drawn in every frame.
 const most_word_bytes = 1000
 
-// A word in the ground. Serial numbers count the words from the start of the record.
-pub data Sown { serial: Int, word: Word, start: Cell, begun_at: Int }
+// A word in the ground. Serial numbers count the words from the start of the record. `ordinal`
+// counts just the typed words, or just the record's, whichever this is one of.
+pub data Sown { serial: Int, ordinal: Int = 0, word: Word, start: Cell, begun_at: Int }
+
+// Whether two plans are of the same word here. Its serial number may differ, since a stone changes
+// how much of the record comes before a mirrored word.
+pub fn Sown.is_same_word(self, other: Sown) -> Bool {
+  @word.is_typed == other.word.is_typed and @ordinal == other.ordinal
+}
 
 pub fn Sown.way(self) -> Way { Way.of_row(@start.row) }
 
@@ -77,6 +84,7 @@ pub type Ox {
   pub readonly typed: List<Word> = [],
   recorded: List<Word>,
   pub readonly sown_count: Int = 0,
+  typed_sown_count: Int = 0,
   // Where the ox has been after each stride, with the latest last.
   trail: List<Point> = [],
 }
@@ -159,8 +167,11 @@ pub fn Ox.stride(edit self) -> Sown? {
   if @trail.size > longest_trail { _ = @trail.remove(0) }
 
   start = try begun
+  word = waiting.remove(0)
   @sown_count += 1
-  Sown { serial: @sown_count, word: waiting.remove(0), start, begun_at: @strides - 1 }
+  if word.is_typed { @typed_sown_count += 1 }
+  ordinal = if word.is_typed { @typed_sown_count } else { @sown_count - @typed_sown_count }
+  Sown { serial: @sown_count, ordinal, word, start, begun_at: @strides - 1 }
 }
 
 // The words that the ox will cut down to this row, unless something disturbs it.
@@ -239,6 +250,6 @@ pub fn Ox.place_ago(self, strides: F64) -> Point {
 pub fn count_reversed(before: [Sown], after: [Sown]) -> Int {
   after.count(moved => {
     moved.word.sense != :quiet
-      and before.any(sown => sown.serial == moved.serial and sown.way() != moved.way())
+      and before.any(sown => sown.is_same_word(moved) and sown.way() != moved.way())
   })
 }

@@ -165,3 +165,39 @@ test "among stones, every typed word is ploughed once and in order, and the reco
   record = texts(Ox(140, seed).plan(ox.plough.row + 130))
   expect record.starts_with(texts(cut.filter(sown => not sown.word.is_typed)))
 }
+
+test "a stone that brings a mirrored sentence forward counts only the words that it turns round" {
+  var ox = Ox(30, 1)
+  ox.dictate("a fox", is_mirrored: true)
+  before = ox.plan(2)
+  expect furrow(before, 0) == "HERE ARE COUNTED SEVEN CROWS,"
+  expect furrow(before, 1) == "A FOX FIVE SHEEP, THREE"
+
+  _ = ox.drop_stone(Cell { row: 0, column: 24 }, 2)
+  after = ox.plan(2)
+  expect furrow(after, 1) == "A FOX CROWS, FIVE"
+  expect furrow(after, 2) == "SHEEP, THREE REAPERS AND TWO"
+
+  // The crows and the sheep have changed, and the fox and the reapers haven't.
+  expect count_reversed(before, after) == 2
+}
+
+test "each word of a plan is found once in the plan from before a stone" (seed: u32) {
+  var rng = random.new(seed)
+  var ox = Ox(30 + rng.below(20), seed)
+  for _ in 0..3 {
+    ox.dictate("nine geese chase the parson", is_mirrored: rng.below(3) > 0)
+    for _ in 0..rng.below(30) { _ = ox.stride() }
+  }
+
+  before = ox.plan(30)
+  _ = ox.drop_stone(Cell { row: ox.plough.row + rng.below(3), column: rng.below(30) }, 10)
+  after = ox.plan(10)
+
+  // The typed words keep their order, and so do the record's.
+  is_typed = each(false, true)
+  former = before.filter(sown => sown.word.is_typed == is_typed)
+  for at, moved in after.filter(sown => sown.word.is_typed == is_typed) {
+    expect before.filter(sown => sown.is_same_word(moved)) == [former[at]]
+  }
+}
