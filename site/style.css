@@ -133,7 +133,7 @@ h1 {
 
 .controls form {
   display: grid;
-  grid-template-columns: minmax(0, 1fr) auto;
+  grid-template-columns: minmax(0, 1fr) auto auto;
   gap: 0.5rem;
 }
 
@@ -272,5 +272,16 @@ h1 {
   #news {
     grid-column: 1 / -1;
     height: auto;
+  }
+}
+
+/* Where the controls are short of width, the buttons give up room to the sentence. */
+@media (width < 22rem), (36rem <= width < 44rem) and (height < 36rem) {
+  .controls button {
+    padding-inline: 0.5rem;
+  }
+
+  .controls svg {
+    display: none;
   }
 }

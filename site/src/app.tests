@@ -284,13 +284,30 @@ test "the page says how many of each noun will come up, and the census gains tha
 
 test "a sentence that's refused is explained, and left to be mended" {
   set_time_limit(120s)
+  button = each("Plough it", "Mirror it")
   tab = open_field()
-  tab.click("Plough it")
+  tab.click(button)
   expect news(tab).starts_with("Type a few words first")
   tab.type(sentence, "a".repeat(29))
-  tab.click("Plough it")
+  tab.click(button)
   expect news(tab) == "The ox can't plough a word of more than 28 letters."
   expect tab.value(sentence) == "a".repeat(29)
+}
+
+test "Mirror it empties the box, and says what will live backward, if anything" {
+  set_time_limit(120s)
+  tab = open_field()
+  tab.type(sentence, "the king chases the owl")
+  tab.click("Mirror it")
+  expect tab.value(sentence) == ""
+  expect news(tab)
+    == "The ox has your sentence. Up will come 2 shrouds, living backward. "
+      + "“Chases” needs a known noun on each side."
+
+  tab.type(sentence, "the")
+  tab.press_in("Mirror it", "enter")
+  expect tab.value(sentence) == ""
+  expect news(tab) == "The ox has your sentence, but nothing in it will sprout. Try a noun."
 }
 
 test "a long sentence that's pasted in is taken whole" {
@@ -304,16 +321,17 @@ test "a long sentence that's pasted in is taken whole" {
 test "the box takes the longest sentence that the ox will, and keeps one that's a word longer" {
   set_time_limit(120s)
   tab = open_field()
+  (button, manner) = each(("Plough it", ""), ("Mirror it", ", living backward"))
   longest = "{"Z".repeat(28)} ".repeat(100)
   tab.paste(sentence, "{longest}Z")
-  tab.click("Plough it")
+  tab.click(button)
   expect news(tab).starts_with("The ox can only remember 100 words.")
   expect tab.value(sentence) == "{longest}Z"
 
   tab.type(sentence, "")
   tab.paste(sentence, longest)
-  tab.click("Plough it")
-  expect news(tab) == "The ox has your sentence. Up will come 100 shrouds."
+  tab.click(button)
+  expect news(tab) == "The ox has your sentence. Up will come 100 shrouds{manner}."
 }
 
 fn caption(tab: BrowserTab) -> List<Text> { tab.texts(css(".caption h2, .caption .origin")) }
@@ -466,6 +484,18 @@ test "a typed word that's ploughed, but not yet up, still comes up after a big r
   wait(1s)
   expect news(tab).ends_with("has laid a new sheet.")
   expect becomes_true(12s, () => tab.has_text(css(".caption"), "z".repeat(20)))
+}
+
+test "a mirrored word still comes up backward after a big resize" {
+  set_time_limit(120s)
+  tab = open_field()
+  tab.type(sentence, "Z".repeat(10))
+  tab.click("Mirror it")
+  tab.resize(360, 740)
+  wait(1s)
+  expect news(tab).ends_with("has laid a new sheet.")
+  expect becomes_true(12s, () => tab.has_text(css(".caption"), "z".repeat(10)))
+  expect caption(tab)[0] == "A shroud, living backward"
 }
 
 test "the page survives whatever is done to it" {

@@ -4,7 +4,7 @@ import ./paint/pencil { Fall, Survey }
 import ./rules/captions { News }
 import ./rules/field { Field, ticks_a_second }
 import ./rules/ox { count_reversed }
-import ./rules/reading { read_sentence }
+import ./rules/reading { read_typed }
 import ./rules/sheet { Cell, Point }
 
 const hurried_pace = 4.0
@@ -88,14 +88,14 @@ pub fn drop_stone(from: Point) {
 pub fn drop_stone_ahead() { drop_stone(@world.cell_ahead().middle()) }
 
 // Returns whether the ox took the sentence.
-pub fn dictate(sentence: Str) -> Bool {
-  @world.dictate(sentence) catch refusal {
+pub fn dictate(sentence: Str, is_mirrored: Bool) -> Bool {
+  @world.dictate(sentence, is_mirrored: is_mirrored) catch refusal {
     @latest_news = :said(captions.refused(refusal))
     return false
   }
 
   @survey = Survey { plan: @world.plan() }
-  @latest_news = :said(captions.forecast(read_sentence(sentence)))
+  @latest_news = :said(captions.forecast(read_typed(sentence, is_mirrored: is_mirrored)))
   true
 }
 

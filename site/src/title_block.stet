@@ -30,8 +30,12 @@ view Legend() {
 view Controls() {
   var sentence = ""
 
+  fn hand_over(is_mirrored: Bool) {
+    if parish.dictate(@sentence, is_mirrored) { @sentence = "" }
+  }
+
   <section class="controls" aria-label="Controls">
-    <form on.submit={if parish.dictate(@sentence) { @sentence = "" }}>
+    <form on.submit={hand_over(is_mirrored: false)}>
       <input
         aria-label="A sentence for the ox"
         placeholder="Nine geese chase the parson…"
@@ -39,6 +43,9 @@ view Controls() {
         value={edit @sentence}
       />
       <button class="primary">"Plough it"</button>
+      <button type="button" class="backward" on.click={hand_over(is_mirrored: true)}>
+        "Mirror it"
+      </button>
     </form>
     <div class="row">
       <button on.click={parish.drop_stone_ahead()}>

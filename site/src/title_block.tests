@@ -20,7 +20,14 @@ fn window_of(width: Int, height: Int) -> BoundingBox {
 fn expect_field_and_controls(tab: BrowserTab, window: BoundingBox) {
   controls = tab.bounding_box(css(".controls"))
   expect is_inside(tab.bounding_box(field), window) and is_inside(controls, window)
-  for target in ["A sentence for the ox", "Plough it", "Drop a stone", "Pause", "Hurry"] {
+  for target in [
+    "A sentence for the ox",
+    "Plough it",
+    "Mirror it",
+    "Drop a stone",
+    "Pause",
+    "Hurry",
+  ] {
     expect is_inside(tab.bounding_box(target), controls)
   }
 
@@ -68,6 +75,22 @@ test "a phone on its side shows the whole field and the controls" {
   tab.click("Go on")
   expect_field_and_controls(tab, window)
   expect page.lens.scale() >= 0.9 and not tab.overflows_horizontally(css("html"))
+}
+
+test "a phone has both buttons side by side, and room in the box for a few words" {
+  set_time_limit(120s)
+  (width, height) = each((390, 800), (800, 380), (320, 640), (576, 380))
+  tab = Replica.open(width, height).tab
+  tab.click("Go on")
+  tab.type("A sentence for the ox", "nine geese")
+  expect_field_and_controls(tab, window_of(width, height))
+
+  (box, plough, mirror) =
+    (tab.bounding_box(css("input")), tab.bounding_box("Plough it"), tab.bounding_box("Mirror it"))
+  expect plough.y == mirror.y and not plough.overlaps(mirror) and not box.overlaps(plough)
+
+  // Those words and the box's padding take about 90 pixels, and some fonts are wider.
+  expect box.width >= 120.0 and not tab.overflows_horizontally(css("input"))
 }
 
 test "a phone shows the field, the forecast and what a tapped dog is doing, all at once" {

@@ -32,7 +32,8 @@ pub fn forecast(words: [Word]) -> Text {
 
   broods =
     listed(parts) else return "The ox has your sentence, but nothing in it will sprout. Try a noun."
-  "The ox has your sentence. Up will come {broods}.{playbill(words)}"
+  manner = if words.all(word => word.is_mirrored) { ", living backward" } else { "" }
+  "The ox has your sentence. Up will come {broods}{manner}.{playbill(words)}"
 }
 
 // The sentence that a forecast adds about verbs, if any, with a space before it.

@@ -1,4 +1,4 @@
-import ./reading { read_sentence }
+import ./reading { read_sentence, read_typed }
 import ./sheet { Cell }
 
 test "a forecast adds up each kind, and counts the unknown words as shrouds" {
@@ -35,6 +35,17 @@ test "a forecast with verbs but no scene names the first, if anything will sprou
   expect said_of("(JUMPING!) and carrying a hen")
     == "1 hen. “Jumping” needs a known noun on each side."
   expect said_of("chase") == "The ox has your sentence, but nothing in it will sprout. Try a noun."
+}
+
+test "a mirrored sentence's forecast says that its list will live backward" {
+  (sentence, ending) = each(
+    ("a fox", ". Up will come 1 fox, living backward."),
+    ("hens met Xu, a fox", ". Up will come 3 hens, 1 fox and 1 shroud, living backward."),
+    ("dogs chase cats", ". Up will come 3 dogs and 3 cats, living backward. Watch for a chase."),
+    ("the", ", but nothing in it will sprout. Try a noun."),
+  )
+
+  expect forecast(read_typed(sentence, is_mirrored: true)) == "The ox has your sentence{ending}"
 }
 
 test "the news of a stone counts the words that it turned round" {
