@@ -50,10 +50,10 @@ pub fn Replica.next_frame(edit self) {
 }
 
 // Types a sentence, and returns what the page says of it.
-pub fn Replica.dictate(edit self, sentence: Str) -> Text {
+pub fn Replica.dictate(edit self, sentence: Str, is_mirrored: Bool = false) -> Text {
   @tab.paste("A sentence for the ox", sentence)
-  @tab.click("Plough it")
-  @field.dictate(sentence)
+  @tab.click(if is_mirrored { "Mirror it" } else { "Plough it" })
+  @field.dictate(sentence, is_mirrored: is_mirrored)
   @tab.texts(css("#news"))[0]
 }
 

@@ -83,6 +83,10 @@ fn shows(page: Replica, drawing: Sketch, ink: TestColor) -> Bool {
   })
 }
 
+pub fn is_in_copper(page: Replica, creature: Creature) -> Bool {
+  shows(page, in_place(creature, creature.pose()), copper)
+}
+
 fn has_green_glow(page: Replica, pair: Meeting) -> Bool {
   [(0.0, -30.0), (-8.0, -26.0), (8.0, -26.0), (0.0, -18.0)].any(((across, down)) => {
     color = page.color_at(pair.place().moved(across, down))
@@ -176,7 +180,7 @@ fn is_seen_lit(page: Replica, text: Str) -> Bool {
 }
 
 // Goes on until the first of a word's creatures is playing, or else until it isn't.
-fn run_until(edit page: Replica, text: Str, is_playing: Bool) {
+pub fn run_until(edit page: Replica, text: Str, is_playing: Bool) {
   while (page.born_of(text).first()?.part_in_play() is not none) != is_playing { page.next_frame() }
 }
 

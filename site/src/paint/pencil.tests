@@ -14,7 +14,7 @@ fn words_to_come(field: Field) -> List<Sown> {
 }
 
 // Whether a word's first, middle and last strokes stand out from the gaps before their letters.
-fn is_pencilled(page: Replica, sown: Sown) -> Bool {
+pub fn is_pencilled(page: Replica, sown: Sown) -> Bool {
   (corner, sign) = (word_corner(sown), F64(sown.way().sign))
   strokes = lettered(sown.word.text).strokes
   [0, strokes.size / 2, strokes.size - 1].all(index => {
