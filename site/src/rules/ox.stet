@@ -188,6 +188,31 @@ pub fn Ox.plan(self, last_row: Int) -> List<Sown> {
   planned
 }
 
+// A typed word's turn always comes, mirrored or not: at the latest, in the mirrored furrow after
+// `clear_row`, which is any forward one that's below the ox and every stone. The page never calls
+// this, which is here for its claims.
+pub fn run_to_next_typed_word(edit ox: Ox, clear_row: Int) -> Sown {
+  require not ox.typed.is_empty() and ox.typed[0].width <= 28
+  require clear_row > ox.plough.row and clear_row.floor_mod(2) == 0
+  require ox.plough.stones.all(stone => stone.row < clear_row)
+  claim terminates
+  claim identical([result.word] + ox.typed, old ox.typed) and result.start.row <= clear_row + 1
+
+  waiting = ox.typed.size
+  loop {
+    invariant identical(ox.typed, old ox.typed) and ox.plough.stones == old ox.plough.stones
+    invariant ox.plough.row < clear_row
+      or (ox.plough.row == clear_row and ox.plough.turned == 0)
+      or (ox.plough.line == ox.plough.columns
+        and ox.plough.owed == 0
+        and (ox.plough.row == clear_row
+          or (ox.plough.row == clear_row + 1 and ox.plough.turned == 0)))
+    decreases ox.plough.most_strides_past(clear_row + 1)
+
+    if ox.stride() is some(sown) and ox.typed.size < waiting { return sown }
+  }
+}
+
 // These are README.md's limits, written out so that a slip in the code's can't change them.
 pub spec fn Ox.has_room_for(self, words: [Word]) -> Bool {
   0 < words.size <= 100 - @typed.size

@@ -121,6 +121,7 @@ test "a mirrored word waits for a mirrored furrow that has room for it" {
   plan = ox.plan(3)
   expect furrow(plan, 1) == "" and furrow(plan, 2) == "CROWS, FIVE SHEEP, THREE"
   expect furrow(plan, 3) == "Z".repeat(28)
+  expect run_to_next_typed_word(edit ox, 2).start == Cell { row: 3, column: 29 }
 }
 
 test "a mirrored sentence has the same refusals, and shares the room for waiting words" {

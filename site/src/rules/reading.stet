@@ -50,6 +50,8 @@ fn cut_into_clauses(pieces: [Text]) -> List<List<Text>> {
 }
 
 fn read_clause(pieces: [Text]) -> List<Word> {
+  claim every word in result { not word.is_mirrored }
+
   var words = List<Word>()
   var number: Brood? = none
   for piece in pieces {
