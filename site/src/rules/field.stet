@@ -341,6 +341,8 @@ fn Field.plough_on(edit self) {
   pasture = @pasture()
   @strode_at = @village.now
   if @ox.stride() is some(sown) { @village.sow(sown) }
+
+  // No word ripens in a row that's sinking.
   prove every sown in @village.words {
     sown.ripe_at() < @ox.strides or sown.start.row >= @kept_row()
   }
