@@ -244,6 +244,20 @@ test "with nothing typed, the record has each of the four scenes played within t
   }
 }
 
+test "the record's lamplighter carries the five dogs that it says were carried" {
+  var field = Field(Sheet { columns: 129, rows: 16 }, 11)
+  while not field.village.words.any(
+    sown => sown.start.row == 14 and sown.word.text == "CARRIED" and field.village.is_lit(sown)
+  ) {
+    expect field.ox.plough.row < 18
+    field.tick()
+  }
+
+  players = field.village.creatures.filter(one => one.part_in_play()?.staging.verb == :carry)
+  expect doings(players, "lamplighter") == ["carrying the dogs"]
+  expect doings(players, "dogs") == ["carried by the lamplighter"]
+}
+
 // The nouns on each side of a verb, among the words that came from where it did.
 fn nouns_round(cue: Int, words: [Sown]) -> List<Int> {
   verb = words.first_where(sown => sown.serial == cue) else panic("the verb is on the sheet")
