@@ -147,6 +147,14 @@ test "each side's caption names the other's word, and nobody else has a part" {
     == said
 }
 
+test "a typed sentence whose “by” comes late is still read as if it had none" {
+  sentence = "the cow is jumped over by a hare"
+  expect captions.forecast(reading.read_typed(sentence))
+    == "The ox has your sentence. Up will come 1 cow and 1 hare. Watch for a leap."
+  var field = field_of(sentence)
+  expect doings(next_playing(edit field)[0], "cow") == ["jumping over the hare"]
+}
+
 // The verbs that are lit in the next half minute.
 fn verbs_played(edit field: Field) -> List<Text> {
   var played = Set<Text>()

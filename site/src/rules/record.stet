@@ -1,7 +1,8 @@
 // The parish record, which is made up as it's needed and never ends.
 import random { Rng }
 
-// Each capital letter by itself is a blank, for `filled` to fill.
+// Each capital letter by itself is a blank, for `filled` to fill. A passive verb needs its "by"
+// straight after it, or its scene is acted the wrong way round.
 const entries = """
   Buried N, with # mourners, # crows and a bell.
   Baptised N, child of a P, before # B.
@@ -29,7 +30,7 @@ const entries = """
   # lambs jumped over a P.
   A cow was seen jumping over the moon.
   # masons carried the T away.
-  # B were carried home by a P.
+  # B were carried by a P.
   """
 
 pub const opening = "Here are counted seven crows, five sheep, three reapers and two lamplighters."
