@@ -223,13 +223,18 @@ test "the button, or a key on the field, drops a stone just ahead of the ox" {
   expect tab.name_of(field).contains("furrow 10,")
 }
 
-// Moves the crosshair to the top left corner, and from there to a cell's letter.
-fn steer_to(tab: BrowserTab, furrow: Int, column: Int) {
+// Moves the crosshair to the top left corner, and from there by so many steps.
+pub fn steer_from_corner(tab: BrowserTab, across: Int, down: Int) {
   tab.focus(field)
-  for (key, steps) in [("left", 130), ("up", 40), ("right", column), ("down", 2 * furrow - 1)] {
+  for (key, steps) in [("left", 130), ("up", 40), ("right", across), ("down", down)] {
     for _ in 0..steps / 10 { tab.press("shift+{key}") }
     for _ in 0..steps % 10 { tab.press(key) }
   }
+}
+
+// Moves the crosshair to a cell's letter.
+fn steer_to(tab: BrowserTab, furrow: Int, column: Int) {
+  steer_from_corner(tab, column, 2 * furrow - 1)
 }
 
 test "the arrow keys aim a stone" {

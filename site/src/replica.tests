@@ -83,3 +83,10 @@ pub fn Replica.color_at(self, point: Point) -> TestColor {
   pixel = @pixel(point)
   @tab.color_at(css("#field"), pixel.x, pixel.y)
 }
+
+// The detail's color at a point of the field, if it's centred on `middle`.
+pub fn Replica.detail_color_at(self, point: Point, middle: Point) -> TestColor {
+  box = @tab.bounding_box(css("#detail"))
+  (across, down) = (2.3 * (point.x - middle.x), 2.3 * (point.y - middle.y))
+  @tab.color_at(css("#detail"), box.width / 2.0 + across, box.height / 2.0 + down)
+}

@@ -71,16 +71,18 @@ const copper = TestColor { r: 0xff, g: 0xb7, b: 0x84 }
 const green = TestColor { r: 0xa5, g: 0xf5, b: 0xd2 }
 
 // Whether most of a drawing's points pass a test. Some may be behind its other parts.
-fn is_mostly(page: Replica, drawing: Sketch, is_inked: fn(TestColor) -> Bool) -> Bool {
+fn is_mostly(drawing: Sketch, color_at: fn(Point) -> TestColor, is_inked: fn(TestColor) -> Bool) -> Bool {
   points = drawing.strokes.flat_map(stroke => stroke.points)
-  colors = List.filled_by(12, index => page.color_at(points[index * points.size / 12]))
+  colors = List.filled_by(12, index => color_at(points[index * points.size / 12]))
   2 * colors.count(color => color.a > 80 and is_inked(color)) > colors.size
 }
 
+fn is_like(color: TestColor, ink: TestColor) -> Bool {
+  (color.r - ink.r).abs() + (color.g - ink.g).abs() + (color.b - ink.b).abs() < 30
+}
+
 fn shows(page: Replica, drawing: Sketch, ink: TestColor) -> Bool {
-  is_mostly(page, drawing, color => {
-    (color.r - ink.r).abs() + (color.g - ink.g).abs() + (color.b - ink.b).abs() < 30
-  })
+  is_mostly(drawing, point => page.color_at(point), color => is_like(color, ink))
 }
 
 pub fn is_in_copper(page: Replica, creature: Creature) -> Bool {
@@ -99,13 +101,24 @@ fn lain_word(pair: Meeting, sheet: Sheet) -> Sketch {
 }
 
 // A twin as it stands at arm's length, facing the other.
-fn standing(twin: Creature, pair: Meeting) -> Sketch {
+fn stance(twin: Creature, pair: Meeting) -> Pose {
   side = Side.of(twin.pose().place.x - pair.place().x).sign
-  in_place(twin, Pose {
-    place: pair.place().moved(side * 17.0, 0.0),
-    facing: Side.of(-side),
-    act: :standing,
-  })
+  Pose { place: pair.place().moved(side * 17.0, 0.0), facing: Side.of(-side), act: :standing }
+}
+
+fn standing(twin: Creature, pair: Meeting) -> Sketch { in_place(twin, stance(twin, pair)) }
+
+pub fn standing_middle(twin: Creature, pair: Meeting) -> Point {
+  stance(twin, pair).place.moved(0.0, -12.0)
+}
+
+// Whether a standing twin has the ring round it, and is in the middle of the detail.
+pub fn is_singled_out(page: Replica, twin: Creature, pair: Meeting) -> Bool {
+  (middle, ink) = (standing_middle(twin, pair), if twin.way() == :forward { chalk } else { copper })
+  var ring = Sketch {}
+  ring.ring((middle.x, middle.y), 21.0)
+  is_mostly(ring, point => page.color_at(point), color => color.r > 150)
+    and is_mostly(standing(twin, pair), point => page.detail_color_at(point, middle), color => is_like(color, ink))
 }
 
 test "twins are seen to stand in a green glow, to lie down, and to be a green word"
@@ -164,7 +177,7 @@ test "the green words are still seen after each of three rolls"
 
     // An old word has faded, and lamplight tints it, so this goes by its hue.
     for pair in in_the_open {
-      expect is_mostly(page, lain_word(pair, sheet), color => color.g > max(color.r, color.b) + 15)
+      expect is_mostly(lain_word(pair, sheet), point => page.color_at(point), color => color.g > max(color.r, color.b) + 15)
     }
   }
 }
