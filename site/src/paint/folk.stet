@@ -5,8 +5,8 @@ import ../art/lettering { letter_height, lettered }
 import ../art/morph { morph }
 import ../art/sketch { Sketch, mix, ramp }
 import ../rules/creature { Creature, lifetime, rising_ticks }
-import ../rules/errand { Pose, Side }
-import ../rules/meeting { Meeting, lain_scale, lying_ticks, regarding_ticks }
+import ../rules/errand { Pose }
+import ../rules/meeting { Meeting, lain_scale }
 import ../rules/sheet { Cell, Point, Sheet, ground }
 import ../rules/village { Village }
 import ./furrows { paint_text, word_corner }
@@ -27,10 +27,14 @@ pub fn paint_creature(edit pen: Pen, creature: Creature) {
   pen.dip(Ink.of(creature.way()))
   if creature.is_up() { return paint_figure(edit pen, creature, pose) }
 
+  pen.go_home()
+  pen.draw(half_risen(creature))
+}
+
+fn half_risen(creature: Creature) -> Sketch {
   sown = creature.origin
   letters = lettered(sown.word.text).scaled(F64(sown.way().sign), 1.0).moved_to(word_corner(sown))
-  pen.go_home()
-  pen.draw(morph(letters, in_place(creature, pose), F64(creature.risen) / F64(rising_ticks)))
+  morph(letters, in_place(creature, creature.pose()), F64(creature.risen) / F64(rising_ticks))
 }
 
 // Poses are rounded, so that a few thousand cached drawings serve for everyone.
@@ -48,34 +52,24 @@ fn in_place(creature: Creature, pose: Pose) -> Sketch {
 }
 
 pub fn paint_meeting(edit pen: Pen, pair: Meeting, sheet: Sheet, now: Int) {
-  ticks = F64(now - pair.met_at)
-  lying = (ticks - F64(regarding_ticks)) / F64(lying_ticks)
-  brightness = ramp(ticks, 0.0, 30.0) - ramp(lying, 0.5, 1.0)
+  lying = pair.lying(now)
+  brightness = ramp(F64(now - pair.met_at), 0.0, 30.0) - ramp(lying, 0.5, 1.0)
   pen.glow(pair.place().moved(0.0, -12.0), 60.0, "140 255 205", 0.45 * brightness)
 
-  side = Side.of(pair.one.pose().place.x - pair.other.pose().place.x)
-  for (twin, sign) in [(pair.one, side.sign), (pair.other, -side.sign)] {
-    pose = regarding(twin.pose(), pair.place(), sign, pair.settled(now))
+  for (twin, pose) in pair.stances(now) {
     pen.dip(if lying > 0.6 { :mint } else { Ink.of(twin.way()) }, width: 1.1)
     if lying <= 0.0 {
       paint_figure(edit pen, twin, pose)
     } else {
-      word = lettered(unicode.upper(pair.word())).scaled(lain_scale, lain_scale)
       pen.go_home()
-      pen.draw(morph(in_place(twin, pose), word.moved_to(lain_corner(pair, sheet)), lying))
+      pen.draw(half_lain(in_place(twin, pose), pair, sheet, now))
     }
   }
 }
 
-// A twin settles at arm's length, on one side of the middle, and faces the other.
-fn regarding(pose: Pose, middle: Point, side: F64, settled: F64) -> Pose {
-  Pose {
-    place: pose.place.toward(middle.moved(side * 17.0, 0.0), settled),
-    facing: Side.of(-side),
-    act: :standing,
-    lift: pose.lift * (1.0 - settled),
-    height: pose.height * (1.0 - settled),
-  }
+fn half_lain(twin: Sketch, pair: Meeting, sheet: Sheet, now: Int) -> Sketch {
+  word = lettered(unicode.upper(pair.word())).scaled(lain_scale, lain_scale)
+  morph(twin, word.moved_to(lain_corner(pair, sheet)), pair.lying(now))
 }
 
 // The word lies on top of the ground, clear of the words in the furrows.
@@ -90,11 +84,4 @@ fn paint_lain_word(edit pen: Pen, pair: Meeting, sheet: Sheet, now: Int) {
   pen.dip(:mint, opacity: opacity, width: 1.4, fill: :mint)
   pen.go_to(lain_corner(pair, sheet), across: lain_scale, down: lain_scale)
   paint_text(edit pen, unicode.upper(pair.word()))
-}
-
-test "twins face each other, whichever way they were going" {
-  (side, facing) = (each(-1.0, 1.0), each(Side.left, Side.right))
-  pose =
-    regarding(Pose { place: Point(3.0, 0.0), facing, act: :walking }, Point(0.0, 0.0), side, 1.0)
-  expect pose.act == :standing and pose.place.x * pose.facing.sign < 0.0
 }

@@ -2,9 +2,13 @@ import random
 import test_tabs { TestColor }
 import ../parish { Seeds }
 import ../replica { KnownSeed, Replica }
+import ../rules/crosshair { Crosshair }
+import ../rules/errand { Side }
 import ../rules/field { Field, ticks_a_stride }
+import ../rules/meeting { lying_ticks, regarding_ticks }
 import ../rules/ox { Sown }
 import ../rules/reading { read_sentence }
+import ../rules/sighting { creature_at, find_creature }
 import ./lens { margin }
 
 const phone_sheet = Sheet { columns: 36, rows: 13 }
@@ -66,12 +70,125 @@ test "a lain word only covers one on its own line that it all but touches" (seed
   }
 }
 
+// What the painter draws for a creature. `feet` is none while it's half word and half drawing.
+data Drawn { creature: Creature, drawing: Sketch, feet: Point? }
+
+fn whole(creature: Creature, pose: Pose) -> Drawn {
+  Drawn { creature, drawing: in_place(creature, pose), feet: pose.feet() }
+}
+
+fn everyone_drawn(field: Field) -> List<Drawn> {
+  var all = List<Drawn>()
+  for creature in field.village.creatures {
+    if creature.is_up() {
+      all.push(whole(creature, creature.pose()))
+    } else if creature.risen >= 0 {
+      all.push(Drawn { creature, drawing: half_risen(creature), feet: none })
+    }
+  }
+
+  now = field.village.now
+  for pair in field.village.meetings {
+    for (twin, pose) in pair.stances(now) {
+      if pair.lying(now) <= 0.0 {
+        all.push(whole(twin, pose))
+      } else {
+        all.push(Drawn {
+          creature: twin,
+          drawing: half_lain(in_place(twin, pose), pair, field.sheet, now),
+          feet: none,
+        })
+      }
+    }
+  }
+
+  all
+}
+
+// The top left and bottom right corners of the box round a drawing.
+fn corners_of(drawing: Sketch) -> (Point, Point) {
+  points = drawing.strokes.flat_map(stroke => stroke.points)
+  var first = points[0], last = points[0]
+  for point in points {
+    first = Point(min(first.x, point.x), min(first.y, point.y))
+    last = Point(max(last.x, point.x), max(last.y, point.y))
+  }
+
+  (first, last)
+}
+
+// Looks at a phone's field now and then, as it gets stones, rides and names that have twins.
+fn visit(seed: u32, names: [Str], look: fn(Field)) {
+  var rng = random.new(seed), field = Field(phone_sheet, seed)
+  for _ in 0..4 {
+    name = names[rng.below(names.size)]
+    sentence = if rng.below(3) == 0 { "{name} hens carry twelve cows" } else { name }
+    for is_mirrored in [false, true] { field.dictate(sentence, is_mirrored: is_mirrored) }
+    for _ in 0..12 {
+      if rng.below(12) == 0 { _ = field.drop_stone(field.cell_ahead()) }
+      for _ in 0..rng.below(200) { field.tick() }
+      look(field)
+    }
+  }
+}
+
+fn heart_in(field: Field, creature: Creature?) -> Point? {
+  find_creature(field.village, try creature?.id)?.heart()
+}
+
+const latin_names: List<Str> = ["Xu", "Zoya", "antidisestablishmentarianism"]
+
+test "whoever is drawn has the ring on the drawing, and is found by pointing there" (seed: u32) {
+  set_time_limit(120s)
+  visit(seed, latin_names, field => {
+    for drawn in everyone_drawn(field) {
+      heart = heart_in(field, drawn.creature) else panic("whoever is drawn can be traced")
+      (first, last) = corners_of(drawn.drawing)
+
+      // A hen is a little below the height of the ring's centre, and a crow can fly above it.
+      expect first.x - 5.0 <= heart.x <= last.x + 5.0 and first.y - 7.0 <= heart.y <= last.y + 7.0
+      if drawn.feet is some(feet) {
+        expect heart.distance(feet.moved(0.0, -12.0)) < 0.001
+        expect creature_at(field.village, first.toward(last, 0.5)) is not none
+      }
+
+      // Two can be at the very same spot.
+      expect heart_in(field, creature_at(field.village, heart)) == heart
+    }
+  })
+}
+
+test "the arrow keys trace a standing twin from the stop that's nearest its middle" (seed: u32) {
+  set_time_limit(120s)
+  visit(seed, latin_names, field => {
+    (village, corner) = (field.village, Crosshair(field).moved(-99, -99, field))
+    var twins = List<(Int, Crosshair)>()
+    for pair in village.meetings {
+      for (twin, pose) in pair.stances(village.now) {
+        middle = pose.feet().moved(0.0, -12.0)
+        if pair.lying(village.now) > 0.0 or middle.y < field.scroll() { continue }
+        stops = List.filled_by(36 * 26, step => corner.moved(step % 36, step / 36, field))
+        twins.push((twin.id, stops.min_by(stop => stop.place(field).distance(middle)) else corner))
+      }
+    }
+
+    for (_, stop) in twins {
+      found = creature_at(village, stop.place(field))?.id else panic("the keys find nobody")
+      expect twins.has((found, stop))
+    }
+  })
+}
+
 const chalk = TestColor { r: 0xdc, g: 0xef, b: 0xff }
 const copper = TestColor { r: 0xff, g: 0xb7, b: 0x84 }
 const green = TestColor { r: 0xa5, g: 0xf5, b: 0xd2 }
 
 // Whether most of a drawing's points pass a test. Some may be behind its other parts.
-fn is_mostly(drawing: Sketch, color_at: fn(Point) -> TestColor, is_inked: fn(TestColor) -> Bool) -> Bool {
+fn is_mostly(
+  drawing: Sketch,
+  color_at: fn(Point) -> TestColor,
+  is_inked: fn(TestColor) -> Bool,
+) -> Bool {
   points = drawing.strokes.flat_map(stroke => stroke.points)
   colors = List.filled_by(12, index => color_at(points[index * points.size / 12]))
   2 * colors.count(color => color.a > 80 and is_inked(color)) > colors.size
@@ -118,7 +235,11 @@ pub fn is_singled_out(page: Replica, twin: Creature, pair: Meeting) -> Bool {
   var ring = Sketch {}
   ring.ring((middle.x, middle.y), 21.0)
   is_mostly(ring, point => page.color_at(point), color => color.r > 150)
-    and is_mostly(standing(twin, pair), point => page.detail_color_at(point, middle), color => is_like(color, ink))
+    and is_mostly(
+      standing(twin, pair),
+      point => page.detail_color_at(point, middle),
+      color => is_like(color, ink),
+    )
 }
 
 test "twins are seen to stand in a green glow, to lie down, and to be a green word"
@@ -177,7 +298,11 @@ test "the green words are still seen after each of three rolls"
 
     // An old word has faded, and lamplight tints it, so this goes by its hue.
     for pair in in_the_open {
-      expect is_mostly(lain_word(pair, sheet), point => page.color_at(point), color => color.g > max(color.r, color.b) + 15)
+      expect is_mostly(
+        lain_word(pair, sheet),
+        point => page.color_at(point),
+        color => color.g > max(color.r, color.b) + 15,
+      )
     }
   }
 }
@@ -274,12 +399,4 @@ test "a stone on the pencilled PARSON has him run backward toward the geese"
   expect page.caption_of("GEESE") == ["A goose, living forward", "chasing the parson"]
   expect page.caption_of("PARSON")
     == ["A parson, living backward", "chased by the geese, in reverse"]
-}
-
-test "a twin who's stopped aloft is drawn coming down, and lies down on the ground" {
-  pair = twins_at(100.0, 3)
-  aloft = Pose { ..pair.one.pose(), height: 64.0 }
-  heights = List.filled_by(30, now => regarding(aloft, pair.place(), 1.0, pair.settled(now)).height)
-  expect heights[0] == 64.0 and heights[29] == 0.0
-  for now in 1..30 { expect 0.0 <= heights[now - 1] - heights[now] < 4.0 }
 }

@@ -1,6 +1,7 @@
 // When a creature meets its backward twin, both stop, regard each other, and lie down as a word.
 import unicode
 import ./creature { Creature, rising_ticks }
+import ./errand { Pose, Side }
 import ./ox { Sown }
 import ./reading { bare }
 import ./sheet { Cell, Point, Sheet, column_width, row_height }
@@ -98,6 +99,31 @@ pub fn Meeting.place(self) -> Point { @one.pose().place.toward(@other.pose().pla
 pub fn Meeting.settled(self, now: Int) -> F64 {
   share = min(F64(now - @met_at) / settling_ticks, 1.0)
   share * share * (3.0 - 2.0 * share)
+}
+
+// Each twin, and the pose that it's seen in. Its own `pose` is still the one that it was stopped in.
+pub fn Meeting.stances(self, now: Int) -> List<(Creature, Pose)> {
+  side = Side.of(@one.pose().place.x - @other.pose().place.x).sign
+  [
+    (@one, regarding(@one.pose(), @place(), side, @settled(now))),
+    (@other, regarding(@other.pose(), @place(), -side, @settled(now))),
+  ]
+}
+
+// A twin settles at arm's length, on one side of the middle, and faces the other.
+fn regarding(pose: Pose, middle: Point, side: F64, settled: F64) -> Pose {
+  Pose {
+    place: pose.place.toward(middle.moved(side * 17.0, 0.0), settled),
+    facing: Side.of(-side),
+    act: :standing,
+    lift: pose.lift * (1.0 - settled),
+    height: pose.height * (1.0 - settled),
+  }
+}
+
+// How far they are through lying down. It's negative until they begin, and 1 when they're a word.
+pub fn Meeting.lying(self, now: Int) -> F64 {
+  F64(now - @met_at - regarding_ticks) / F64(lying_ticks)
 }
 
 pub fn Meeting.has_lain_down(self, now: Int) -> Bool {
