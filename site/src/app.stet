@@ -44,7 +44,7 @@ fn paint(edit field_pen: Pen) {
 
   if @aim is some(aim) {
     paint_aim(edit field_pen, parish.world, aim.place(parish.world))
-    paint_crosshair(field_pen, aim.place(parish.world))
+    paint_crosshair(field_pen, aim.target(parish.world))
   } else if @pointer is some(pixel) {
     paint_aim(edit field_pen, parish.world, parish.camera.in_field(pixel))
   }
@@ -80,7 +80,7 @@ fn steer(event: KeyEvent) {
   event.prevent_default()
   moved = (@aim else Crosshair(parish.world)).moved(across, down, parish.world)
   @aim = moved
-  _ = detail.watch_at(moved.place(parish.world))
+  _ = detail.watch_at(moved.target(parish.world))
 }
 
 fn drop_stone_by_key() {

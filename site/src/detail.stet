@@ -23,7 +23,7 @@ var watched_id = 0
 var watched_until = 0
 var newest_id = 0
 
-pub live subject = find_creature(parish.world.village, @watched_id)
+pub live subject = find_creature(parish.world.village, parish.world.sheet, @watched_id)
 
 fn watch(creature: Creature, ticks: Int) {
   @watched_id = creature.id
@@ -32,7 +32,8 @@ fn watch(creature: Creature, ticks: Int) {
 
 // Returns whether there's a creature, or a creature's word, at this point of the field.
 pub fn watch_at(point: Point) -> Bool {
-  watch(creature_at(parish.world.village, point) else return false, chosen_ticks)
+  pointed = creature_at(parish.world.village, parish.world.sheet, point) else return false
+  watch(pointed, chosen_ticks)
   true
 }
 
@@ -70,7 +71,7 @@ fn animate(canvas: HTMLCanvasElement) {
 }
 
 fn paint(edit detail_pen: Pen, middle: Point) {
-  focus = @subject.map(seen => seen.heart()) else parish.world.ox.place_ago(3.0)
+  focus = @subject?.heart else parish.world.ox.place_ago(3.0)
   detail_pen.begin(middle.moved(-focus.x * magnification, -focus.y * magnification), magnification)
   paint_scene(edit detail_pen, parish.world, parish.survey, parish.latest_stone)
   if @subject is some(seen) { single_out(edit detail_pen, parish.world, seen.creature) }

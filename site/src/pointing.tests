@@ -7,6 +7,7 @@ import ./replica { KnownSeed, Replica }
 import ./rules/creature { Creature }
 import ./rules/meeting { Meeting }
 import ./rules/sheet { Point }
+import ./rules/sighting { standing_hearts }
 
 with test_tabs, Seeds = KnownSeed {}
 
@@ -73,11 +74,18 @@ test "a twin and a passer-by are told apart, and the mouse, a finger and the key
     match means {
       "mouse" => page.tab.point_at(css("#field"), pixel.x, pixel.y)
       "finger" => page.tap(middle)
-      else => steer_from_corner(
-        page.tab,
-        (middle.x / 10.0).floor().to_int_clamped(),
-        ((depth - 12.0) / 19.0).round().to_int_clamped(),
-      )
+      else => {
+        column = (middle.x / 10.0).floor()
+        half_row = ((depth - 12.0) / 19.0).round()
+        steer_from_corner(page.tab, column.to_int_clamped(), half_row.to_int_clamped())
+
+        // Any twins to its left at the same stop come first.
+        for other in standing_hearts(page.field.village) {
+          if 10.0 * column <= other.x < middle.x - 0.001 and (other.y - middle.y).abs() < 9.5 {
+            page.tab.press("right")
+          }
+        }
+      }
     }
 
     expect_traced(page, pair.one, pair)

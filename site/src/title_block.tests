@@ -2,7 +2,7 @@ import test_tabs { BoundingBox, BrowserTab, css }
 import ./parish { Seeds }
 import ./replica { KnownSeed, Replica }
 import ./rules/creature { Creature }
-import ./rules/sighting { heart_of }
+import ./rules/sighting { Sighting }
 
 with test_tabs, Seeds = KnownSeed {}
 
@@ -50,7 +50,7 @@ test "a phone shows the field, the controls and what a tapped reaper is doing, a
   while not page.field.village.creatures.any(is_reaping) { page.next_frame() }
   reaper = page.field.village.creatures.first_where(is_reaping) else panic("one is at work")
   tab.click("Pause")
-  pixel = page.pixel(heart_of(reaper))
+  pixel = page.pixel(Sighting(reaper).heart)
   tab.finger_down(field, pixel.x, pixel.y)
   tab.finger_up()
 

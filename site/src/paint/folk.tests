@@ -133,7 +133,7 @@ fn visit(seed: u32, names: [Str], look: fn(Field)) {
 }
 
 fn heart_in(field: Field, creature: Creature?) -> Point? {
-  find_creature(field.village, try creature?.id)?.heart()
+  find_creature(field.village, field.sheet, try creature?.id)?.heart
 }
 
 const latin_names: List<Str> = ["Xu", "Zoya", "antidisestablishmentarianism"]
@@ -145,36 +145,48 @@ test "whoever is drawn has the ring on the drawing, and is found by pointing the
       heart = heart_in(field, drawn.creature) else panic("whoever is drawn can be traced")
       (first, last) = corners_of(drawn.drawing)
 
-      // A hen is a little below the height of the ring's centre, and a crow can fly above it.
-      expect first.x - 5.0 <= heart.x <= last.x + 5.0 and first.y - 7.0 <= heart.y <= last.y + 7.0
+      // A hen is a little below the ring's centre, and a crow can fly above it. One that's half a
+      // word has no exact middle, since its strokes set off one after another.
+      (across, down) = if drawn.feet is none { (10.0, 10.0) } else { (5.0, 7.0) }
+      expect first.x - across <= heart.x <= last.x + across
+      expect first.y - down <= heart.y <= last.y + down
       if drawn.feet is some(feet) {
         expect heart.distance(feet.moved(0.0, -12.0)) < 0.001
-        expect creature_at(field.village, first.toward(last, 0.5)) is not none
+        expect creature_at(field.village, field.sheet, first.toward(last, 0.5)) is not none
       }
 
       // Two can be at the very same spot.
-      expect heart_in(field, creature_at(field.village, heart)) == heart
+      expect heart_in(field, creature_at(field.village, field.sheet, heart)) == heart
     }
   })
 }
 
-test "the arrow keys trace a standing twin from the stop that's nearest its middle" (seed: u32) {
+// The middles of those who are traced as the crosshair goes along a line of stops, a key at a time.
+fn traced_along(field: Field, half_row: Int, step: Int) -> List<Point> {
+  var crosshair = Crosshair(field).moved(-99 * step, -99, field).moved(0, half_row, field)
+  var traced = List<Point>()
+  for _ in 0..=field.sheet.columns + 2 * field.village.meetings.size {
+    found = creature_at(field.village, field.sheet, crosshair.target(field))
+    if heart_in(field, found) is some(heart) { traced.push(heart) }
+    crosshair = crosshair.moved(step, 0, field)
+  }
+
+  traced
+}
+
+test "the arrow keys trace every standing twin as they pass its middle, from either side" (
+  seed: u32,
+) {
   set_time_limit(120s)
   visit(seed, latin_names, field => {
-    (village, corner) = (field.village, Crosshair(field).moved(-99, -99, field))
-    var twins = List<(Int, Crosshair)>()
-    for pair in village.meetings {
-      for (twin, pose) in pair.stances(village.now) {
+    now = field.village.now
+    for pair in field.village.meetings.filter(twins => twins.lying(now) <= 0.0) {
+      for (_, pose) in pair.stances(now) {
         middle = pose.feet().moved(0.0, -12.0)
-        if pair.lying(village.now) > 0.0 or middle.y < field.scroll() { continue }
-        stops = List.filled_by(36 * 26, step => corner.moved(step % 36, step / 36, field))
-        twins.push((twin.id, stops.min_by(stop => stop.place(field).distance(middle)) else corner))
+        if middle.y < field.scroll() { continue }
+        half_row = ((middle.y - field.scroll() - 12.0) / 19.0).round_half_ceiling().to_int_clamped()
+        for step in [1, -1] { expect traced_along(field, half_row, step).has(middle) }
       }
-    }
-
-    for (_, stop) in twins {
-      found = creature_at(village, stop.place(field))?.id else panic("the keys find nobody")
-      expect twins.has((found, stop))
     }
   })
 }

@@ -4,7 +4,7 @@ import ./creature { Creature, rising_ticks }
 import ./errand { Pose, Side }
 import ./ox { Sown }
 import ./reading { bare }
-import ./sheet { Cell, Point, Sheet, column_width, row_height }
+import ./sheet { Cell, Point, Sheet, column_width, ground, row_height }
 
 pub const regarding_ticks = 150
 pub const lying_ticks = 110
@@ -96,12 +96,16 @@ pub fn Meeting.has(self, id: Int) -> Bool { @one.id == id or @other.id == id }
 pub fn Meeting.place(self) -> Point { @one.pose().place.toward(@other.pose().place, 0.5) }
 
 // How far they are, from 0 to 1, through coming to a stand on the ground.
-pub fn Meeting.settled(self, now: Int) -> F64 {
-  share = min(F64(now - @met_at) / settling_ticks, 1.0)
+fn Meeting.settled(self, now: Int) -> F64 { gently(F64(now - @met_at) / settling_ticks) }
+
+// How far a movement that starts and stops gently has got, after this share of its time.
+pub fn gently(time: F64) -> F64 {
+  share = time.clamp(0.0, 1.0)
   share * share * (3.0 - 2.0 * share)
 }
 
-// Each twin, and the pose that it's seen in. Its own `pose` is still the one that it was stopped in.
+// Each twin, and the pose that it's seen in. Its own `pose` is still the one that it was stopped
+// in.
 pub fn Meeting.stances(self, now: Int) -> List<(Creature, Pose)> {
   side = Side.of(@one.pose().place.x - @other.pose().place.x).sign
   [
@@ -138,6 +142,12 @@ pub fn Meeting.word_span(self, sheet: Sheet) -> (F64, F64) {
   width = F64(unicode.grapheme_count(@word())) * lain_letter_width
   left = (@place().x - width / 2.0).clamp(0.0, sheet.width() - width)
   (left, left + width)
+}
+
+// The middle of its letters, which lie just above the ground.
+pub fn Meeting.word_middle(self, sheet: Sheet) -> Point {
+  (left, right) = @word_span(sheet)
+  Point((left + right) / 2.0, ground(Cell.at(@place()).row) - 4.5)
 }
 
 // Two words in one place couldn't be read, so the later takes the place of the earlier.

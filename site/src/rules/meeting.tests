@@ -1,6 +1,6 @@
 import ./errand { Errand, Plot, Route }
 import ./ox { Sown }
-import ./sheet { Cell, ground }
+import ./sheet { Cell }
 
 fn sown(text: Str, row: Int) -> Sown {
   Sown {

@@ -23,7 +23,7 @@ pub fn born_of(crowd: [Creature], word: Str) -> List<Creature> {
 pub fn doings(crowd: [Creature], word: Str) -> List<Text> {
   var said = List<Text>()
   for creature in born_of(crowd, word) {
-    caption = captions.doing(Sighting { creature, has_met_twin: false })
+    caption = captions.doing(Sighting(creature))
     if not said.has(caption) { said.push(caption) }
   }
 
@@ -44,7 +44,7 @@ fn next_playing(edit field: Field) -> List<List<Creature>> {
       or field.village.creatures.is_empty()
     for creature in field.village.creatures {
       if creature.is_up() and creature.course is :acting(_) {
-        expect captions.doing(Sighting { creature, has_met_twin: false }) == "taking its place"
+        expect captions.doing(Sighting(creature)) == "taking its place"
       }
     }
 

@@ -1,45 +1,60 @@
 // Picking one creature out of the crowd.
-import ./creature { Creature }
-import ./errand { work_frames }
-import ./meeting { Meeting }
-import ./sheet { Point, column_width }
+import ./creature { Creature, rising_ticks }
+import ./errand { Pose, work_frames }
+import ./meeting { Meeting, gently }
+import ./sheet { Point, Sheet, column_width }
 import ./village { Village }
 
 const pointing_reach = 15.0
 
-// A twin keeps the pose that it was stopped in, and has since come down by `descent` if it was
-// aloft.
-pub data Sighting { creature: Creature, has_met_twin: Bool, descent: F64 = 0.0 }
+// `heart` is the middle of the creature, where it's drawn. Pointing, the ring and the detail all go
+// by it.
+pub data Sighting { creature: Creature, heart: Point, has_met_twin: Bool = false }
 
-pub fn Sighting.heart(self) -> Point { heart_of(@creature).moved(0.0, @descent) }
+// One who's rising or sinking is part of the way from the letters of its word.
+pub fn Sighting.new(creature: Creature) -> Sighting {
+  heart = heart_of(creature.pose())
+  if creature.is_up() { return Sighting { creature, heart } }
 
-fn twin_sighting(twin: Creature, pair: Meeting, now: Int) -> Sighting {
-  Sighting { creature: twin, has_met_twin: true, descent: twin.pose().height * pair.settled(now) }
+  letters = creature.origin.middle().moved(0.0, 7.0)
+  Sighting {
+    creature,
+    heart: letters.toward(heart, gently(F64(creature.risen) / F64(rising_ticks))),
+  }
 }
 
-fn everyone(village: Village) -> List<Sighting> {
-  village.creatures.map(creature => Sighting { creature, has_met_twin: false })
-    + village.meetings.flat_map(
-      pair => [pair.one, pair.other].map(twin => twin_sighting(twin, pair, village.now))
-    )
+fn heart_of(pose: Pose) -> Point { pose.feet().moved(0.0, -12.0) }
+
+// Twins who are lying down are part of the way to the letters of their word.
+fn sight_twins(pair: Meeting, sheet: Sheet, now: Int) -> List<Sighting> {
+  pair.stances(now).map(((twin, pose)) => Sighting {
+    creature: twin,
+    heart: heart_of(pose).toward(pair.word_middle(sheet), gently(pair.lying(now))),
+    has_met_twin: true,
+  })
 }
 
-pub fn find_creature(village: Village, id: Int) -> Sighting? {
+// The hearts of the twins who have yet to start lying down.
+pub fn standing_hearts(village: Village) -> List<Point> {
+  standing = village.meetings.filter(pair => pair.lying(village.now) <= 0.0)
+  standing.flat_map(pair => pair.stances(village.now).map(((_, pose)) => heart_of(pose)))
+}
+
+pub fn find_creature(village: Village, sheet: Sheet, id: Int) -> Sighting? {
   if village.creatures.first_where(other => other.id == id) is some(creature) {
-    return Sighting { creature, has_met_twin: false }
+    return Sighting(creature)
   }
 
   pair = try village.meetings.first_where(twins => twins.has(id))
-  twin_sighting(if pair.one.id == id { pair.one } else { pair.other }, pair, village.now)
+  sight_twins(pair, sheet, village.now).first_where(seen => seen.creature.id == id)
 }
 
-pub fn heart_of(creature: Creature) -> Point { creature.pose().feet().moved(0.0, -12.0) }
-
 // The creature that's at this point, or else one that rose from the word that's there.
-pub fn creature_at(village: Village, point: Point) -> Creature? {
-  crowd = everyone(village)
-  nearest = try crowd.min_by(seen => seen.heart().distance(point))
-  if nearest.heart().distance(point) <= pointing_reach { return nearest.creature }
+pub fn creature_at(village: Village, sheet: Sheet, point: Point) -> Creature? {
+  crowd = village.creatures.map(creature => Sighting(creature))
+    + village.meetings.flat_map(pair => sight_twins(pair, sheet, village.now))
+  nearest = try crowd.min_by(seen => seen.heart.distance(point))
+  if nearest.heart.distance(point) <= pointing_reach { return nearest.creature }
 
   crowd.first_where(seen => {
     middle = seen.creature.origin.middle()

@@ -1,10 +1,12 @@
 import ./captions
 import ./field { Field }
-import ./sheet { Cell, Sheet }
+import ./sheet { Cell }
+
+const narrowest = Sheet { columns: 30, rows: 12 }
 
 // The sheep are in the second furrow, on columns 19 to 24.
 fn young_village(ticks: Int) -> Village {
-  var field = Field(Sheet { columns: 30, rows: 12 }, 1)
+  var field = Field(narrowest, 1)
   for _ in 0..ticks { field.tick() }
   field.village
 }
@@ -12,19 +14,19 @@ fn young_village(ticks: Int) -> Village {
 test "pointing at a creature finds it, and pointing at bare ground finds nobody" {
   village = young_village(1200)
   for creature in village.creatures {
-    found = creature_at(village, heart_of(creature)) else panic("someone is there")
-    expect heart_of(found) == heart_of(creature)
-    expect find_creature(village, creature.id)?.creature == creature
+    found = creature_at(village, narrowest, Sighting(creature).heart) else panic("someone is there")
+    expect Sighting(found).heart == Sighting(creature).heart
+    expect find_creature(village, narrowest, creature.id)?.creature == creature
   }
 
-  expect creature_at(village, Cell { row: 11, column: 5 }.middle()) is none
+  expect creature_at(village, narrowest, Cell { row: 11, column: 5 }.middle()) is none
 }
 
 test "pointing at a mirrored word finds one of its brood, and the caption says where it's from" {
   village = young_village(480)
-  sheep = creature_at(village, Cell { row: 1, column: 19 }.middle().moved(0.0, 10.0))
+  sheep = creature_at(village, narrowest, Cell { row: 1, column: 19 }.middle().moved(0.0, 10.0))
     else panic("the word has sprouted")
-  sighting = Sighting { creature: sheep, has_met_twin: false }
+  sighting = Sighting(sheep)
   expect captions.name(sheep) == "A sheep, living backward"
   expect captions.origin(sheep) == "From “sheep” in furrow 2, ploughed right to left."
   expect captions.doing(sighting) == "half word and half drawing"
@@ -56,9 +58,7 @@ test "a caption says what a worker does, in the direction that it does it" {
   var field = Field(Sheet { columns: 30, rows: 24 }, 1), said = Set<Text>()
   field.dictate("{"and ".repeat(6)}crow a sheep {"nothing ".repeat(20)}")
   for _ in 0..640 { field.tick() }
-  for creature in field.village.creatures {
-    said.add(captions.doing(Sighting { creature, has_met_twin: false }))
-  }
+  for creature in field.village.creatures { said.add(captions.doing(Sighting(creature))) }
 
   expect said.has("pulling seeds from the ground") and said.has("giving the grass back")
   expect not said.has("putting seeds into the ground") and not said.has("cropping the grass")

@@ -77,12 +77,13 @@ test "a rider stops for its twin too, and is pointed at where it has come down" 
   run(edit village, 1)
   cow = village.meetings[0].one
   expect cow.pose().height > 0.0 and is_playing(village)
-  expect sighting.find_creature(village, cow.id)?.heart() == sighting.heart_of(cow)
+  expect sighting.find_creature(village, narrow_sheet, cow.id)?.heart
+    == cow.pose().feet().moved(0.0, -12.0)
 
   run(edit village, 30)
-  heart = cow.pose().place.moved(0.0, -12.0)
-  expect sighting.find_creature(village, cow.id)?.heart() == heart
-  expect sighting.creature_at(village, heart)?.id == cow.id
+  heart = village.meetings[0].place().moved(-17.0, -12.0)
+  expect sighting.find_creature(village, narrow_sheet, cow.id)?.heart == heart
+  expect sighting.creature_at(village, narrow_sheet, heart)?.id == cow.id
 }
 
 test "when the bearer's row sinks, the riders from the next row come down" {
