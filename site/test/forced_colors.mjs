@@ -115,9 +115,26 @@ async function lightThemeKeepsTheBlueprint() {
   }
 }
 
+const themes = [["none", "light"], ["active", "light"], ["active", "dark"]];
+
+async function noThemeChangesACanvas(width, height) {
+  await open(width, height);
+  for (const canvas of await canvases()) {
+    await setTheme("none", "dark");
+    const plain = await picture(canvas);
+    for (const [forcedColors, scheme] of themes) {
+      await setTheme(forcedColors, scheme);
+      const isSame = await picture(canvas) === plain;
+      assert.ok(isSame, `a ${scheme} theme changes #${canvas.id} (forced colors: ${forcedColors})`);
+    }
+  }
+}
+
 try {
   const { targetId } = await send("Target.createTarget", { url: "about:blank" });
   ({ sessionId } = await send("Target.attachToTarget", { targetId, flatten: true }));
+  await noThemeChangesACanvas(1358, 790);
+  await noThemeChangesACanvas(390, 800);
   await lightThemeKeepsTheBlueprint();
 } finally {
   chromium.kill();
