@@ -28,6 +28,11 @@ main {
   color: var(--chalk);
 }
 
+/* A high-contrast theme can't change what's drawn on a canvas, so it mustn't change its ground. */
+canvas {
+  forced-color-adjust: none;
+}
+
 /* The canvas is clear, and this is the blueprint under it, lit from one corner by the moon. */
 #field {
   width: 100%;
