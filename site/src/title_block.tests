@@ -2,7 +2,7 @@ import test_tabs { BoundingBox, BrowserTab, css }
 import ./parish { Seeds }
 import ./replica { KnownSeed, Replica }
 import ./rules/creature { Creature }
-import ./rules/sighting { Sighting }
+import ./rules/sighting { Sighting, find_creature }
 
 with test_tabs, Seeds = KnownSeed {}
 
@@ -111,4 +111,83 @@ test "a phone shows the field, the forecast and what a tapped dog is doing, all 
   expect is_inside(caption, window)
   expect tab.bounding_boxes(css(".caption h2, .caption .doing"))
     .all(line => is_inside(line, caption))
+}
+
+// No line of the caption is cut off, scrolled out of sight or covered.
+fn expect_whole_caption(tab: BrowserTab) {
+  holders = tab.bounding_boxes(css(".caption, .detail"))
+  neighbors = tab.bounding_boxes(css("canvas, .controls, .prompt, .legend"))
+  lines = tab.bounding_boxes(css(".caption > *"))
+  expect lines.size == 3 and not tab.overflows_horizontally(css("html, .caption"))
+  for line in lines {
+    expect holders.all(holder => is_inside(line, holder))
+    expect not neighbors.any(neighbor => neighbor.overlaps(line))
+  }
+}
+
+fn expect_name_and_doing_in_view(tab: BrowserTab, window: BoundingBox) {
+  expect_field_and_controls(tab, window)
+  expect tab.bounding_boxes(css(".caption h2, .caption .doing"))
+    .all(line => is_inside(line, window))
+}
+
+// Goes on until there's someone who passes a test, taps them, and returns their caption.
+fn tap_when_found(edit page: Replica, is_wanted: fn(Sighting) -> Bool) -> List<Text> {
+  loop {
+    (village, sheet) = (page.field.village, page.field.sheet)
+    crowd = village.creatures + village.meetings.flat_map(pair => [pair.one, pair.other])
+    sightings = crowd.filter_map(creature => find_creature(village, sheet, creature.id))
+    found = sightings.first_where(seen => {
+      is_wanted(seen)
+        and seen.creature.is_up()
+        and sightings.count(other => other.heart.distance(seen.heart) < 3.0) == 1
+    })
+
+    if found is some(seen) {
+      page.tap(seen.heart)
+      return page.tab.texts(css(".caption > *"))
+    }
+
+    page.next_frame()
+  }
+}
+
+test "the narrowest phone has all of a backward reaper's caption" {
+  set_time_limit(120s)
+  var page = Replica.open(320, 640)
+  page.tab.click("Hurry")
+  [name, doing, origin] = tap_when_found(edit page, seen => {
+    is_reaping(seen.creature) and seen.creature.way() == :backward and not seen.has_met_twin
+  }) else panic("a caption has three lines")
+
+  expect name == "A reaper, living backward" and doing == "standing the wheat up again"
+  expect origin.starts_with("From “reapers” in furrow ")
+  expect_name_and_doing_in_view(page.tab, window_of(320, 640))
+  expect_whole_caption(page.tab)
+}
+
+test "a phone has all of a twin's caption and a long word's, and nothing else moves for them" {
+  set_time_limit(5m)
+  (width, height) = each((320, 640), (390, 800))
+  var page = Replica.open(width, height)
+  page.tab.click("Hurry")
+  _ = tap_when_found(edit page, seen => seen.creature.kind() == :crow)
+  fixtures = page.tab.bounding_boxes(css("#field, .controls"))
+
+  for is_mirrored in [false, true] {
+    _ = page.dictate("twelve lamplighters", is_mirrored: is_mirrored)
+  }
+
+  _ = page.dictate("antidisestablishmentarianism", is_mirrored: true)
+  twin =
+    tap_when_found(edit page, seen => seen.has_met_twin and seen.creature.kind() == :lamplighter)
+  expect twin[0].starts_with("A lamplighter") and twin[1] == "regarding its twin, and lying down"
+  expect_whole_caption(page.tab)
+  expect page.tab.bounding_boxes(css("#field, .controls")) == fixtures
+
+  shroud = tap_when_found(edit page, seen => seen.creature.origin.word.width == 28)
+  expect shroud[0] == "A shroud, living backward"
+  expect shroud[2].starts_with("From “antidisestablishmentarianism”")
+  expect_whole_caption(page.tab)
+  expect page.tab.bounding_boxes(css("#field, .controls")) == fixtures
 }
