@@ -191,3 +191,38 @@ test "a phone has all of a twin's caption and a long word's, and nothing else mo
   expect_whole_caption(page.tab)
   expect page.tab.bounding_boxes(css("#field, .controls")) == fixtures
 }
+
+const upright_phones = [
+  (320, 640), (360, 640), (390, 800), (430, 930), (575, 900), (576, 900), (735, 1000),
+]
+
+test "on any upright phone, every caption is whole, and moves nothing even at the page's foot" {
+  set_time_limit(5m)
+  var page = Replica.open(320, 640)
+  tab = page.tab
+  widest = "{"W".repeat(28)} {"李".repeat(28)}"
+  _ = page.dictate("a lamplighter is jumped by woodcutters {widest}", is_mirrored: true)
+  tab.click("Hurry")
+  while not (page.born_of("李".repeat(28)).first()?.is_up() else false) { page.next_frame() }
+  tab.click("Pause")
+
+  // No frame passes, so the sheet stays the same at every size, and the tour shows everyone on it.
+  for (width, height) in upright_phones {
+    tab.resize(width, height)
+    tab.scroll_by(css(".caption"), 0.0, 2000.0)
+    fixtures = tab.bounding_boxes(css("#field, .controls, .prompt button"))
+    var shown = Set<List<Text>>()
+    for _ in page.field.village.creatures {
+      tab.click("Another")
+      shown.add(tab.texts(css(".caption > *")))
+      expect_whole_caption(tab)
+      expect tab.bounding_boxes(css("#field, .controls, .prompt button")) == fixtures
+
+      // The lines that name a creature and say what it's doing are on the first screen.
+      doing = tab.bounding_box(css(".doing"))
+      expect doing.y + doing.height - fixtures[0].y <= F64(height)
+    }
+
+    expect shown.count(lines => lines[2].contains("www") or lines[2].contains("李")) == 2
+  }
+}
