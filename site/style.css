@@ -263,6 +263,37 @@ h1 {
   }
 }
 
+/* On an upright phone the prompt goes under the drawing, and the caption runs down beside both.
+   Room is kept for a long one, since a page that changed its height could shift under a finger. */
+@media (width < 36rem) {
+  main {
+    grid-template-rows: max(19rem, 100svh - 20rem) 9.5rem auto auto;
+  }
+
+  .title-block > .detail {
+    grid-template-rows: 10.25rem 1fr;
+    min-height: 19rem;
+  }
+
+  #detail {
+    grid-row: 1;
+    border-bottom: 1px solid var(--rule);
+  }
+
+  .caption {
+    grid-row: span 2;
+    align-self: start;
+    overflow-y: visible;
+  }
+
+  .prompt {
+    flex-direction: column;
+    align-items: start;
+    justify-content: start;
+    padding: 0.75rem 0 0.5rem 1rem;
+  }
+}
+
 /* A phone on its side has room for just the field, one row of controls and the news. */
 @media (36rem <= width < 66rem) and (height < 36rem) {
   main {

@@ -133,7 +133,7 @@ fn expect_name_and_doing_in_view(tab: BrowserTab, window: BoundingBox) {
 
 // Goes on until there's someone who passes a test, taps them, and returns their caption.
 fn tap_when_found(edit page: Replica, is_wanted: fn(Sighting) -> Bool) -> List<Text> {
-  loop {
+  for _ in 0..90 {
     (village, sheet) = (page.field.village, page.field.sheet)
     crowd = village.creatures + village.meetings.flat_map(pair => [pair.one, pair.other])
     sightings = crowd.filter_map(creature => find_creature(village, sheet, creature.id))
@@ -150,6 +150,8 @@ fn tap_when_found(edit page: Replica, is_wanted: fn(Sighting) -> Bool) -> List<T
 
     page.next_frame()
   }
+
+  panic("nobody of that sort came")
 }
 
 test "the narrowest phone has all of a backward reaper's caption" {
@@ -174,17 +176,15 @@ test "a phone has all of a twin's caption and a long word's, and nothing else mo
   _ = tap_when_found(edit page, seen => seen.creature.kind() == :crow)
   fixtures = page.tab.bounding_boxes(css("#field, .controls"))
 
-  for is_mirrored in [false, true] {
-    _ = page.dictate("twelve lamplighters", is_mirrored: is_mirrored)
-  }
-
-  _ = page.dictate("antidisestablishmentarianism", is_mirrored: true)
+  // These fill furrows that run both ways.
+  _ = page.dictate("twelve lamplighters ".repeat(4))
   twin =
     tap_when_found(edit page, seen => seen.has_met_twin and seen.creature.kind() == :lamplighter)
   expect twin[0].starts_with("A lamplighter") and twin[1] == "regarding its twin, and lying down"
   expect_whole_caption(page.tab)
   expect page.tab.bounding_boxes(css("#field, .controls")) == fixtures
 
+  _ = page.dictate("antidisestablishmentarianism", is_mirrored: true)
   shroud = tap_when_found(edit page, seen => seen.creature.origin.word.width == 28)
   expect shroud[0] == "A shroud, living backward"
   expect shroud[2].starts_with("From “antidisestablishmentarianism”")
