@@ -283,6 +283,63 @@ test "twins are seen to stand in a green glow, to lie down, and to be a green wo
   expect shows(page, word, green) and not has_green_glow(page, pair)
 }
 
+fn color_in(page: Replica, is_detail: Bool, point: Point, heart: Point) -> TestColor {
+  if is_detail { page.detail_color_at(point, heart) } else { page.color_at(point) }
+}
+
+// Whether each letter of the twins' word has green ink in its place, brighter than their glow.
+fn is_spelled_out(pair: Meeting, sheet: Sheet, color_at: fn(Point) -> TestColor) -> Bool {
+  corner = lain_corner(pair, sheet)
+  List.filled_by(unicode.grapheme_count(pair.word()), letter => 6.6 * F64(letter)).all(left => {
+    spots = List.filled_by(
+      30,
+      spot => corner.moved(left + 1.0 + 0.5 * F64(spot % 10), 1.0 + 2.0 * F64(spot / 10)),
+    )
+    spots.map(color_at)
+        .count(color => color.g * color.a > 170 * 255 and color.g > max(color.r + 40, color.b + 15))
+      >= 3
+  })
+}
+
+test "in every frame, twins or their word can be seen, on the field and in the detail"
+    with test_tabs, Seeds = KnownSeed {} {
+  set_time_limit(5m)
+  name = each("Юля", "李明", "Zoya")
+  var page = Replica.open(390, 800)
+  for is_mirrored in [false, true] { _ = page.dictate(name, is_mirrored: is_mirrored) }
+  page.tab.click("Go on")
+  while not page.field.village.meetings.any(pair => pair.one.kind() is none) { page.next_frame() }
+  pair = page.field.village.meetings.last() else panic("twins have just met")
+  sheet = page.field.sheet
+  page.tap(heart_in(page.field, pair.one) else panic("a twin can be traced"))
+  page.next_frame()
+
+  while heart_in(page.field, pair.one) is some(heart) {
+    (now, lying) = (page.field.village.now, pair.lying(page.field.village.now))
+    for is_detail in [false, true] {
+      // A phone's detail has room for just the one who's traced.
+      twins = pair.stances(now).filter(((twin, _)) => not is_detail or twin.id == pair.one.id)
+
+      // Only twins with Latin letters to bend into may be seen as no more than a tangle.
+      are_twins_seen = (lying < 0.5 or name == "Zoya") and twins.all(((twin, pose)) => {
+        ink = if lying > 0.6 { green } else if twin.way() == :forward { chalk } else { copper }
+        is_mostly(
+          half_lain(in_place(twin, pose), pair, sheet, now),
+          point => color_in(page, is_detail, point, heart),
+          color => is_like(color, ink),
+        )
+      })
+
+      expect are_twins_seen
+        or is_spelled_out(pair, sheet, point => color_in(page, is_detail, point, heart))
+    }
+
+    page.next_frame()
+  }
+
+  expect is_spelled_out(pair, sheet, point => page.color_at(point))
+}
+
 test "the green words are still seen after each of three rolls"
     with test_tabs, Seeds = KnownSeed {} {
   set_time_limit(120s)
