@@ -29,7 +29,11 @@ test "long-named twins who meet at the edge lie down where all their word can be
 }
 
 fn twins_at(x: F64, letters: Int, line: Int = 1) -> Meeting {
-  word = read_sentence("z".repeat(letters))[0]
+  twins_named("z".repeat(letters), x, line: line)
+}
+
+fn twins_named(name: Str, x: F64, line: Int = 1) -> Meeting {
+  word = read_sentence(name)[0]
   pose = Pose { place: Point(x, ground(line)), facing: :right, act: :walking }
   twins = [0, 1].map(row => {
     origin = Sown { serial: row, word, start: Cell { row, column: 0 }, begun_at: 0 }
@@ -117,8 +121,10 @@ fn corners_of(drawing: Sketch) -> (Point, Point) {
   (first, last)
 }
 
+const names: List<Str> = ["Xu", "Zoya", "antidisestablishmentarianism", "Юля", "李明", "Zoë"]
+
 // Looks at a phone's field now and then, as it gets stones, rides and names that have twins.
-fn visit(seed: u32, names: [Str], look: fn(Field)) {
+fn visit(seed: u32, look: fn(Field)) {
   var rng = random.new(seed), field = Field(phone_sheet, seed)
   for _ in 0..4 {
     name = names[rng.below(names.size)]
@@ -136,13 +142,12 @@ fn heart_in(field: Field, creature: Creature?) -> Point? {
   find_creature(field.village, field.sheet, try creature?.id)?.heart
 }
 
-const latin_names: List<Str> = ["Xu", "Zoya", "antidisestablishmentarianism"]
-
 test "whoever is drawn has the ring on the drawing, and is found by pointing there" (seed: u32) {
   set_time_limit(120s)
-  visit(seed, latin_names, field => {
+  visit(seed, field => {
     for drawn in everyone_drawn(field) {
       heart = heart_in(field, drawn.creature) else panic("whoever is drawn can be traced")
+      expect not drawn.drawing.strokes.is_empty()
       (first, last) = corners_of(drawn.drawing)
 
       // A hen is a little below the ring's centre, and a crow can fly above it. One that's half a
@@ -159,6 +164,26 @@ test "whoever is drawn has the ring on the drawing, and is found by pointing the
       expect heart_in(field, creature_at(field.village, field.sheet, heart)) == heart
     }
   })
+}
+
+test "whatever their name's script, twins are always drawn, and go to every letter of it" (
+  seed: u32,
+) {
+  var rng = random.new(seed)
+  letters = ["z", "7", "-", "ë", "ю", "李", "ש", "ب", "क", "🦊"]
+  name = "ω{List.filled_by(rng.below(28), _ => letters[rng.below(letters.size)]).join("")}"
+  pair = twins_named(name, 300.0 * rng.float())
+  twin = standing(pair.one, pair)
+  for now in regarding_ticks..regarding_ticks + lying_ticks by 10 {
+    expect half_lain(twin, pair, narrowest, now).strokes.size >= twin.strokes.size
+  }
+
+  left = lain_corner(pair, narrowest).x
+  lain = half_lain(twin, pair, narrowest, regarding_ticks + lying_ticks)
+  reached =
+    Set.of(lain.strokes.map(stroke => ((stroke.points[0].x - left) / 6.6).floor().to_int_clamped()))
+  expect reached.keys().sorted()
+    == List.filled_by(unicode.grapheme_count(pair.word()), letter => letter)
 }
 
 // The middles of those who are traced as the crosshair goes along a line of stops, a key at a time.
@@ -178,7 +203,7 @@ test "the arrow keys trace every standing twin as they pass its middle, from eit
   seed: u32,
 ) {
   set_time_limit(120s)
-  visit(seed, latin_names, field => {
+  visit(seed, field => {
     now = field.village.now
     for pair in field.village.meetings.filter(twins => twins.lying(now) <= 0.0) {
       for (_, pose) in pair.stances(now) {
