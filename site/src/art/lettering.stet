@@ -58,10 +58,15 @@ pub fn can_letter(letter: Str) -> Bool { strokes_of(letter) is not none }
 
 // Text with a letter in each column, hanging from y = 0 and starting at x = 0. A letter that the
 // draughtsman never learned leaves a gap, for the browser to fill.
-pub fn lettered(text: Str) -> Sketch {
+pub fn lettered(text: Str) -> Sketch { lettered_with(text, "") }
+
+// The same with a dot in each gap, so that a figure has something to bend into in every column.
+pub fn dotted(text: Str) -> Sketch { lettered_with(text, "3434") }
+
+fn lettered_with(text: Str, stand_in: Str) -> Sketch {
   var sketch = Sketch {}, left = 1.8
   for letter in unicode.graphemes(text) {
-    for stroke in (strokes_of(letter) else "").words() {
+    for stroke in (strokes_of(letter) else stand_in).words() {
       digits = stroke.strip_prefix("~") else stroke
       spots = List.filled_by(digits.size / 2, index => {
         (x, y) = (F64(digits[2 * index] - '0'), F64(digits[2 * index + 1] - '0'))
@@ -83,3 +88,5 @@ test "every letter of the record is drawn, inside its own column" {
     expect points.size >= 2 and points.all(point => 0.0 < point.x < column_width)
   }
 }
+
+expect dotted("ZOYA") == lettered("ZOYA")

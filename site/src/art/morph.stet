@@ -9,7 +9,7 @@ pub fn morph(from: Sketch, to: Sketch, share: F64) -> Sketch {
 
   count = max(from.strokes.size, to.strokes.size)
   strokes = List.filled_by(count, index => {
-    delay = 0.35 * F64(index) / F64(count)
+    delay = 0.35 * F64(index) / F64(max(count - 1, 1))
     bend(
       from.strokes[index * from.strokes.size / count],
       to.strokes[index * to.strokes.size / count],

@@ -1,7 +1,7 @@
 // Paints the creatures as they rise, live, meet and lie down.
 import unicode
 import ../art/figures { figure }
-import ../art/lettering { letter_height, lettered }
+import ../art/lettering { dotted, letter_height }
 import ../art/morph { morph }
 import ../art/sketch { Sketch, mix, ramp }
 import ../rules/creature { Creature, lifetime, rising_ticks }
@@ -9,7 +9,7 @@ import ../rules/errand { Pose }
 import ../rules/meeting { Meeting, lain_scale }
 import ../rules/sheet { Cell, Point, Sheet, ground }
 import ../rules/village { Village }
-import ./furrows { paint_text, word_corner }
+import ./furrows { fill_gaps, paint_text, word_corner }
 import ./pen { Ink, Pen }
 
 pub fn paint_folk(edit pen: Pen, village: Village, sheet: Sheet) {
@@ -33,7 +33,7 @@ pub fn paint_creature(edit pen: Pen, creature: Creature) {
 
 fn half_risen(creature: Creature) -> Sketch {
   sown = creature.origin
-  letters = lettered(sown.word.text).scaled(F64(sown.way().sign), 1.0).moved_to(word_corner(sown))
+  letters = dotted(sown.word.text).scaled(F64(sown.way().sign), 1.0).moved_to(word_corner(sown))
   morph(letters, in_place(creature, creature.pose()), F64(creature.risen) / F64(rising_ticks))
 }
 
@@ -65,10 +65,17 @@ pub fn paint_meeting(edit pen: Pen, pair: Meeting, sheet: Sheet, now: Int) {
       pen.draw(half_lain(in_place(twin, pose), pair, sheet, now))
     }
   }
+
+  // Letters that the twins can't bend into come up before the twins have lost their shape.
+  if lying > 0.0 {
+    pen.dip(:mint, opacity: ramp(lying, 0.0, 0.35), fill: :mint)
+    pen.go_to(lain_corner(pair, sheet), across: lain_scale, down: lain_scale)
+    fill_gaps(pen, unicode.upper(pair.word()))
+  }
 }
 
 fn half_lain(twin: Sketch, pair: Meeting, sheet: Sheet, now: Int) -> Sketch {
-  word = lettered(unicode.upper(pair.word())).scaled(lain_scale, lain_scale)
+  word = dotted(unicode.upper(pair.word())).scaled(lain_scale, lain_scale)
   morph(twin, word.moved_to(lain_corner(pair, sheet)), pair.lying(now))
 }
 

@@ -1,5 +1,6 @@
 import random
 import test_tabs { TestColor }
+import ../art/lettering { lettered }
 import ../parish { Seeds }
 import ../replica { KnownSeed, Replica }
 import ../rules/crosshair { Crosshair }
@@ -231,8 +232,8 @@ fn is_mostly(
   2 * colors.count(color => color.a > 80 and is_inked(color)) > colors.size
 }
 
-fn is_like(color: TestColor, ink: TestColor) -> Bool {
-  (color.r - ink.r).abs() + (color.g - ink.g).abs() + (color.b - ink.b).abs() < 30
+fn is_like(color: TestColor, ink: TestColor, within: Int = 30) -> Bool {
+  (color.r - ink.r).abs() + (color.g - ink.g).abs() + (color.b - ink.b).abs() < within
 }
 
 fn shows(page: Replica, drawing: Sketch, ink: TestColor) -> Bool {
@@ -312,17 +313,19 @@ fn color_in(page: Replica, is_detail: Bool, point: Point, heart: Point) -> TestC
   if is_detail { page.detail_color_at(point, heart) } else { page.color_at(point) }
 }
 
-// Whether each letter of the twins' word has green ink in its place, brighter than their glow.
+// Whether each letter of the twins' word has green ink in its top or bottom, which stands out from
+// their glow. With no font for a letter, the browser draws a box in hairlines.
 fn is_spelled_out(pair: Meeting, sheet: Sheet, color_at: fn(Point) -> TestColor) -> Bool {
   corner = lain_corner(pair, sheet)
   List.filled_by(unicode.grapheme_count(pair.word()), letter => 6.6 * F64(letter)).all(left => {
-    spots = List.filled_by(
-      30,
-      spot => corner.moved(left + 1.0 + 0.5 * F64(spot % 10), 1.0 + 2.0 * F64(spot / 10)),
+    colors = List.filled_by(24, spot => {
+      color_at(corner.moved(left + 0.5 * F64(spot % 12), if spot < 12 { 1.5 } else { 4.5 }))
+    })
+
+    darkest = colors.map(color => color.g * color.a).min() else panic("there are 24")
+    colors.any(
+      color => color.g * color.a > darkest + 40 * 255 and color.g > max(color.r + 40, color.b + 10)
     )
-    spots.map(color_at)
-        .count(color => color.g * color.a > 170 * 255 and color.g > max(color.r + 40, color.b + 15))
-      >= 3
   })
 }
 
@@ -345,18 +348,20 @@ test "in every frame, twins or their word can be seen, on the field and in the d
       // A phone's detail has room for just the one who's traced.
       twins = pair.stances(now).filter(((twin, _)) => not is_detail or twin.id == pair.one.id)
 
-      // Only twins with Latin letters to bend into may be seen as no more than a tangle.
+      // Only twins with Latin letters to bend into may be seen as no more than a tangle. The ox
+      // goes by, and its glow tints them.
       are_twins_seen = (lying < 0.5 or name == "Zoya") and twins.all(((twin, pose)) => {
         ink = if lying > 0.6 { green } else if twin.way() == :forward { chalk } else { copper }
         is_mostly(
           half_lain(in_place(twin, pose), pair, sheet, now),
           point => color_in(page, is_detail, point, heart),
-          color => is_like(color, ink),
+          color => is_like(color, ink, within: 80),
         )
       })
 
       expect are_twins_seen
-        or is_spelled_out(pair, sheet, point => color_in(page, is_detail, point, heart))
+        or (name != "Zoya"
+          and is_spelled_out(pair, sheet, point => color_in(page, is_detail, point, heart)))
     }
 
     page.next_frame()

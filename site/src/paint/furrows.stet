@@ -85,6 +85,11 @@ pub fn paint_words(edit pen: Pen, field: Field) {
 
 pub fn paint_text(edit pen: Pen, text: Str) {
   pen.stamp(text, () => lettered(text))
+  fill_gaps(pen, text)
+}
+
+// Has the browser write the letters that the draughtsman never learned.
+pub fn fill_gaps(pen: Pen, text: Str) {
   if text.bytes.all(byte => byte is 'A'..='Z' | ',' | '.' | ';') { return }
 
   pen.context.font = "12px sans-serif"
