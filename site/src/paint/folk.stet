@@ -8,6 +8,7 @@ import ../rules/creature { Creature, lifetime, rising_ticks }
 import ../rules/errand { Pose }
 import ../rules/meeting { Meeting, lain_scale }
 import ../rules/sheet { Cell, Point, Sheet, ground }
+import ../rules/sighting { Sighting }
 import ../rules/village { Village }
 import ./furrows { fill_gaps, paint_text, word_corner }
 import ./pen { Ink, Pen }
@@ -22,7 +23,8 @@ fn size_of(creature: Creature) -> F64 { mix(0.8, 1.04, F64(creature.age) / F64(l
 
 pub fn paint_creature(edit pen: Pen, creature: Creature) {
   pose = creature.pose()
-  if creature.risen < 0 or not pen.can_see(pose.feet()) { return }
+  place = if creature.is_up() { pose.feet() } else { Sighting(creature).heart }
+  if creature.risen < 0 or not pen.can_see(place) { return }
 
   pen.dip(Ink.of(creature.way()))
   if creature.is_up() { return paint_figure(edit pen, creature, pose) }

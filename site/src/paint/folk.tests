@@ -1,5 +1,5 @@
 import random
-import test_tabs { TestColor }
+import test_tabs { TestColor, wait }
 import ../art/lettering { lettered }
 import ../parish { Seeds }
 import ../replica { KnownSeed, Replica }
@@ -368,6 +368,34 @@ test "in every frame, twins or their word can be seen, on the field and in the d
   }
 
   expect is_spelled_out(pair, sheet, point => page.color_at(point))
+}
+
+test "the detail follows a shroud that sinks into a word far above it"
+    with test_tabs, Seeds = KnownSeed {} {
+  set_time_limit(5m)
+  var page = Replica.open(390, 800)
+  _ = page.dictate("Zoya")
+  page.tab.click("Hurry")
+  while not (page.born_of("ZOYA").first()?.is_up() else false) { page.next_frame() }
+  while page.born_of("ZOYA")[0].is_up() { page.next_frame() }
+  page.tab.click("Hurry")
+  while page.born_of("ZOYA")[0].risen > 35 { page.next_frame() }
+  page.tab.click("Pause")
+
+  shroud = page.born_of("ZOYA")[0]
+  heart = heart_in(page.field, shroud) else panic("it can be traced")
+  page.tap(heart)
+  wait(250ms)
+  expect heart.distance(shroud.pose().feet()) > 150.0
+  in_view = half_risen(shroud).strokes
+    .filter(stroke => stroke.points.all(point => point.distance(heart) < 30.0))
+
+  // Only the detail's subject is drawn this bright.
+  expect is_mostly(
+    Sketch { strokes: in_view },
+    point => page.detail_color_at(point, heart),
+    color => color.r > 150,
+  )
 }
 
 test "the green words are still seen after each of three rolls"
