@@ -277,7 +277,6 @@ h1 {
 
   #detail {
     grid-row: 1;
-    border-bottom: 1px solid var(--rule);
   }
 
   .caption {
@@ -291,6 +290,7 @@ h1 {
     align-items: start;
     justify-content: start;
     padding: 0.75rem 0 0.5rem 1rem;
+    border-top: 1px solid var(--rule);
   }
 }
 

@@ -84,9 +84,10 @@ pub fn Replica.color_at(self, point: Point) -> TestColor {
   @tab.color_at(css("#field"), pixel.x, pixel.y)
 }
 
-// The detail's color at a point of the field, if it's centred on `middle`.
+// The detail's color at a point of the field, if it's centred on `middle`. Its box takes in a
+// rule of one pixel on the right.
 pub fn Replica.detail_color_at(self, point: Point, middle: Point) -> TestColor {
   box = @tab.bounding_box(css("#detail"))
   (across, down) = (2.3 * (point.x - middle.x), 2.3 * (point.y - middle.y))
-  @tab.color_at(css("#detail"), box.width / 2.0 + across, box.height / 2.0 + down)
+  @tab.color_at(css("#detail"), (box.width - 1.0) / 2.0 + across, box.height / 2.0 + down)
 }
