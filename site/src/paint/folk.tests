@@ -319,7 +319,7 @@ fn is_spelled_out(pair: Meeting, sheet: Sheet, color_at: fn(Point) -> TestColor)
   corner = lain_corner(pair, sheet)
   List.filled_by(unicode.grapheme_count(pair.word()), letter => 6.6 * F64(letter)).all(left => {
     colors = List.filled_by(24, spot => {
-      color_at(corner.moved(left + 0.5 * F64(spot % 12), if spot < 12 { 1.5 } else { 4.5 }))
+      color_at(corner.moved(left + 0.25 * F64(spot), if spot % 2 == 0 { 1.5 } else { 4.5 }))
     })
 
     darkest = colors.map(color => color.g * color.a).min() else panic("there are 24")
