@@ -103,15 +103,15 @@ async function lightThemeKeepsTheBlueprint() {
   await setTheme("active", "light");
   assert.deepEqual(await colorAt(1, 788), [255, 255, 255], "the theme should be on");
 
-  // Something may be drawn at any one spot, so this tries several.
+  // The drawings differ on each visit, so they're slid out of their boxes to show what's behind.
+  await evaluate(`for (const canvas of document.querySelectorAll("canvas")) {
+    canvas.style.objectPosition = "9999px 0";
+  }`);
   for (const { id, x, y, width, height } of await canvases()) {
-    const colors = [];
-    for (let step = 1; step < 10; step++) {
-      const [across, down] = [width, height].map((side) => Math.floor(side * step / 10));
-      colors.push(await colorAt(x + across, y + down));
+    for (const share of [0.1, 0.5, 0.9]) {
+      const color = await colorAt(x + Math.floor(width * share), y + Math.floor(height * share));
+      assert.ok(isDarkBlue(color), `#${id} is ${color}, and not dark blue`);
     }
-
-    assert.ok(colors.filter(isDarkBlue).length >= 3, `#${id} isn't dark blue: ${colors.join(" ")}`);
   }
 }
 
