@@ -1,5 +1,6 @@
 // "Mirror it" on the page, which has just opened with the ox in furrow 9.
 import test_tabs { css, wait }
+import ./helpers/words { texts }
 import ./paint/folk { is_in_copper, run_until }
 import ./paint/pencil { is_pencilled }
 import ./parish { Seeds }
@@ -15,8 +16,6 @@ fn in_furrow(words: [Sown], furrow: Int) -> List<Sown> {
   words.filter(sown => sown.start.row == furrow - 1)
 }
 
-fn texts(words: [Sown]) -> Text { words.map(sown => sown.word.text).join(" ") }
-
 // The words that are to come in a furrow, once the canvas has been seen to have them in pencil.
 fn pencilled(page: Replica, furrow: Int) -> List<Sown> {
   wait(250ms)
@@ -27,8 +26,8 @@ fn pencilled(page: Replica, furrow: Int) -> List<Sown> {
 
 // Goes on until a typed word's creatures are all up, and returns the way that each lives.
 fn ways_of(edit page: Replica, text: Str) -> List<Way> {
-  while not (page.born_of(text).last()?.is_up() else false) { page.next_frame() }
-  page.born_of(text).map(creature => creature.way())
+  while not (page.typed_brood(text).last()?.is_up() else false) { page.next_frame() }
+  page.typed_brood(text).map(creature => creature.way())
 }
 
 test "nine mirrored geese wait for furrow 10, rise in copper, and chase the parson in reverse" {
@@ -44,7 +43,7 @@ test "nine mirrored geese wait for furrow 10, rise in copper, and chase the pars
 
   page.tab.click("Hurry")
   run_until(edit page, "PARSON", true)
-  players = page.born_of("GEESE") + page.born_of("PARSON")
+  players = page.typed_brood("GEESE") + page.typed_brood("PARSON")
   expect players.map(player => player.way()) == List.filled(10, Way.backward)
   for player in players { expect is_in_copper(page, player) }
   expect page.caption_of("GEESE") == ["A goose, living backward", "chasing the parson, in reverse"]

@@ -1,6 +1,7 @@
 // A page test can't read the page's vars. So it gives the page a known seed, and runs the same
 // field beside it, to know what the canvas should show and where.
 import test_tabs { BrowserTab, TestColor, css, open_blank_tab, wait }
+import ./helpers/fields { born_of }
 import ./paint/lens { Lens, sheet_for }
 import ./parish { Seeds }
 import ./rules/census { Census }
@@ -57,9 +58,9 @@ pub fn Replica.dictate(edit self, sentence: Str, is_mirrored: Bool = false) -> T
   @tab.texts(css("#news"))[0]
 }
 
-// The creatures of a typed word.
-pub fn Replica.born_of(self, text: Str) -> List<Creature> {
-  @field.village.creatures.filter(one => one.origin.word.is_typed and one.origin.word.text == text)
+// The creatures of a typed word, and not those of the same word in the record.
+pub fn Replica.typed_brood(self, text: Str) -> List<Creature> {
+  born_of(@field.village.creatures, text).filter(creature => creature.origin.word.is_typed)
 }
 
 pub fn Replica.tap(self, point: Point) {
@@ -70,7 +71,7 @@ pub fn Replica.tap(self, point: Point) {
 
 // Taps the first of a typed word's creatures, and returns its name and what it's said to be doing.
 pub fn Replica.caption_of(self, text: Str) -> List<Text> {
-  pose = @born_of(text)[0].pose()
+  pose = @typed_brood(text)[0].pose()
   @tap(pose.place.moved(0.0, -12.0 - pose.height))
   @tab.texts(css(".caption h2, .caption .doing"))
 }

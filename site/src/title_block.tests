@@ -1,4 +1,5 @@
 import test_tabs { BoundingBox, BrowserTab, css }
+import ./helpers/fields { everyone }
 import ./parish { Seeds }
 import ./replica { KnownSeed, Replica }
 import ./rules/creature { Creature }
@@ -100,9 +101,9 @@ test "a phone shows the field, the forecast and what a tapped dog is doing, all 
   forecast = "The ox has your sentence. Up will come 12 dogs and 12 hares. Watch for a chase."
   expect page.dictate("twelve dogs chase twelve hares") == forecast
   tab.click("Hurry")
-  while page.born_of("DOGS").first()?.part_in_play() is none { page.next_frame() }
+  while page.typed_brood("DOGS").first()?.part_in_play() is none { page.next_frame() }
 
-  dog = page.born_of("DOGS")[0]
+  dog = page.typed_brood("DOGS")[0]
   manner = if dog.way() == :forward { "" } else { ", in reverse" }
   expect page.caption_of("DOGS") == ["A dog, living {dog.way().name}", "chasing the hares{manner}"]
   expect tab.texts(css("#news")) == [forecast]
@@ -135,8 +136,8 @@ fn expect_name_and_doing_in_view(tab: BrowserTab, window: BoundingBox) {
 fn tap_when_found(edit page: Replica, is_wanted: fn(Sighting) -> Bool) -> List<Text> {
   for _ in 0..90 {
     (village, sheet) = (page.field.village, page.field.sheet)
-    crowd = village.creatures + village.meetings.flat_map(pair => [pair.one, pair.other])
-    sightings = crowd.filter_map(creature => find_creature(village, sheet, creature.id))
+    sightings =
+      everyone(page.field).filter_map(creature => find_creature(village, sheet, creature.id))
     found = sightings.first_where(seen => {
       is_wanted(seen)
         and seen.creature.is_up()
@@ -203,7 +204,7 @@ test "on any upright phone, every caption is whole, and moves nothing even at th
   widest = "{"W".repeat(28)} {"李".repeat(28)}"
   _ = page.dictate("a lamplighter is jumped by woodcutters {widest}", is_mirrored: true)
   tab.click("Hurry")
-  while not (page.born_of("李".repeat(28)).first()?.is_up() else false) { page.next_frame() }
+  while not (page.typed_brood("李".repeat(28)).first()?.is_up() else false) { page.next_frame() }
   tab.click("Pause")
 
   // No frame passes, so the sheet stays the same at every size, and the tour shows everyone on it.

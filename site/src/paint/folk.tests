@@ -376,13 +376,13 @@ test "the detail follows a shroud that sinks into a word far above it"
   var page = Replica.open(390, 800)
   _ = page.dictate("Zoya")
   page.tab.click("Hurry")
-  while not (page.born_of("ZOYA").first()?.is_up() else false) { page.next_frame() }
-  while page.born_of("ZOYA")[0].is_up() { page.next_frame() }
+  while not (page.typed_brood("ZOYA").first()?.is_up() else false) { page.next_frame() }
+  while page.typed_brood("ZOYA")[0].is_up() { page.next_frame() }
   page.tab.click("Hurry")
-  while page.born_of("ZOYA")[0].risen > 35 { page.next_frame() }
+  while page.typed_brood("ZOYA")[0].risen > 35 { page.next_frame() }
   page.tab.click("Pause")
 
-  shroud = page.born_of("ZOYA")[0]
+  shroud = page.typed_brood("ZOYA")[0]
   heart = heart_in(page.field, shroud) else panic("it can be traced")
   page.tap(heart)
   wait(250ms)
@@ -449,7 +449,9 @@ fn is_seen_lit(page: Replica, text: Str) -> Bool {
 
 // Goes on until the first of a word's creatures is playing, or else until it isn't.
 pub fn run_until(edit page: Replica, text: Str, is_playing: Bool) {
-  while (page.born_of(text).first()?.part_in_play() is not none) != is_playing { page.next_frame() }
+  while (page.typed_brood(text).first()?.part_in_play() is not none) != is_playing {
+    page.next_frame()
+  }
 }
 
 test "nine geese are seen to chase the parson, and CHASE is lit three times"
@@ -467,7 +469,7 @@ test "nine geese are seen to chase the parson, and CHASE is lit three times"
     expect page.caption_of("GEESE") == ["A goose, living forward", "chasing the parson"]
     expect page.caption_of("PARSON") == ["A parson, living forward", "chased by the geese"]
     if playing == 0 {
-      players = page.born_of("GEESE") + page.born_of("PARSON")
+      players = page.typed_brood("GEESE") + page.typed_brood("PARSON")
       expect page.field.village.now - since < 20 * 60 and players.size == 10
       expect players.all(one => one.pose().act == :running and Cell.at(one.pose().place).row == 8)
       expect shows(page, in_place(players[9], players[9].pose()), chalk)
@@ -492,9 +494,9 @@ test "a backward hen is seen to bear twelve cows tail first" with test_tabs, See
     == "The ox has your sentence. Up will come 1 hen and 12 cows. Watch for a ride."
 
   run_until(edit page, "HEN", true)
-  start = page.born_of("HEN")[0].pose().place
+  start = page.typed_brood("HEN")[0].pose().place
   for _ in 0..2 { page.next_frame() }
-  (hen, cows) = (page.born_of("HEN")[0].pose(), page.born_of("COWS"))
+  (hen, cows) = (page.typed_brood("HEN")[0].pose(), page.typed_brood("COWS"))
   expect is_seen_lit(page, "CARRYING") and hen.facing == :right and hen.place.x < start.x
   expect page.caption_of("HEN") == ["A hen, living backward", "carrying the cows, in reverse"]
 
@@ -518,9 +520,9 @@ test "a stone on the pencilled PARSON has him run backward toward the geese"
 
   page.tab.click("Hurry")
   run_until(edit page, "PARSON", true)
-  before = ["GEESE", "PARSON"].map(text => page.born_of(text)[0].pose().place)
+  before = ["GEESE", "PARSON"].map(text => page.typed_brood(text)[0].pose().place)
   page.next_frame()
-  after = ["GEESE", "PARSON"].map(text => page.born_of(text)[0].pose().place)
+  after = ["GEESE", "PARSON"].map(text => page.typed_brood(text)[0].pose().place)
   expect before[0].x < after[0].x < after[1].x < before[1].x
   expect after.all(place => place.y == ground(8))
   expect page.caption_of("GEESE") == ["A goose, living forward", "chasing the parson"]

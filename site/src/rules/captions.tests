@@ -1,3 +1,4 @@
+import ../helpers/words { said_of }
 import ./reading { read_sentence, read_typed }
 import ./sheet { Cell }
 
@@ -6,10 +7,6 @@ test "a forecast adds up each kind, and counts the unknown words as shrouds" {
     == "The ox has your sentence. Up will come 3 crows, 1 fox and 2 shrouds."
   expect forecast(read_sentence("a goose")).ends_with("come 1 goose.")
   expect forecast(read_sentence("and so on")).ends_with("Try a noun.")
-}
-
-fn said_of(sentence: Str) -> Text {
-  forecast(read_sentence(sentence)).replace("The ox has your sentence. Up will come ", "")
 }
 
 test "a forecast names its scenes, each sort once, in order" {

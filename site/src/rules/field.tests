@@ -1,4 +1,5 @@
 import random
+import ../helpers/fields { born_of }
 import ./captions { forecast }
 import ./creature { Creature }
 import ./errand { Side, full_progress }
@@ -11,10 +12,6 @@ fn run(edit field: Field, strides: Int) {
   for _ in 0..strides * ticks_a_stride { field.tick() }
 }
 
-fn born_of(field: Field, text: Str) -> List<Creature> {
-  field.village.creatures.filter(creature => creature.origin.word.text == text)
-}
-
 test "a noun sprouts when its last letter is cut, and its furrow decides its way" {
   var field = small_field()
 
@@ -22,18 +19,21 @@ test "a noun sprouts when its last letter is cut, and its furrow decides its way
   run(edit field, 38)
   expect field.village.creatures.is_empty()
   run(edit field, 1)
-  expect born_of(field, "CROWS,").map(crow => crow.way()) == List.filled(7, Way.forward)
+  expect born_of(field.village.creatures, "CROWS,").map(crow => crow.way())
+    == List.filled(7, Way.forward)
   expect field.village.creatures.size == 7
 
   run(edit field, 20)
-  expect born_of(field, "SHEEP,").map(sheep => sheep.way()) == List.filled(5, Way.backward)
+  expect born_of(field.village.creatures, "SHEEP,").map(sheep => sheep.way())
+    == List.filled(5, Way.backward)
 }
 
 test "a stone makes the same crows come up backward" {
   var field = small_field()
   _ = field.drop_stone(Cell { row: 0, column: 24 })
   run(edit field, 50)
-  expect born_of(field, "CROWS,").map(crow => crow.way()) == List.filled(7, Way.backward)
+  expect born_of(field.village.creatures, "CROWS,").map(crow => crow.way())
+    == List.filled(7, Way.backward)
 }
 
 test "an unknown word follows the ox, and faces away if its furrow was mirrored" {
@@ -43,7 +43,7 @@ test "an unknown word follows the ox, and faces away if its furrow was mirrored"
   field.dictate("Zebedee")
   run(edit field, 70)
 
-  [shroud] = born_of(field, "ZEBEDEE") else panic("one shroud should have risen")
+  [shroud] = born_of(field.village.creatures, "ZEBEDEE") else panic("one shroud should have risen")
   gap = field.ox.plough.place().x - shroud.pose().place.x
   expect shroud.kind() is none and shroud.way() == way
   expect 100.0 < gap * F64(way.sign) < 200.0
@@ -88,7 +88,7 @@ test "each noun of a typed sentence raises its own number" {
   run(edit field, 90)
 
   words = ["PARSON", "ANGRY", "GEESE,", "SLEEPY", "SHEEP", "CROWS."]
-  expect words.map(word => born_of(field, word).size) == [1, 1, 9, 1, 1, 3]
+  expect words.map(word => born_of(field.village.creatures, word).size) == [1, 1, 9, 1, 1, 3]
   expect field.village.creatures.count(creature => creature.origin.word.is_typed) == 16
 }
 

@@ -1,6 +1,5 @@
 import random
-
-fn texts(words: [Sown]) -> Text { words.map(sown => sown.word.text).join(" ") }
+import ../helpers/words { texts }
 
 fn furrow(plan: [Sown], row: Int) -> Text { texts(plan.filter(sown => sown.start.row == row)) }
 

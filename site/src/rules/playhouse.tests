@@ -1,34 +1,11 @@
 import random
+import ../helpers/fields { born_of, doings, everyone, field_of }
 import ./captions
 import ./field { Field, ticks_a_second }
 import ./reading { bare }
 import ./sheet { Sheet, ground }
 import ./sighting { Sighting }
 import ./vocabulary
-
-// A field that has a sentence in its first furrow or its second, and nobody else to come by.
-pub fn field_of(sentence: Str, row: Int = 0, columns: Int = 129) -> Field {
-  var field = Field(Sheet { columns, rows: 24 }, 1)
-  if row == 1 { field.dictate("nothing ".repeat(columns / 8)) }
-  field.dictate(sentence)
-  field.dictate("nothing ".repeat(70))
-  field
-}
-
-pub fn born_of(crowd: [Creature], word: Str) -> List<Creature> {
-  crowd.filter(creature => bare(creature.origin.word.text) == word)
-}
-
-// What a word's creatures are said to be doing, with each caption once.
-pub fn doings(crowd: [Creature], word: Str) -> List<Text> {
-  var said = List<Text>()
-  for creature in born_of(crowd, word) {
-    caption = captions.doing(Sighting(creature))
-    if not said.has(caption) { said.push(caption) }
-  }
-
-  said
-}
 
 fn lit_words(field: Field) -> List<Text> {
   field.village.words.filter(sown => field.village.is_lit(sown)).map(sown => sown.word.text)
@@ -61,7 +38,7 @@ fn next_playing(edit field: Field) -> List<List<Creature>> {
   crowds
 }
 
-fn x_of(crowd: [Creature], word: Str) -> F64 { born_of(crowd, word)[0].pose().place.x }
+fn x_of(crowd: [Creature], text: Str) -> F64 { born_of(crowd, text)[0].pose().place.x }
 
 test "nine geese chase the parson three times, and then take up their habits" {
   var field = field_of("nine geese chase the parson")
@@ -70,19 +47,19 @@ test "nine geese chase the parson three times, and then take up their habits" {
     for crowd in crowds {
       expect crowd.size == 10 and crowd.all(creature => creature.pose().act == :running)
       expect crowd.all(creature => Cell.at(creature.pose().place).row == 0)
-      expect doings(crowd, "geese") == ["chasing the parson"]
-      expect doings(crowd, "parson") == ["chased by the geese"]
+      expect doings(crowd, "GEESE") == ["chasing the parson"]
+      expect doings(crowd, "PARSON") == ["chased by the geese"]
     }
 
-    gaps = crowds.map(crowd => x_of(crowd, "parson") - x_of(crowd, "geese"))
+    gaps = crowds.map(crowd => x_of(crowd, "PARSON") - x_of(crowd, "GEESE"))
     expect gaps == gaps.sorted().reversed() and 0.0 < gaps[gaps.size - 1] < gaps[0] / 2.0
   }
 
   for _ in 0..10 * ticks_a_second {
     expect lit_words(field).is_empty()
-    expect doings(field.village.creatures, "geese")
+    expect doings(field.village.creatures, "GEESE")
       .all(said => said is "cropping the grass" | "strolling")
-    expect doings(field.village.creatures, "parson")[0] is "praying while a candle burns down"
+    expect doings(field.village.creatures, "PARSON")[0] is "praying while a candle burns down"
       | "strolling"
     field.tick()
   }
@@ -98,8 +75,8 @@ test "a mirrored ride is a forward ride from its last moment to its first" {
   expect unrode.size == rode.size
   for index, crowd in unrode {
     expect crowd.size == 13 and crowd.all(creature => creature.way() == :backward)
-    expect doings(crowd, "hen") == ["carrying the cows, in reverse"]
-    expect doings(crowd, "cows") == ["carried by the hen, in reverse"]
+    expect doings(crowd, "HEN") == ["carrying the cows, in reverse"]
+    expect doings(crowd, "COWS") == ["carried by the hen, in reverse"]
     for rank, creature in crowd {
       pose = rode[rode.size - 1 - index][rank].pose()
       expect creature.pose() == errand.Pose { ..pose, place: pose.place.moved(0.0, 38.0) }
@@ -113,12 +90,12 @@ test "a stone sets the two sides at cross purposes, along the verb's furrow" {
   crowds = next_playing(edit field)
   for crowd in crowds {
     expect crowd.all(creature => Cell.at(creature.pose().place).row == 0)
-    expect doings(crowd, "geese") == ["chasing the parson"]
-    expect doings(crowd, "parson") == ["chased by the geese, in reverse"]
+    expect doings(crowd, "GEESE") == ["chasing the parson"]
+    expect doings(crowd, "PARSON") == ["chased by the geese, in reverse"]
   }
 
   (geese, parson) =
-    (crowds.map(crowd => x_of(crowd, "geese")), crowds.map(crowd => x_of(crowd, "parson")))
+    (crowds.map(crowd => x_of(crowd, "GEESE")), crowds.map(crowd => x_of(crowd, "PARSON")))
   expect geese == geese.sorted() and parson == parson.sorted().reversed()
   expect parson[0] > geese[geese.size - 1]
 }
@@ -142,9 +119,9 @@ test "each side's caption names the other's word, and nobody else has a part" {
   var field = field_of(sentence)
   crowds = next_playing(edit field)
   crowd = crowds[crowds.size - 1]
-  names = field.village.words.map(sown => bare(sown.word.text))
-  expect names.flat_map(name => doings(crowd, name).map(doing => "{name}: {doing}")).join("; ")
-    == said
+  texts = field.village.words.map(sown => sown.word.text)
+  captioned = texts.flat_map(text => doings(crowd, text).map(doing => "{bare(text)}: {doing}"))
+  expect captioned.join("; ") == said
 }
 
 test "a typed sentence whose “by” comes late is still read as if it had none" {
@@ -152,7 +129,7 @@ test "a typed sentence whose “by” comes late is still read as if it had none
   expect captions.forecast(reading.read_typed(sentence))
     == "The ox has your sentence. Up will come 1 cow and 1 hare. Watch for a leap."
   var field = field_of(sentence)
-  expect doings(next_playing(edit field)[0], "cow") == ["jumping over the hare"]
+  expect doings(next_playing(edit field)[0], "COW") == ["jumping over the hare"]
 }
 
 // The verbs that are lit in the next half minute.
@@ -213,8 +190,8 @@ test "a mirrored scene is played backward, though a furrow of the record comes i
 
   players = field.village.creatures.filter(creature => creature.origin.word.is_typed)
   expect Set.of(players.map(creature => creature.origin.start.row)) == Set.of([1, 3])
-  expect doings(players, "woodcutters") == ["chasing the laundresses, in reverse"]
-  expect doings(players, "laundresses") == ["chased by the woodcutters, in reverse"]
+  expect doings(players, "WOODCUTTERS") == ["chasing the laundresses, in reverse"]
+  expect doings(players, "LAUNDRESSES") == ["chased by the woodcutters, in reverse"]
 }
 
 test "a scene whose first noun was on an earlier sheet isn't played" {
@@ -224,7 +201,7 @@ test "a scene whose first noun was on an earlier sheet isn't played" {
   field.take_over_dictation(former)
   expect field.ox.typed.any(word => word.text == "CHASE")
   expect verbs_played(edit field) == []
-  expect born_of(field.village.creatures, "parson")[0].course is :errand(_)
+  expect born_of(field.village.creatures, "PARSON")[0].course is :errand(_)
 }
 
 test "twelve dogs and twelve hares keep within a phone's sides, wherever their verb is" {
@@ -262,8 +239,8 @@ test "the record's lamplighter carries the five dogs that it says were carried" 
   }
 
   players = field.village.creatures.filter(one => one.part_in_play()?.staging.verb == :carry)
-  expect doings(players, "lamplighter") == ["carrying the dogs"]
-  expect doings(players, "dogs") == ["carried by the lamplighter"]
+  expect doings(players, "LAMPLIGHTER.") == ["carrying the dogs"]
+  expect doings(players, "DOGS") == ["carried by the lamplighter"]
 }
 
 // The nouns on each side of a verb, among the words that came from where it did.
@@ -277,10 +254,6 @@ fn nouns_round(cue: Int, words: [Sown]) -> List<Int> {
     nouns.first_where(sown => sown.serial > cue),
   ]
   nearest.filter_map(sown => sown?.serial)
-}
-
-fn everyone(field: Field) -> List<Creature> {
-  field.village.creatures + field.village.meetings.flat_map(pair => [pair.one, pair.other])
 }
 
 test "among stones, twins and rolls, players keep to their own scene, and nobody jumps" (

@@ -1,5 +1,5 @@
 import random { Rng }
-import ./captions
+import ../helpers/words { said_of }
 import ./vocabulary { Kind }
 
 fn senses(sentence: Str) -> List<Sense> { read_sentence(sentence).map(word => word.sense) }
@@ -21,47 +21,41 @@ test "a number says how many rise, up to a dozen" {
   expect senses("1789. Bees") == [:quiet, :noun(:bee, 3)]
 }
 
-// What the page says will come of a sentence.
-fn raised(sentence: Str) -> Text {
-  forecast = captions.forecast(read_sentence(sentence))
-  forecast.replace("The ox has your sentence. Up will come ", "").replace(".", "")
-}
-
 test "a singular raises one, whatever stands before it" {
-  expect raised("At six the parson woke") == "1 parson"
-  expect raised("two owls chased the cat")
-    == "1 cat and 1 shroud “Chased” needs a known noun on each side"
+  expect said_of("At six the parson woke") == "1 parson."
+  expect said_of("two owls chased the cat")
+    == "1 cat and 1 shroud. “Chased” needs a known noun on each side."
 }
 
 test "a number reaches across words, but not across a noun or a stop" {
-  expect raised("five fluffy sheep") == "5 sheep and 1 shroud"
-  expect raised("two of the crows") == "2 crows"
-  expect raised("seven black crows and hens") == "7 crows and 3 hens"
-  expect raised("Is it five? Crows know") == "3 crows"
+  expect said_of("five fluffy sheep") == "5 sheep and 1 shroud."
+  expect said_of("two of the crows") == "2 crows."
+  expect said_of("seven black crows and hens") == "7 crows and 3 hens."
+  expect said_of("Is it five? Crows know") == "3 crows."
 }
 
 test "a stop counts on the side of the word where it stands" {
-  expect raised("...five crows") == "5 crows"
-  expect raised("five ...crows") == "3 crows"
-  expect raised("five owls.Then crows") == "3 crows and 1 shroud"
+  expect said_of("...five crows") == "5 crows."
+  expect said_of("five ...crows") == "3 crows."
+  expect said_of("five owls.Then crows") == "3 crows and 1 shroud."
 }
 
 test "after one, a plural raises three, though a sheep can be alone" {
-  expect raised("one day the crows came") == "3 crows and 1 shroud"
-  expect raised("a fluffy sheep") == "1 sheep and 1 shroud"
-  expect raised("a flock of sheep") == "3 sheep and 1 shroud"
-  expect raised("a few sheep") == "3 sheep"
-  expect raised("one day lambs came") == "3 sheep and 1 shroud"
+  expect said_of("one day the crows came") == "3 crows and 1 shroud."
+  expect said_of("a fluffy sheep") == "1 sheep and 1 shroud."
+  expect said_of("a flock of sheep") == "3 sheep and 1 shroud."
+  expect said_of("a few sheep") == "3 sheep."
+  expect said_of("one day lambs came") == "3 sheep and 1 shroud."
 }
 
 test "a number above twelve lies still, and counts as twelve" {
-  expect raised("thirteen crows and fifty bees") == "12 crows and 12 bees"
-  expect raised("a thousand sheep") == "12 sheep"
-  expect raised("{"9".repeat(longest_word)} bees") == "12 bees"
+  expect said_of("thirteen crows and fifty bees") == "12 crows and 12 bees."
+  expect said_of("a thousand sheep") == "12 sheep."
+  expect said_of("{"9".repeat(longest_word)} bees") == "12 bees."
 }
 
 test "a comma in a figure, or before a closing quote, doesn't cut the word" {
-  expect raised(each("1,000 crows", "1,002 crows")) == "12 crows"
+  expect said_of(each("1,000 crows", "1,002 crows")) == "12 crows."
   expect read_sentence("“Crows,” he said").map(word => word.text) == ["“CROWS,”", "HE", "SAID"]
 }
 
@@ -71,7 +65,7 @@ test "a long paste that's full of commas is read in good time" {
 }
 
 test "some sentences are misread, as README.md says" {
-  expect raised(each("one of the crows", "no crows", "0 crows")) == "3 crows"
+  expect said_of(each("one of the crows", "no crows", "0 crows")) == "3 crows."
 }
 
 test "every name of a kind raises that kind" {
@@ -83,8 +77,8 @@ test "every name of a kind raises that kind" {
 }
 
 test "boars are pigs, and heifers are cows" {
-  expect raised("two boars and two heifers") == "2 pigs and 2 cows"
-  expect raised("two swine and two cattle") == "2 pigs and 2 cows"
+  expect said_of("two boars and two heifers") == "2 pigs and 2 cows."
+  expect said_of("two swine and two cattle") == "2 pigs and 2 cows."
 }
 
 // A plural by the rules of English, and not by the vocabulary's table.
@@ -118,13 +112,13 @@ test "a word that can't be seen isn't ploughed" {
 }
 
 test "a pasted word is read as it looks" {
-  expect raised(each("\u{200e}nine geese\u{200e}", "nine «geese»", "¿nine geese?")) == "9 geese"
-  expect raised("lamp\u{ad}lighter") == "1 lamplighter"
+  expect said_of(each("\u{200e}nine geese\u{200e}", "nine «geese»", "¿nine geese?")) == "9 geese."
+  expect said_of("lamp\u{ad}lighter") == "1 lamplighter."
   expect senses("\u{2800} \u{fffc}") == []
 }
 
 test "any kind of space parts two words, and an emoji keeps its joiners" {
-  expect raised("nine{each("\t", "\r\n", "\u{a0}", "\u{2800}", "\u{3000}")}geese") == "9 geese"
+  expect said_of("nine{each("\t", "\r\n", "\u{a0}", "\u{2800}", "\u{3000}")}geese") == "9 geese."
   farmer = "👩\u{200d}🌾"
   expect read_sentence(farmer) == [Word { text: farmer, width: 1, sense: :unknown }]
 }
@@ -389,7 +383,7 @@ test "no punctuation in Unicode hides a noun" {
   for code in 0..0x2_0000 {
     mark = Char.of(code) else continue
     if unicode.category(mark).label.starts_with("P") {
-      expect (mark, raised("{mark}hen{mark}")) == (mark, "1 hen")
+      expect (mark, said_of("{mark}hen{mark}")) == (mark, "1 hen.")
     }
   }
 }

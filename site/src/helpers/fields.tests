@@ -1,0 +1,36 @@
+// For setting up a field, and finding creatures in it.
+import ../rules/captions
+import ../rules/creature { Creature }
+import ../rules/field { Field }
+import ../rules/sheet { Sheet }
+import ../rules/sighting { Sighting }
+
+// A field that has a sentence in its first furrow or its second, and nobody else to come by.
+pub fn field_of(sentence: Str, row: Int = 0, columns: Int = 129) -> Field {
+  var field = Field(Sheet { columns, rows: 24 }, 1)
+  if row == 1 { field.dictate("nothing ".repeat(columns / 8)) }
+  field.dictate(sentence)
+  field.dictate("nothing ".repeat(70))
+  field
+}
+
+// Those who are about, and the twins who have stopped.
+pub fn everyone(field: Field) -> List<Creature> {
+  field.village.creatures + field.village.meetings.flat_map(pair => [pair.one, pair.other])
+}
+
+// `text` is the word just as it's ploughed, in capitals and with any punctuation.
+pub fn born_of(crowd: [Creature], text: Str) -> List<Creature> {
+  crowd.filter(creature => creature.origin.word.text == text)
+}
+
+// What a word's creatures are said to be doing, with each caption once.
+pub fn doings(crowd: [Creature], text: Str) -> List<Text> {
+  var said = List<Text>()
+  for creature in born_of(crowd, text) {
+    caption = captions.doing(Sighting(creature))
+    if not said.has(caption) { said.push(caption) }
+  }
+
+  said
+}
