@@ -1,61 +1,48 @@
 import random
-import test_tabs { BrowserTab, TestColor, becomes_true, css, open_blank_tab, open_tab, wait }
-import ./replica { KnownSeed }
+import test_tabs { BrowserTab, TestColor, becomes_true, css, wait }
+import ./helpers/replica { KnownSeed }
+import ./helpers/tabs {
+  caption, census, detail_color, field_canvas, name_and_origin, news, open_page, sentence_box,
+  steer_from_corner,
+}
 
 with test_tabs
 
-const field = css("#field")
-
-// At this size the sheet is 129 columns by 16 rows, and a unit of it is exactly a pixel.
-fn open_field() -> BrowserTab {
-  tab = open_blank_tab()
-  tab.resize(1358, 790)
-  tab.set_frame_rate(4)
-  tab.visit("/")
-  wait(1s)
-  tab
-}
-
-fn census(tab: BrowserTab) -> List<Int> {
-  tab.texts(css(".legend b")).map(text => text.to_int() else panic("the census has only numbers"))
-}
-
-fn news(tab: BrowserTab) -> Text { tab.texts(css("#news"))[0] }
-
-// The pixel where a cell meets the ground, until the sheet rolls. Furrows are numbered from 1.
+// Where a cell meets the ground on a page of the usual size, until the sheet rolls. Furrows are
+// numbered from 1.
 fn pixel(furrow: Int, column: Int) -> (F64, F64) { (F64(39 + 10 * column), F64(8 + 38 * furrow)) }
 
 fn click_cell(tab: BrowserTab, furrow: Int, column: Int) {
   (x, y) = pixel(furrow, column)
-  tab.point_at(field, x, y)
+  tab.point_at(field_canvas, x, y)
   tab.pointer_down()
   tab.pointer_up()
 }
 
 fn has_stone(tab: BrowserTab, furrow: Int, column: Int) -> Bool {
   (x, y) = pixel(furrow, column)
-  tab.color_at(field, x - 5.0, y - 3.0) == TestColor { r: 0x79, g: 0xae, b: 0xe6, a: 255 }
+  tab.color_at(field_canvas, x - 5.0, y - 3.0) == TestColor { r: 0x79, g: 0xae, b: 0xe6, a: 255 }
 }
 
 test "the page opens on a village, and the ox turns at the end of its furrow" {
   set_time_limit(120s)
-  tab = open_field()
-  expect tab.name_of(field) == "A white ox ploughs furrow 9, left to right."
+  tab = open_page()
+  expect tab.name_of(field_canvas) == "A white ox ploughs furrow 9, left to right."
   expect census(tab)[0] > 30 and census(tab)[1] > 30
   expect tab.texts(css(".legend .shrouded")) == ["{census(tab)[2]} shrouded in all"]
   wait(16s)
-  expect tab.name_of(field) == "A white ox ploughs furrow 10, right to left."
+  expect tab.name_of(field_canvas) == "A white ox ploughs furrow 10, right to left."
 }
 
 test "a mirrored furrow adds only to those who live backward" {
   set_time_limit(120s)
-  tab = open_field()
+  tab = open_page()
   tab.click("Hurry")
   wait(4s)
   before = census(tab)
   wait(3s)
   after = census(tab)
-  expect tab.name_of(field) == "A white ox ploughs furrow 10, right to left."
+  expect tab.name_of(field_canvas) == "A white ox ploughs furrow 10, right to left."
 
   pairs_lain = (after[3] - before[3]) / 2
   expect after[0] == before[0] - pairs_lain and after[1] > before[1] - pairs_lain
@@ -63,44 +50,42 @@ test "a mirrored furrow adds only to those who live backward" {
 
 test "Pause stops the ox, and Hurry starts it again at four times the pace" {
   set_time_limit(120s)
-  tab = open_field()
+  tab = open_page()
   tab.click("Pause")
   before = census(tab)
   wait(5s)
   expect census(tab) == before and tab.is_visible("Go on")
   tab.click("Hurry")
   wait(3s)
-  expect tab.name_of(field).contains("furrow 9,") and tab.is_visible("Pause")
+  expect tab.name_of(field_canvas).contains("furrow 9,") and tab.is_visible("Pause")
   wait(1s)
-  expect tab.name_of(field).contains("furrow 10,")
+  expect tab.name_of(field_canvas).contains("furrow 10,")
 }
 
 test "someone who wants less motion gets a still field" {
-  tab = open_blank_tab()
-  tab.set_reduced_motion(true)
-  tab.visit("/")
+  tab = open_page(has_reduced_motion: true, does_wait: false)
   expect tab.is_visible("Go on")
 }
 
 test "a click drops a stone, and the ox turns there" {
   set_time_limit(120s)
-  tab = open_field()
+  tab = open_page()
   expect not has_stone(tab, 9, 50)
   click_cell(tab, 9, 50)
   expect news(tab).starts_with("The ox will turn early in furrow 9, and ")
   wait(2s)
-  expect has_stone(tab, 9, 50) and tab.name_of(field).contains("furrow 9,")
+  expect has_stone(tab, 9, 50) and tab.name_of(field_canvas).contains("furrow 9,")
   wait(3s)
-  expect tab.name_of(field).contains("furrow 10,")
+  expect tab.name_of(field_canvas).contains("furrow 10,")
 }
 
 fn wait_for_furrow(tab: BrowserTab, furrow: Int) {
-  expect becomes_true(30s, () => tab.name_of(field).contains("furrow {furrow},"))
+  expect becomes_true(30s, () => tab.name_of(field_canvas).contains("furrow {furrow},"))
 }
 
 test "the page says that the ox will turn until it gets to the stone, and then that it did" {
   set_time_limit(120s)
-  tab = open_field()
+  tab = open_page()
   click_cell(tab, 10, 64)
   tab.click("Pause")
 
@@ -119,9 +104,9 @@ test "the page says that the ox will turn until it gets to the stone, and then t
 
 test "newer news stays when the ox turns at a stone" {
   set_time_limit(120s)
-  tab = open_field()
+  tab = open_page()
   click_cell(tab, 10, 64)
-  tab.type(sentence, "nine geese")
+  tab.type(sentence_box, "nine geese")
   tab.click("Plough it")
   tab.click("Hurry")
   wait_for_furrow(tab, 11)
@@ -130,7 +115,7 @@ test "newer news stays when the ox turns at a stone" {
 
 test "the news of a second stone waits for the ox to turn at that one" {
   set_time_limit(120s)
-  tab = open_field()
+  tab = open_page()
   click_cell(tab, 10, 64)
   click_cell(tab, 12, 64)
   tab.click("Hurry")
@@ -146,29 +131,26 @@ fn furrow_after(opening: Str, line: Str) -> Int? {
 }
 
 fn ox_furrow(tab: BrowserTab) -> Int {
-  furrow_after("A white ox ploughs furrow ", tab.name_of(field)) else panic("it names a furrow")
+  furrow_after("A white ox ploughs furrow ", tab.name_of(field_canvas))
+    else panic("it names a furrow")
 }
 
 test "whatever a visitor does, the latest news stays, and promises no turn that's past" {
   set_time_limit(120s)
   var rng = random.new(each(0..4))
-  tab = open_blank_tab()
-  tab.resize(390, 800)
-  tab.set_frame_rate(4)
-  tab.visit("/")
-  wait(1s)
+  tab = open_page(width: 390, height: 800)
   tab.click("Hurry")
 
   for _ in 0..8 {
     match rng.below(6) {
       0 => tab.click(if tab.is_visible("Pause") { "Pause" } else { "Go on" })
       1 => {
-        tab.paste(sentence, "hen ".repeat(rng.below(2)))
+        tab.paste(sentence_box, "hen ".repeat(rng.below(2)))
         tab.click("Plough it")
       }
       2 => tab.click("Drop a stone")
       else => {
-        tab.point_at(field, 389.0 * rng.float(), 479.0 * rng.float())
+        tab.point_at(field_canvas, 389.0 * rng.float(), 479.0 * rng.float())
         tab.pointer_down()
         tab.pointer_up()
         expect not news(tab).contains("turned")
@@ -196,7 +178,7 @@ test "whatever a visitor does, the latest news stays, and promises no turn that'
 
 test "a stone on ploughed ground rolls down to the ox's path, even during a pause" {
   set_time_limit(120s)
-  tab = open_field()
+  tab = open_page()
   tab.click("Pause")
   click_cell(tab, 3, 5)
   wait(1s)
@@ -205,7 +187,7 @@ test "a stone on ploughed ground rolls down to the ox's path, even during a paus
 
 test "more stones in one place roll on down, until one rolls off the sheet" {
   set_time_limit(120s)
-  tab = open_field()
+  tab = open_page()
   for furrow in [13, 15] {
     click_cell(tab, 13, 60)
     expect news(tab).contains("furrow {furrow},")
@@ -217,19 +199,10 @@ test "more stones in one place roll on down, until one rolls off the sheet" {
 
 test "the button, or a key on the field, drops a stone just ahead of the ox" {
   set_time_limit(120s)
-  tab = open_field()
-  if each(true, false) { tab.click("Drop a stone") } else { tab.press_in(field, "enter") }
+  tab = open_page()
+  if each(true, false) { tab.click("Drop a stone") } else { tab.press_in(field_canvas, "enter") }
   wait(3s)
-  expect tab.name_of(field).contains("furrow 10,")
-}
-
-// Moves the crosshair to the top left corner, and from there by so many steps.
-pub fn steer_from_corner(tab: BrowserTab, across: Int, down: Int) {
-  tab.focus(field)
-  for (key, steps) in [("left", 130), ("up", 40), ("right", across), ("down", down)] {
-    for _ in 0..steps / 10 { tab.press("shift+{key}") }
-    for _ in 0..steps % 10 { tab.press(key) }
-  }
+  expect tab.name_of(field_canvas).contains("furrow 10,")
 }
 
 // Moves the crosshair to a cell's letter.
@@ -239,7 +212,7 @@ fn steer_to(tab: BrowserTab, furrow: Int, column: Int) {
 
 test "the arrow keys aim a stone" {
   set_time_limit(120s)
-  tab = open_field()
+  tab = open_page()
   steer_to(tab, 13, 61)
   tab.press("enter")
   expect news(tab).starts_with("The ox will turn early in furrow 13,")
@@ -247,17 +220,15 @@ test "the arrow keys aim a stone" {
   expect has_stone(tab, 13, 61)
 }
 
-const sentence = "A sentence for the ox"
-
 test "a typed sentence is ploughed next, and its unknown words rise in shrouds" {
   set_time_limit(120s)
-  tab = open_field()
-  tab.type(sentence, "and so on")
-  tab.press_in(sentence, "enter")
-  tab.type(sentence, "and so Xu Yi Zo met two cows and so on and so on")
+  tab = open_page()
+  tab.type(sentence_box, "and so on")
+  tab.press_in(sentence_box, "enter")
+  tab.type(sentence_box, "and so Xu Yi Zo met two cows and so on and so on")
   tab.click("Plough it")
   expect news(tab) == "The ox has your sentence. Up will come 2 cows and 3 shrouds."
-  expect tab.value(sentence) == ""
+  expect tab.value(sentence_box) == ""
 
   // By now the record's last word has sprouted, and none of the typed ones has.
   wait(3s)
@@ -270,14 +241,17 @@ test "a typed sentence is ploughed next, and its unknown words rise in shrouds" 
 
 test "the page says how many of each noun will come up, and the census gains that many" {
   set_time_limit(120s)
-  tab = open_field()
-  tab.type(sentence, "In 1789 the parson saw nine angry geese, one sleepy sheep and a few crows.")
+  tab = open_page()
+  tab.type(
+    sentence_box,
+    "In 1789 the parson saw nine angry geese, one sleepy sheep and a few crows.",
+  )
   tab.click("Plough it")
   expect news(tab)
     == "The ox has your sentence. Up will come 1 parson, 9 geese, 1 sheep, 3 crows and 2 shrouds."
 
   // These hold off the record until the crows have been counted.
-  tab.type(sentence, "and so on and so on")
+  tab.type(sentence_box, "and so on and so on")
   tab.click("Plough it")
   wait(3s)
   before = census(tab)
@@ -290,56 +264,54 @@ test "the page says how many of each noun will come up, and the census gains tha
 test "a sentence that's refused is explained, and left to be mended" {
   set_time_limit(120s)
   button = each("Plough it", "Mirror it")
-  tab = open_field()
+  tab = open_page()
   tab.click(button)
   expect news(tab).starts_with("Type a few words first")
-  tab.type(sentence, "a".repeat(29))
+  tab.type(sentence_box, "a".repeat(29))
   tab.click(button)
   expect news(tab) == "The ox can't plough a word of more than 28 letters."
-  expect tab.value(sentence) == "a".repeat(29)
+  expect tab.value(sentence_box) == "a".repeat(29)
 }
 
 test "Mirror it empties the box, and says what will live backward, if anything" {
   set_time_limit(120s)
-  tab = open_field()
-  tab.type(sentence, "the king chases the owl")
+  tab = open_page()
+  tab.type(sentence_box, "the king chases the owl")
   tab.click("Mirror it")
-  expect tab.value(sentence) == ""
+  expect tab.value(sentence_box) == ""
   expect news(tab)
     == "The ox has your sentence. Up will come 2 shrouds, living backward. "
       + "“Chases” needs a known noun on each side."
 
-  tab.type(sentence, "the")
+  tab.type(sentence_box, "the")
   tab.press_in("Mirror it", "enter")
-  expect tab.value(sentence) == ""
+  expect tab.value(sentence_box) == ""
   expect news(tab) == "The ox has your sentence, but nothing in it will sprout. Try a noun."
 }
 
 test "a long sentence that's pasted in is taken whole" {
   set_time_limit(120s)
-  tab = open_field()
-  tab.paste(sentence, "{"and so on ".repeat(13)}to nine crows")
+  tab = open_page()
+  tab.paste(sentence_box, "{"and so on ".repeat(13)}to nine crows")
   tab.click("Plough it")
   expect news(tab) == "The ox has your sentence. Up will come 9 crows."
 }
 
 test "the box takes the longest sentence that the ox will, and keeps one that's a word longer" {
   set_time_limit(120s)
-  tab = open_field()
+  tab = open_page()
   (button, manner) = each(("Plough it", ""), ("Mirror it", ", living backward"))
   longest = "{"Z".repeat(28)} ".repeat(100)
-  tab.paste(sentence, "{longest}Z")
+  tab.paste(sentence_box, "{longest}Z")
   tab.click(button)
   expect news(tab).starts_with("The ox can only remember 100 words.")
-  expect tab.value(sentence) == "{longest}Z"
+  expect tab.value(sentence_box) == "{longest}Z"
 
-  tab.type(sentence, "")
-  tab.paste(sentence, longest)
+  tab.type(sentence_box, "")
+  tab.paste(sentence_box, longest)
   tab.click(button)
   expect news(tab) == "The ox has your sentence. Up will come 100 shrouds{manner}."
 }
-
-fn caption(tab: BrowserTab) -> List<Text> { tab.texts(css(".caption h2, .caption .origin")) }
 
 // The detail turns to a typed word's creature by itself, so this gives pointing something to do.
 fn look_away(tab: BrowserTab) {
@@ -349,8 +321,8 @@ fn look_away(tab: BrowserTab) {
 
 test "pointing at a word traces its creature, and lights the word in its furrow's ink" {
   set_time_limit(120s)
-  tab = open_field()
-  tab.type(sentence, "Z".repeat(28))
+  tab = open_page()
+  tab.type(sentence_box, "Z".repeat(28))
   tab.click("Plough it")
   wait(12s)
   expect caption(tab)[0] == "A shroud, living forward"
@@ -358,18 +330,18 @@ test "pointing at a word traces its creature, and lights the word in its furrow'
 
   // The word begins within a dozen columns of the 22nd, so it covers this one.
   (x, y) = pixel(9, 45)
-  tab.point_at(field, x, y + 10.0)
+  tab.point_at(field_canvas, x, y + 10.0)
   wait(500ms)
-  expect caption(tab)
+  expect name_and_origin(tab)
     == ["A shroud, living forward", "From “{"z".repeat(28)}” in furrow 9, ploughed left to right."]
-  expect tab.color_at(field, x, y + 1.0) == TestColor { r: 0xdc, g: 0xef, b: 0xff, a: 255 }
+  expect tab.color_at(field_canvas, x, y + 1.0) == TestColor { r: 0xdc, g: 0xef, b: 0xff, a: 255 }
 }
 
 test "after a stone, the same word is mirrored and its creature lives backward" {
   set_time_limit(120s)
-  tab = open_field()
+  tab = open_page()
   click_cell(tab, 9, 45)
-  tab.type(sentence, "Z".repeat(28))
+  tab.type(sentence_box, "Z".repeat(28))
   tab.click("Plough it")
   wait(14s)
   look_away(tab)
@@ -377,23 +349,25 @@ test "after a stone, the same word is mirrored and its creature lives backward" 
   (x, y) = pixel(10, 40)
 
   // A mirrored Z's diagonal starts at the top left of its column.
-  expect tab.color_at(field, x - 2.0, y + 5.0).a > tab.color_at(field, x + 1.0, y + 5.0).a + 80
-  tab.point_at(field, x, y + 10.0)
+  expect tab.color_at(field_canvas, x - 2.0, y + 5.0).a
+    > tab.color_at(field_canvas, x + 1.0, y + 5.0).a + 80
+  tab.point_at(field_canvas, x, y + 10.0)
   wait(500ms)
-  expect caption(tab) == [
+  expect name_and_origin(tab) == [
     "A shroud, living backward",
     "From “{"z".repeat(28)}” in furrow 10, ploughed right to left.",
   ]
   expect tab.is_visible("following the ox, with its back turned")
-  expect tab.color_at(field, x, y + 1.0) == TestColor { r: 0xff, g: 0xb7, b: 0x84, a: 255 }
+  expect tab.color_at(field_canvas, x, y + 1.0) == TestColor { r: 0xff, g: 0xb7, b: 0x84, a: 255 }
 
   // The label's dark letters are mirrored too.
-  expect tab.color_at(field, x - 2.0, y + 5.0).r + 100 < tab.color_at(field, x + 1.0, y + 5.0).r
+  expect tab.color_at(field_canvas, x - 2.0, y + 5.0).r + 100
+    < tab.color_at(field_canvas, x + 1.0, y + 5.0).r
 }
 
 test "Another moves on to someone who lives the other way" {
   set_time_limit(120s)
-  tab = open_field()
+  tab = open_page()
   was_forward = caption(tab)[0].ends_with("forward")
   tab.click("Another")
   expect caption(tab)[0].ends_with(if was_forward { "backward" } else { "forward" })
@@ -401,12 +375,12 @@ test "Another moves on to someone who lives the other way" {
 
 test "during a pause, Another goes on to new creatures" {
   set_time_limit(120s)
-  tab = open_field()
+  tab = open_page()
   tab.click("Pause")
   var shown = Set<List<Text>>()
   for _ in 0..8 {
     tab.click("Another")
-    shown.add(caption(tab))
+    shown.add(name_and_origin(tab))
   }
 
   // Those of one brood have the same caption.
@@ -415,18 +389,18 @@ test "during a pause, Another goes on to new creatures" {
 
 test "the keyboard traces what the mouse does, and reaches every side of the sheet" {
   set_time_limit(5m)
-  tab = open_field()
+  tab = open_page()
   tab.click("Pause")
 
   // Each of these is on a noun whose creatures haven't all lain down.
   for (furrow, column) in [(1, 50), (2, 23)] {
     (x, y) = pixel(furrow, column)
-    tab.point_at(field, x, y + 7.0)
-    pointed = caption(tab)
+    tab.point_at(field_canvas, x, y + 7.0)
+    pointed = name_and_origin(tab)
     tab.click("Another")
-    expect caption(tab) != pointed
+    expect name_and_origin(tab) != pointed
     steer_to(tab, furrow, column)
-    expect caption(tab) == pointed
+    expect name_and_origin(tab) == pointed
   }
 
   // The crosshair stops at the last furrow and the last column.
@@ -444,26 +418,26 @@ test "the keyboard traces what the mouse does, and reaches every side of the she
 
 test "a finger traces a word, and drops a stone on bare ground" {
   set_time_limit(120s)
-  tab = open_field()
-  tab.type(sentence, "Z".repeat(28))
+  tab = open_page()
+  tab.type(sentence_box, "Z".repeat(28))
   tab.click("Plough it")
   wait(9s)
   look_away(tab)
 
   (x, y) = pixel(9, 45)
-  tab.finger_down(field, x, y + 10.0)
+  tab.finger_down(field_canvas, x, y + 10.0)
   tab.finger_up()
   expect caption(tab)[0] == "A shroud, living forward" and not news(tab).contains("turn early")
-  tab.finger_down(field, x, pixel(13, 45).1)
+  tab.finger_down(field_canvas, x, pixel(13, 45).1)
   tab.finger_up()
   expect news(tab).contains("turn early in furrow 13")
 }
 
 test "a small resize keeps the sheet, and a phone's gets a new one with the typed words on it" {
   set_time_limit(120s)
-  tab = open_field()
+  tab = open_page()
   tab.click("Pause")
-  tab.type(sentence, "Xu ".repeat(20))
+  tab.type(sentence_box, "Xu ".repeat(20))
   tab.click("Plough it")
   before = census(tab)
   tab.resize(1200, 760)
@@ -481,8 +455,8 @@ test "a small resize keeps the sheet, and a phone's gets a new one with the type
 
 test "a typed word that's ploughed, but not yet up, still comes up after a big resize" {
   set_time_limit(120s)
-  tab = open_field()
-  tab.type(sentence, "Z".repeat(20))
+  tab = open_page()
+  tab.type(sentence_box, "Z".repeat(20))
   tab.click("Plough it")
   wait(2s)
   tab.resize(360, 740)
@@ -493,8 +467,8 @@ test "a typed word that's ploughed, but not yet up, still comes up after a big r
 
 test "a mirrored word still comes up backward after a big resize" {
   set_time_limit(120s)
-  tab = open_field()
-  tab.type(sentence, "Z".repeat(10))
+  tab = open_page()
+  tab.type(sentence_box, "Z".repeat(10))
   tab.click("Mirror it")
   tab.resize(360, 740)
   wait(1s)
@@ -504,20 +478,17 @@ test "a mirrored word still comes up backward after a big resize" {
 }
 
 test "the page survives whatever is done to it" {
-  tab = open_blank_tab()
-  tab.resize(390, 800)
-  tab.set_frame_rate(2)
-  tab.visit("/")
+  tab = open_page(width: 390, height: 800, frame_rate: 2, does_wait: false)
   tab.run_random_steps(30)
 }
 
 test "stones hurry the ox to the bottom, the sheet rolls, and clicks land on the new furrows" {
   set_time_limit(120s)
-  tab = open_field()
+  tab = open_page()
   for (furrow, column) in [(9, 40), (11, 2), (13, 2), (15, 2)] { click_cell(tab, furrow, column) }
   tab.click("Hurry")
   wait(6s)
-  expect tab.name_of(field).contains("furrow 17,")
+  expect tab.name_of(field_canvas).contains("furrow 17,")
 
   // Three fallow rows are kept below the ox, so the sheet has rolled by four.
   click_cell(tab, 14, 70)
@@ -528,11 +499,8 @@ test "stones hurry the ox to the bottom, the sheet rolls, and clicks land on the
 // The detail draws its subject at full strength and dims the rest, so this finds how far the
 // subject reaches to one side of the middle, at the height of a shroud's hem.
 fn reach(tab: BrowserTab, side: F64) -> Int {
-  box = tab.bounding_box(css("#detail"))
   for pixels in reverse 0..30 {
-    color =
-      tab.color_at(css("#detail"), box.width / 2.0 + side * F64(pixels), box.height / 2.0 + 18.0)
-    if color.r > 150 { return pixels }
+    if detail_color(tab, side * F64(pixels), 18.0).r > 150 { return pixels }
   }
 
   0
@@ -540,21 +508,20 @@ fn reach(tab: BrowserTab, side: F64) -> Int {
 
 test "as the ox goes right, a backward shroud is drawn following it with its train in front" {
   set_time_limit(120s)
-  tab = open_field()
+  tab = open_page()
   click_cell(tab, 9, 45)
-  tab.type(sentence, "Z".repeat(28))
+  tab.type(sentence_box, "Z".repeat(28))
   tab.click("Plough it")
   wait(24s)
-  expect tab.name_of(field).ends_with("left to right.")
+  expect tab.name_of(field_canvas).ends_with("left to right.")
   expect caption(tab)[0] == "A shroud, living backward"
   expect reach(tab, 1.0) > reach(tab, -1.0) + 3
 }
 
 // Whether a lit lantern is beside the creature in the detail.
 fn is_by_a_flame(tab: BrowserTab) -> Bool {
-  box = tab.bounding_box(css("#detail"))
   [-32.0, 32.0].any(across => {
-    color = tab.color_at(css("#detail"), box.width / 2.0 + across, box.height / 2.0 - 26.0)
+    color = detail_color(tab, across, -26.0)
     color.r > 230 and color.g > 215 and color.b < 180
   })
 }
@@ -562,8 +529,8 @@ fn is_by_a_flame(tab: BrowserTab) -> Bool {
 // On some sheets he finds no room for a lamp, or meets his twin first, so this one is known.
 test "a typed lamplighter is seen to light a lamp" with Seeds = KnownSeed {} {
   set_time_limit(120s)
-  tab = open_field()
-  tab.type(sentence, "a lamplighter")
+  tab = open_page()
+  tab.type(sentence_box, "a lamplighter")
   tab.click("Plough it")
   wait(5s)
   expect caption(tab)[0] == "A lamplighter, living forward" and not is_by_a_flame(tab)

@@ -1,10 +1,11 @@
 // "Mirror it" on the page, which has just opened with the ox in furrow 9.
-import test_tabs { css, wait }
+import test_tabs { wait }
+import ./helpers/replica { KnownSeed, Replica }
+import ./helpers/tabs { name_and_origin, news, sentence_box }
 import ./helpers/words { texts }
 import ./paint/folk { is_in_copper, run_until }
 import ./paint/pencil { is_pencilled }
 import ./parish { Seeds }
-import ./replica { KnownSeed, Replica }
 import ./rules/ox { Sown }
 import ./rules/sheet { Cell }
 import ./rules/way { Way }
@@ -37,7 +38,7 @@ test "nine mirrored geese wait for furrow 10, rise in copper, and chase the pars
   expect page.dictate("nine geese chase the parson", is_mirrored: true)
     == "The ox has your sentence. Up will come 9 geese and 1 parson, living backward. "
       + "Watch for a chase."
-  expect page.tab.value("A sentence for the ox") == ""
+  expect page.tab.value(sentence_box) == ""
   expect pencilled(page, 9) == before
   expect texts(pencilled(page, 10)).starts_with("NINE GEESE CHASE THE PARSON ")
 
@@ -47,7 +48,7 @@ test "nine mirrored geese wait for furrow 10, rise in copper, and chase the pars
   expect players.map(player => player.way()) == List.filled(10, Way.backward)
   for player in players { expect is_in_copper(page, player) }
   expect page.caption_of("GEESE") == ["A goose, living backward", "chasing the parson, in reverse"]
-  expect page.tab.texts(css(".origin")) == ["From “geese” in furrow 10, ploughed right to left."]
+  expect name_and_origin(page.tab)[1] == "From “geese” in furrow 10, ploughed right to left."
 }
 
 test "three crows that are mirrored as furrow 10 begins are the ox's next words" {
@@ -69,11 +70,11 @@ test "two hens that are entered after a mirrored fox wait behind it" {
   var page = Replica.open(1358, 790)
   before = pencilled(page, 9)
   _ = page.dictate("a fox", is_mirrored: true)
-  page.tab.type("A sentence for the ox", "two hens")
-  page.tab.press_in("A sentence for the ox", "enter")
+  page.tab.type(sentence_box, "two hens")
+  page.tab.press_in(sentence_box, "enter")
   page.field.dictate("two hens")
 
-  expect page.tab.texts(css("#news")) == ["The ox has your sentence. Up will come 2 hens."]
+  expect news(page.tab) == "The ox has your sentence. Up will come 2 hens."
   expect pencilled(page, 9) == before
   expect texts(pencilled(page, 10)).starts_with("A FOX TWO HENS ")
 }
@@ -115,6 +116,6 @@ test "a stone brings a mirrored fox forward, and each word slides from its own p
 
   page.tab.click("Hurry")
   expect ways_of(edit page, "FOX") == [Way.backward]
-  expect page.tab.texts(css("#news")) == ["The ox turned early in furrow 9."]
+  expect news(page.tab) == "The ox turned early in furrow 9."
   expect page.caption_of("FOX")[0] == "A fox, living backward"
 }

@@ -1,9 +1,9 @@
 // Pointing at twins on a phone, among a crowd of hens who live both ways.
-import test_tabs { css, wait }
-import ./app { steer_from_corner }
+import test_tabs { wait }
+import ./helpers/replica { KnownSeed, Replica }
+import ./helpers/tabs { field_canvas, name_and_doing, news, steer_from_corner }
 import ./paint/folk { is_singled_out, standing_middle }
 import ./parish { Seeds }
-import ./replica { KnownSeed, Replica }
 import ./rules/creature { Creature }
 import ./rules/meeting { Meeting }
 import ./rules/sheet { Point }
@@ -26,12 +26,10 @@ fn paused_at_twins(will_do: fn(Replica, Meeting) -> Bool) -> (Replica, Meeting) 
   }
 }
 
-fn caption(page: Replica) -> List<Text> { page.tab.texts(css(".caption h2, .caption .doing")) }
-
 fn expect_traced(page: Replica, twin: Creature, pair: Meeting) {
   wait(250ms)
-  expect caption(page)[0].ends_with("living {twin.way().name}")
-  expect caption(page)[1] == "regarding its twin, and lying down"
+  expect name_and_doing(page.tab)[0].ends_with("living {twin.way().name}")
+  expect name_and_doing(page.tab)[1] == "regarding its twin, and lying down"
   expect is_singled_out(page, twin, pair)
 }
 
@@ -40,10 +38,10 @@ test "a tap on either of two twins who met one above the other traces it, and dr
   (page, pair) = paused_at_twins(
     (_, twins) => (twins.one.pose().place.x - twins.other.pose().place.x).abs() < 4.0
   )
-  news = page.tab.texts(css("#news"))
+  said = news(page.tab)
   for twin in [pair.one, pair.other] {
     page.tap(standing_middle(twin, pair))
-    expect page.tab.texts(css("#news")) == news
+    expect news(page.tab) == said
     expect_traced(page, twin, pair)
   }
 }
@@ -68,11 +66,11 @@ test "a twin and a passer-by are told apart, and the mouse, a finger and the key
   (pixel, depth) = (page.pixel(middle), middle.y - page.field.scroll())
   for means in ["mouse", "finger", "keys"] {
     page.tap(middle_of(passer))
-    expect caption(page)[0]
+    expect name_and_doing(page.tab)[0]
       .ends_with("{passer.kind()?.one else "shroud"}, living {passer.way().name}")
-    expect caption(page)[1] != "regarding its twin, and lying down"
+    expect name_and_doing(page.tab)[1] != "regarding its twin, and lying down"
     match means {
-      "mouse" => page.tab.point_at(css("#field"), pixel.x, pixel.y)
+      "mouse" => page.tab.point_at(field_canvas, pixel.x, pixel.y)
       "finger" => page.tap(middle)
       else => {
         column = (middle.x / 10.0).floor()

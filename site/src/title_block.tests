@@ -1,13 +1,14 @@
 import test_tabs { BoundingBox, BrowserTab, css }
 import ./helpers/fields { everyone }
+import ./helpers/replica { KnownSeed, Replica }
+import ./helpers/tabs {
+  caption, field_canvas, name_and_doing, name_and_doing_lines, news, sentence_box,
+}
 import ./parish { Seeds }
-import ./replica { KnownSeed, Replica }
 import ./rules/creature { Creature }
 import ./rules/sighting { Sighting, find_creature }
 
 with test_tabs, Seeds = KnownSeed {}
-
-const field = css("#field")
 
 fn is_inside(inner: BoundingBox, outer: BoundingBox) -> Bool {
   outer.x <= inner.x <= outer.x + outer.width - inner.width
@@ -20,15 +21,8 @@ fn window_of(width: Int, height: Int) -> BoundingBox {
 
 fn expect_field_and_controls(tab: BrowserTab, window: BoundingBox) {
   controls = tab.bounding_box(css(".controls"))
-  expect is_inside(tab.bounding_box(field), window) and is_inside(controls, window)
-  for target in [
-    "A sentence for the ox",
-    "Plough it",
-    "Mirror it",
-    "Drop a stone",
-    "Pause",
-    "Hurry",
-  ] {
+  expect is_inside(tab.bounding_box(field_canvas), window) and is_inside(controls, window)
+  for target in [sentence_box, "Plough it", "Mirror it", "Drop a stone", "Pause", "Hurry"] {
     expect is_inside(tab.bounding_box(target), controls)
   }
 
@@ -51,21 +45,19 @@ test "a phone shows the field, the controls and what a tapped reaper is doing, a
   while not page.field.village.creatures.any(is_reaping) { page.next_frame() }
   reaper = page.field.village.creatures.first_where(is_reaping) else panic("one is at work")
   tab.click("Pause")
-  pixel = page.pixel(Sighting(reaper).heart)
-  tab.finger_down(field, pixel.x, pixel.y)
-  tab.finger_up()
+  page.tap(Sighting(reaper).heart)
 
-  lines = css(".caption h2, .caption .doing")
-  expect tab.texts(lines) == match reaper.way() {
+  expect name_and_doing(tab) == match reaper.way() {
     :forward => ["A reaper, living forward", "cutting the wheat"]
     :backward => ["A reaper, living backward", "standing the wheat up again"]
   }
 
-  for target in [field, css(".controls"), css(".caption")] {
+  for target in [field_canvas, css(".controls"), css(".caption")] {
     expect is_inside(tab.bounding_box(target), window)
   }
 
-  expect tab.bounding_boxes(lines).all(line => is_inside(line, tab.bounding_box(css(".caption"))))
+  box = tab.bounding_box(css(".caption"))
+  expect tab.bounding_boxes(name_and_doing_lines).all(line => is_inside(line, box))
 }
 
 test "a phone on its side shows the whole field and the controls" {
@@ -83,7 +75,7 @@ test "a phone has both buttons side by side, and room in the box for a few words
   (width, height) = each((390, 800), (800, 380), (320, 640), (576, 380))
   tab = Replica.open(width, height).tab
   tab.click("Go on")
-  tab.type("A sentence for the ox", "nine geese")
+  tab.type(sentence_box, "nine geese")
   expect_field_and_controls(tab, window_of(width, height))
 
   (box, plough, mirror) =
@@ -106,12 +98,11 @@ test "a phone shows the field, the forecast and what a tapped dog is doing, all 
   dog = page.typed_brood("DOGS")[0]
   manner = if dog.way() == :forward { "" } else { ", in reverse" }
   expect page.caption_of("DOGS") == ["A dog, living {dog.way().name}", "chasing the hares{manner}"]
-  expect tab.texts(css("#news")) == [forecast]
+  expect news(tab) == forecast
   expect_field_and_controls(tab, window)
-  caption = tab.bounding_box(css(".caption"))
-  expect is_inside(caption, window)
-  expect tab.bounding_boxes(css(".caption h2, .caption .doing"))
-    .all(line => is_inside(line, caption))
+  box = tab.bounding_box(css(".caption"))
+  expect is_inside(box, window)
+  expect tab.bounding_boxes(name_and_doing_lines).all(line => is_inside(line, box))
 }
 
 // No line of the caption is cut off, scrolled out of sight or covered.
@@ -128,8 +119,7 @@ fn expect_whole_caption(tab: BrowserTab) {
 
 fn expect_name_and_doing_in_view(tab: BrowserTab, window: BoundingBox) {
   expect_field_and_controls(tab, window)
-  expect tab.bounding_boxes(css(".caption h2, .caption .doing"))
-    .all(line => is_inside(line, window))
+  expect tab.bounding_boxes(name_and_doing_lines).all(line => is_inside(line, window))
 }
 
 // Goes on until there's someone who passes a test, taps them, and returns their caption.
@@ -146,7 +136,7 @@ fn tap_when_found(edit page: Replica, is_wanted: fn(Sighting) -> Bool) -> List<T
 
     if found is some(seen) {
       page.tap(seen.heart)
-      return page.tab.texts(css(".caption > *"))
+      return caption(page.tab)
     }
 
     page.next_frame()
@@ -215,7 +205,7 @@ test "on any upright phone, every caption is whole, and moves nothing even at th
     var shown = Set<List<Text>>()
     for _ in page.field.village.creatures {
       tab.click("Another")
-      shown.add(tab.texts(css(".caption > *")))
+      shown.add(caption(tab))
       expect_whole_caption(tab)
       expect tab.bounding_boxes(css("#field, .controls, .prompt button")) == fixtures
 

@@ -1,8 +1,8 @@
 import random
 import test_tabs { TestColor, wait }
 import ../art/lettering { lettered }
+import ../helpers/replica { KnownSeed, Replica }
 import ../parish { Seeds }
-import ../replica { KnownSeed, Replica }
 import ../rules/crosshair { Crosshair }
 import ../rules/errand { Side }
 import ../rules/field { Field, ticks_a_stride }

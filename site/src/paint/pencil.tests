@@ -1,7 +1,7 @@
 import test_tabs { wait }
 import ../art/lettering { lettered }
+import ../helpers/replica { KnownSeed, Replica }
 import ../parish { Seeds }
-import ../replica { KnownSeed, Replica }
 
 // What the ox goes on to plough on this sheet, if it's left alone.
 fn words_to_come(field: Field) -> List<Sown> {
@@ -31,9 +31,7 @@ test "after each of five rolls, the words to come are pencilled down to the last
   is_disturbed = each(false, true)
   var page = Replica.open(390, 800)
   if is_disturbed {
-    page.tab.paste("A sentence for the ox", "and a hen ".repeat(20))
-    page.tab.click("Plough it")
-    page.field.dictate("and a hen ".repeat(20))
+    _ = page.dictate("and a hen ".repeat(20))
     page.tab.click("Drop a stone")
     _ = page.field.drop_stone(page.field.cell_ahead())
 

@@ -3,7 +3,7 @@ import ../helpers/fields { born_of, doings, everyone, field_of }
 import ./captions
 import ./field { Field, ticks_a_second }
 import ./reading { bare }
-import ./sheet { Sheet, ground }
+import ./sheet { Sheet }
 import ./sighting { Sighting }
 import ./vocabulary
 

@@ -1,5 +1,5 @@
-import ./errand { Errand, Route }
 import ../helpers/fields { born_of, doings, field_of }
+import ./errand { Errand, Route }
 import ./sighting
 
 const narrow_sheet = Sheet { columns: 40, rows: 24 }

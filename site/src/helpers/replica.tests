@@ -1,13 +1,14 @@
 // A page test can't read the page's vars. So it gives the page a known seed, and runs the same
 // field beside it, to know what the canvas should show and where.
-import test_tabs { BrowserTab, TestColor, css, open_blank_tab, wait }
-import ./helpers/fields { born_of }
-import ./paint/lens { Lens, sheet_for }
-import ./parish { Seeds }
-import ./rules/census { Census }
-import ./rules/creature { Creature }
-import ./rules/field { Field }
-import ./rules/sheet { Point }
+import test_tabs { BrowserTab, TestColor, wait }
+import ../paint/lens { Lens, sheet_for }
+import ../parish { Seeds }
+import ../rules/census { Census }
+import ../rules/creature { Creature }
+import ../rules/field { Field }
+import ../rules/sheet { Point }
+import ./fields { born_of }
+import ./tabs { detail_color, field_canvas, name_and_doing, news, open_page, sentence_box }
 
 // On this seed's sheets, twins have lain down by the first roll, and the next pair meet in the
 // open.
@@ -23,15 +24,15 @@ pub data Replica { tab: BrowserTab, field: Field, lens: Lens }
 
 // The page opens paused. It has two pixels to each of the window's, so that fine lines are solid.
 pub fn Replica.open(width: Int, height: Int) -> Replica {
-  tab = open_blank_tab()
-  tab.add_touch_screen()
-  tab.resize(width, height, pixel_ratio: 2.0)
-  tab.set_frame_rate(4)
-  tab.set_reduced_motion(true)
-  tab.visit("/")
-  wait(1s)
+  tab = open_page(
+    width: width,
+    height: height,
+    pixel_ratio: 2.0,
+    has_touch_screen: true,
+    has_reduced_motion: true,
+  )
 
-  canvas = tab.bounding_box(css("#field"))
+  canvas = tab.bounding_box(field_canvas)
   sheet = sheet_for(canvas.width, canvas.height)
   var opening = Field(sheet, seed)
   while opening.ox.plough.row < sheet.rows / 4 * 2 or opening.ox.plough.line < 16 { opening.tick() }
@@ -46,16 +47,15 @@ pub fn Replica.next_frame(edit self) {
 
   // The two are still in step.
   count = Census.of(@field.village)
-  figures = [count.forward, count.backward, count.shrouded, 2 * count.pairs_lain]
-  expect @tab.texts(css(".legend b")) == figures.map(figure => "{figure}")
+  expect tabs.census(@tab) == [count.forward, count.backward, count.shrouded, 2 * count.pairs_lain]
 }
 
 // Types a sentence, and returns what the page says of it.
 pub fn Replica.dictate(edit self, sentence: Str, is_mirrored: Bool = false) -> Text {
-  @tab.paste("A sentence for the ox", sentence)
+  @tab.paste(sentence_box, sentence)
   @tab.click(if is_mirrored { "Mirror it" } else { "Plough it" })
   @field.dictate(sentence, is_mirrored: is_mirrored)
-  @tab.texts(css("#news"))[0]
+  news(@tab)
 }
 
 // The creatures of a typed word, and not those of the same word in the record.
@@ -65,7 +65,7 @@ pub fn Replica.typed_brood(self, text: Str) -> List<Creature> {
 
 pub fn Replica.tap(self, point: Point) {
   pixel = @pixel(point)
-  @tab.finger_down(css("#field"), pixel.x, pixel.y)
+  @tab.finger_down(field_canvas, pixel.x, pixel.y)
   @tab.finger_up()
 }
 
@@ -73,7 +73,7 @@ pub fn Replica.tap(self, point: Point) {
 pub fn Replica.caption_of(self, text: Str) -> List<Text> {
   pose = @typed_brood(text)[0].pose()
   @tap(pose.place.moved(0.0, -12.0 - pose.height))
-  @tab.texts(css(".caption h2, .caption .doing"))
+  name_and_doing(@tab)
 }
 
 pub fn Replica.pixel(self, point: Point) -> Point {
@@ -82,13 +82,10 @@ pub fn Replica.pixel(self, point: Point) -> Point {
 
 pub fn Replica.color_at(self, point: Point) -> TestColor {
   pixel = @pixel(point)
-  @tab.color_at(css("#field"), pixel.x, pixel.y)
+  @tab.color_at(field_canvas, pixel.x, pixel.y)
 }
 
-// The detail's color at a point of the field, if it's centred on `middle`. Its box takes in a
-// rule of one pixel on the right.
+// The detail's color at a point of the field, if it's centred on `middle`.
 pub fn Replica.detail_color_at(self, point: Point, middle: Point) -> TestColor {
-  box = @tab.bounding_box(css("#detail"))
-  (across, down) = (2.3 * (point.x - middle.x), 2.3 * (point.y - middle.y))
-  @tab.color_at(css("#detail"), (box.width - 1.0) / 2.0 + across, box.height / 2.0 + down)
+  detail_color(@tab, 2.3 * (point.x - middle.x), 2.3 * (point.y - middle.y))
 }
