@@ -1,10 +1,9 @@
 // "Mirror it" on the page, which has just opened with the ox in furrow 9.
 import test_tabs { wait }
+import ./helpers/pixels { is_in_copper, is_pencilled }
 import ./helpers/replica { KnownSeed, Replica }
 import ./helpers/tabs { name_and_origin, news, sentence_box }
 import ./helpers/words { texts }
-import ./paint/folk { is_in_copper, run_until }
-import ./paint/pencil { is_pencilled }
 import ./parish { Seeds }
 import ./rules/ox { Sown }
 import ./rules/sheet { Cell }
@@ -27,7 +26,7 @@ fn pencilled(page: Replica, furrow: Int) -> List<Sown> {
 
 // Goes on until a typed word's creatures are all up, and returns the way that each lives.
 fn ways_of(edit page: Replica, text: Str) -> List<Way> {
-  while not (page.typed_brood(text).last()?.is_up() else false) { page.next_frame() }
+  page.run_until_up(text)
   page.typed_brood(text).map(creature => creature.way())
 }
 
@@ -43,7 +42,7 @@ test "nine mirrored geese wait for furrow 10, rise in copper, and chase the pars
   expect texts(pencilled(page, 10)).starts_with("NINE GEESE CHASE THE PARSON ")
 
   page.tab.click("Hurry")
-  run_until(edit page, "PARSON", true)
+  page.run_until_playing("PARSON")
   players = page.typed_brood("GEESE") + page.typed_brood("PARSON")
   expect players.map(player => player.way()) == List.filled(10, Way.backward)
   for player in players { expect is_in_copper(page, player) }

@@ -1,12 +1,12 @@
 // Pointing at twins on a phone, among a crowd of hens who live both ways.
 import test_tabs { wait }
+import ./helpers/places { middle_of, standing_middle }
 import ./helpers/replica { KnownSeed, Replica }
 import ./helpers/tabs { field_canvas, name_and_doing, news, steer_from_corner }
-import ./paint/folk { is_singled_out, standing_middle }
+import ./paint/folk { is_singled_out }
 import ./parish { Seeds }
 import ./rules/creature { Creature }
 import ./rules/meeting { Meeting }
-import ./rules/sheet { Point }
 import ./rules/sighting { standing_hearts }
 
 with test_tabs, Seeds = KnownSeed {}
@@ -46,15 +46,14 @@ test "a tap on either of two twins who met one above the other traces it, and dr
   }
 }
 
-fn middle_of(creature: Creature) -> Point { creature.pose().feet().moved(0.0, -12.0) }
-
 // Someone who's within a letter's width of the first twin, and has nobody else in the same pixel.
 fn passer_by(page: Replica, pair: Meeting) -> Creature? {
   crowd = page.field.village.creatures
   crowd.first_where(creature => {
     creature.is_up()
-      and 3.0 < middle_of(creature).distance(standing_middle(pair.one, pair)) < 10.0
-      and crowd.count(other => middle_of(other).distance(middle_of(creature)) < 3.0) == 1
+      and 3.0 < middle_of(creature.pose()).distance(standing_middle(pair.one, pair)) < 10.0
+      and crowd.count(other => middle_of(other.pose()).distance(middle_of(creature.pose())) < 3.0)
+        == 1
   })
 }
 
@@ -65,7 +64,7 @@ test "a twin and a passer-by are told apart, and the mouse, a finger and the key
   middle = standing_middle(pair.one, pair)
   (pixel, depth) = (page.pixel(middle), middle.y - page.field.scroll())
   for means in ["mouse", "finger", "keys"] {
-    page.tap(middle_of(passer))
+    page.tap(middle_of(passer.pose()))
     expect name_and_doing(page.tab)[0]
       .ends_with("{passer.kind()?.one else "shroud"}, living {passer.way().name}")
     expect name_and_doing(page.tab)[1] != "regarding its twin, and lying down"

@@ -93,7 +93,7 @@ test "a phone shows the field, the forecast and what a tapped dog is doing, all 
   forecast = "The ox has your sentence. Up will come 12 dogs and 12 hares. Watch for a chase."
   expect page.dictate("twelve dogs chase twelve hares") == forecast
   tab.click("Hurry")
-  while page.typed_brood("DOGS").first()?.part_in_play() is none { page.next_frame() }
+  page.run_until_playing("DOGS")
 
   dog = page.typed_brood("DOGS")[0]
   manner = if dog.way() == :forward { "" } else { ", in reverse" }
@@ -194,7 +194,7 @@ test "on any upright phone, every caption is whole, and moves nothing even at th
   widest = "{"W".repeat(28)} {"李".repeat(28)}"
   _ = page.dictate("a lamplighter is jumped by woodcutters {widest}", is_mirrored: true)
   tab.click("Hurry")
-  while not (page.typed_brood("李".repeat(28)).first()?.is_up() else false) { page.next_frame() }
+  page.run_until_up("李".repeat(28))
   tab.click("Pause")
 
   // No frame passes, so the sheet stays the same at every size, and the tour shows everyone on it.

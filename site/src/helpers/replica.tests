@@ -8,6 +8,7 @@ import ../rules/creature { Creature }
 import ../rules/field { Field }
 import ../rules/sheet { Point }
 import ./fields { born_of }
+import ./places { middle_of }
 import ./tabs { detail_color, field_canvas, name_and_doing, news, open_page, sentence_box }
 
 // On this seed's sheets, twins have lain down by the first roll, and the next pair meet in the
@@ -63,6 +64,20 @@ pub fn Replica.typed_brood(self, text: Str) -> List<Creature> {
   born_of(@field.village.creatures, text).filter(creature => creature.origin.word.is_typed)
 }
 
+// Goes on until all of a typed word's creatures are up.
+pub fn Replica.run_until_up(edit self, text: Str) {
+  while not (@typed_brood(text).last()?.is_up() else false) { @next_frame() }
+}
+
+// Goes on until the first of a typed word's creatures is playing its part.
+pub fn Replica.run_until_playing(edit self, text: Str) {
+  while not @is_playing(text) { @next_frame() }
+}
+
+pub fn Replica.is_playing(self, text: Str) -> Bool {
+  @typed_brood(text).first()?.part_in_play() is not none
+}
+
 pub fn Replica.tap(self, point: Point) {
   pixel = @pixel(point)
   @tab.finger_down(field_canvas, pixel.x, pixel.y)
@@ -71,8 +86,7 @@ pub fn Replica.tap(self, point: Point) {
 
 // Taps the first of a typed word's creatures, and returns its name and what it's said to be doing.
 pub fn Replica.caption_of(self, text: Str) -> List<Text> {
-  pose = @typed_brood(text)[0].pose()
-  @tap(pose.place.moved(0.0, -12.0 - pose.height))
+  @tap(middle_of(@typed_brood(text)[0].pose()))
   name_and_doing(@tab)
 }
 

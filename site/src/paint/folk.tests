@@ -1,15 +1,20 @@
 import random
 import test_tabs { TestColor, wait }
 import ../art/lettering { lettered }
+import ../art/morph { morph }
+import ../art/sketch { Sketch }
+import ../helpers/pixels { chalk, copper, green, ink_of, is_like, is_mostly, shows, straw }
+import ../helpers/places { have_yet_to_lie_down, middle_of, standing, standing_middle }
 import ../helpers/replica { KnownSeed, Replica }
 import ../parish { Seeds }
 import ../rules/crosshair { Crosshair }
-import ../rules/errand { Side }
 import ../rules/field { Field, ticks_a_stride }
 import ../rules/meeting { lying_ticks, regarding_ticks }
 import ../rules/ox { Sown }
 import ../rules/reading { read_sentence }
+import ../rules/sheet { Cell, Point, ground }
 import ../rules/sighting { creature_at, find_creature }
+import ./furrows { word_corner }
 import ./lens { margin }
 
 const phone_sheet = Sheet { columns: 36, rows: 13 }
@@ -95,7 +100,7 @@ fn everyone_drawn(field: Field) -> List<Drawn> {
   now = field.village.now
   for pair in field.village.meetings {
     for (twin, pose) in pair.stances(now) {
-      if pair.lying(now) <= 0.0 {
+      if have_yet_to_lie_down(pair, now) {
         all.push(whole(twin, pose))
       } else {
         all.push(Drawn {
@@ -206,42 +211,15 @@ test "the arrow keys trace every standing twin as they pass its middle, from eit
   set_time_limit(120s)
   visit(seed, field => {
     now = field.village.now
-    for pair in field.village.meetings.filter(twins => twins.lying(now) <= 0.0) {
+    for pair in field.village.meetings.filter(twins => have_yet_to_lie_down(twins, now)) {
       for (_, pose) in pair.stances(now) {
-        middle = pose.feet().moved(0.0, -12.0)
+        middle = middle_of(pose)
         if middle.y < field.scroll() { continue }
         half_row = ((middle.y - field.scroll() - 12.0) / 19.0).round_half_ceiling().to_int_clamped()
         for step in [1, -1] { expect traced_along(field, half_row, step).has(middle) }
       }
     }
   })
-}
-
-const chalk = TestColor { r: 0xdc, g: 0xef, b: 0xff }
-const copper = TestColor { r: 0xff, g: 0xb7, b: 0x84 }
-const green = TestColor { r: 0xa5, g: 0xf5, b: 0xd2 }
-
-// Whether most of a drawing's points pass a test. Some may be behind its other parts.
-fn is_mostly(
-  drawing: Sketch,
-  color_at: fn(Point) -> TestColor,
-  is_inked: fn(TestColor) -> Bool,
-) -> Bool {
-  points = drawing.strokes.flat_map(stroke => stroke.points)
-  colors = List.filled_by(12, index => color_at(points[index * points.size / 12]))
-  2 * colors.count(color => color.a > 80 and is_inked(color)) > colors.size
-}
-
-fn is_like(color: TestColor, ink: TestColor, within: Int = 30) -> Bool {
-  (color.r - ink.r).abs() + (color.g - ink.g).abs() + (color.b - ink.b).abs() < within
-}
-
-fn shows(page: Replica, drawing: Sketch, ink: TestColor) -> Bool {
-  is_mostly(drawing, point => page.color_at(point), color => is_like(color, ink))
-}
-
-pub fn is_in_copper(page: Replica, creature: Creature) -> Bool {
-  shows(page, in_place(creature, creature.pose()), copper)
 }
 
 fn has_green_glow(page: Replica, pair: Meeting) -> Bool {
@@ -255,28 +233,16 @@ fn lain_word(pair: Meeting, sheet: Sheet) -> Sketch {
   lettered(pair.word().upper_ascii()).scaled(0.66, 0.66).moved_to(lain_corner(pair, sheet))
 }
 
-// A twin as it stands at arm's length, facing the other.
-fn stance(twin: Creature, pair: Meeting) -> Pose {
-  side = Side.of(twin.pose().place.x - pair.place().x).sign
-  Pose { place: pair.place().moved(side * 17.0, 0.0), facing: Side.of(-side), act: :standing }
-}
-
-fn standing(twin: Creature, pair: Meeting) -> Sketch { in_place(twin, stance(twin, pair)) }
-
-pub fn standing_middle(twin: Creature, pair: Meeting) -> Point {
-  stance(twin, pair).place.moved(0.0, -12.0)
-}
-
 // Whether a standing twin has the ring round it, and is in the middle of the detail.
 pub fn is_singled_out(page: Replica, twin: Creature, pair: Meeting) -> Bool {
-  (middle, ink) = (standing_middle(twin, pair), if twin.way() == :forward { chalk } else { copper })
+  middle = standing_middle(twin, pair)
   var ring = Sketch {}
   ring.ring((middle.x, middle.y), 21.0)
   is_mostly(ring, point => page.color_at(point), color => color.r > 150)
     and is_mostly(
       standing(twin, pair),
       point => page.detail_color_at(point, middle),
-      color => is_like(color, ink),
+      color => is_like(color, ink_of(twin)),
     )
 }
 
@@ -294,12 +260,12 @@ test "twins are seen to stand in a green glow, to lie down, and to be a green wo
   for _ in 0..2 { page.next_frame() }
   while page.field.village.meetings.has(pair) {
     lying = F64(page.field.village.now - pair.met_at - regarding_ticks) / F64(lying_ticks)
-    if lying <= 0.0 {
+    if have_yet_to_lie_down(pair, page.field.village.now) {
       expect has_green_glow(page, pair) and not shows(page, word, green)
     }
 
     for twin in [pair.one, pair.other] {
-      ink = if lying > 0.6 { green } else if twin.way() == :forward { chalk } else { copper }
+      ink = if lying > 0.6 { green } else { ink_of(twin) }
       expect shows(page, morph(standing(twin, pair), word, lying), ink)
     }
 
@@ -351,7 +317,7 @@ test "in every frame, twins or their word can be seen, on the field and in the d
       // Only twins with Latin letters to bend into may be seen as no more than a tangle. The ox
       // goes by, and its glow tints them.
       are_twins_seen = (lying < 0.5 or name == "Zoya") and twins.all(((twin, pose)) => {
-        ink = if lying > 0.6 { green } else if twin.way() == :forward { chalk } else { copper }
+        ink = if lying > 0.6 { green } else { ink_of(twin) }
         is_mostly(
           half_lain(in_place(twin, pose), pair, sheet, now),
           point => color_in(page, is_detail, point, heart),
@@ -376,7 +342,7 @@ test "the detail follows a shroud that sinks into a word far above it"
   var page = Replica.open(390, 800)
   _ = page.dictate("Zoya")
   page.tab.click("Hurry")
-  while not (page.typed_brood("ZOYA").first()?.is_up() else false) { page.next_frame() }
+  page.run_until_up("ZOYA")
   while page.typed_brood("ZOYA")[0].is_up() { page.next_frame() }
   page.tab.click("Hurry")
   while page.typed_brood("ZOYA")[0].risen > 35 { page.next_frame() }
@@ -434,8 +400,6 @@ test "the green words are still seen after each of three rolls"
   }
 }
 
-const straw = TestColor { r: 0xef, g: 0xe3, b: 0xa8 }
-
 fn typed_word(page: Replica, text: Str) -> Sown {
   words = page.field.village.words + page.field.plan()
   words.first_where(sown => sown.word.is_typed and sown.word.text == text)
@@ -445,13 +409,6 @@ fn typed_word(page: Replica, text: Str) -> Sown {
 fn is_seen_lit(page: Replica, text: Str) -> Bool {
   sown = typed_word(page, text)
   shows(page, lettered(text).scaled(F64(sown.way().sign), 1.0).moved_to(word_corner(sown)), straw)
-}
-
-// Goes on until the first of a word's creatures is playing, or else until it isn't.
-pub fn run_until(edit page: Replica, text: Str, is_playing: Bool) {
-  while (page.typed_brood(text).first()?.part_in_play() is not none) != is_playing {
-    page.next_frame()
-  }
 }
 
 test "nine geese are seen to chase the parson, and CHASE is lit three times"
@@ -464,7 +421,7 @@ test "nine geese are seen to chase the parson, and CHASE is lit three times"
   page.tab.click("Hurry")
 
   for playing in 0..3 {
-    run_until(edit page, "PARSON", true)
+    page.run_until_playing("PARSON")
     expect is_seen_lit(page, "CHASE") and not is_seen_lit(page, "THE")
     expect page.caption_of("GEESE") == ["A goose, living forward", "chasing the parson"]
     expect page.caption_of("PARSON") == ["A parson, living forward", "chased by the geese"]
@@ -475,7 +432,7 @@ test "nine geese are seen to chase the parson, and CHASE is lit three times"
       expect shows(page, in_place(players[9], players[9].pose()), chalk)
     }
 
-    run_until(edit page, "PARSON", false)
+    while page.is_playing("PARSON") { page.next_frame() }
     expect not is_seen_lit(page, "CHASE")
     if playing < 2 { expect page.caption_of("PARSON")[1] == "taking its place" }
   }
@@ -493,7 +450,7 @@ test "a backward hen is seen to bear twelve cows tail first" with test_tabs, See
   expect page.dictate("a hen is carrying twelve cows")
     == "The ox has your sentence. Up will come 1 hen and 12 cows. Watch for a ride."
 
-  run_until(edit page, "HEN", true)
+  page.run_until_playing("HEN")
   start = page.typed_brood("HEN")[0].pose().place
   for _ in 0..2 { page.next_frame() }
   (hen, cows) = (page.typed_brood("HEN")[0].pose(), page.typed_brood("COWS"))
@@ -504,7 +461,7 @@ test "a backward hen is seen to bear twelve cows tail first" with test_tabs, See
   (top, pose) = (cows[11], cows[11].pose())
   drawing = in_place(top, Pose { ..pose, height: 0.0 }).moved_to(Point(0.0, -pose.height))
   expect pose.height > 60.0 and shows(page, drawing, copper)
-  page.tap(pose.place.moved(0.0, -12.0 - pose.height))
+  page.tap(middle_of(pose))
   expect page.tab.is_visible("carried by the hen, in reverse")
 }
 
@@ -519,7 +476,7 @@ test "a stone on the pencilled PARSON has him run backward toward the geese"
   expect ["GEESE", "CHASE", "PARSON"].map(text => typed_word(page, text).start.row) == [8, 8, 9]
 
   page.tab.click("Hurry")
-  run_until(edit page, "PARSON", true)
+  page.run_until_playing("PARSON")
   before = ["GEESE", "PARSON"].map(text => page.typed_brood(text)[0].pose().place)
   page.next_frame()
   after = ["GEESE", "PARSON"].map(text => page.typed_brood(text)[0].pose().place)

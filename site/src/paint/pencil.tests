@@ -1,5 +1,5 @@
 import test_tabs { wait }
-import ../art/lettering { lettered }
+import ../helpers/pixels { is_pencilled }
 import ../helpers/replica { KnownSeed, Replica }
 import ../parish { Seeds }
 
@@ -11,18 +11,6 @@ fn words_to_come(field: Field) -> List<Sown> {
   }
 
   words
-}
-
-// Whether a word's first, middle and last strokes stand out from the gaps before their letters.
-pub fn is_pencilled(page: Replica, sown: Sown) -> Bool {
-  (corner, sign) = (word_corner(sown), F64(sown.way().sign))
-  strokes = lettered(sown.word.text).strokes
-  [0, strokes.size / 2, strokes.size - 1].all(index => {
-    spot = strokes[index].points[0].toward(strokes[index].points[1], 0.5)
-    gap = (spot.x / 10.0).floor() * 10.0
-    page.color_at(corner.moved(sign * spot.x, spot.y)).a
-      > page.color_at(corner.moved(sign * gap, spot.y)).a + 10
-  })
 }
 
 test "after each of five rolls, the words to come are pencilled down to the last row"
