@@ -1,17 +1,143 @@
-// Pointing at twins on a phone, among a crowd of hens who live both ways.
+// Pointing, by mouse, finger and arrow keys. Random visits check it against what the painter draws,
+// and the tests after those try it on the page.
+import random
 import test_tabs { wait }
-import ./helpers/places { middle_of, standing_middle }
+import ./art/sketch { Sketch }
+import ./helpers/fields { heart_in, phone_sheet }
+import ./helpers/pixels { ink_of, is_like, is_mostly }
+import ./helpers/places { have_yet_to_lie_down, middle_of, standing, standing_middle }
 import ./helpers/replica { KnownSeed, Replica }
 import ./helpers/tabs { field_canvas, name_and_doing, news, steer_from_corner }
-import ./paint/folk { is_singled_out }
+import ./paint/drawings { half_lain, half_risen, in_place }
 import ./parish { Seeds }
 import ./rules/creature { Creature }
+import ./rules/crosshair { Crosshair }
+import ./rules/errand { Pose }
+import ./rules/field { Field }
 import ./rules/meeting { Meeting }
-import ./rules/sighting { standing_hearts }
+import ./rules/sheet { Point }
+import ./rules/sighting { creature_at, standing_hearts }
 
-with test_tabs, Seeds = KnownSeed {}
+// What the painter draws for a creature. `feet` is none while it's half word and half drawing.
+data Drawn { creature: Creature, drawing: Sketch, feet: Point? }
 
-// Pauses once some twins who pass a test have stepped apart.
+fn whole(creature: Creature, pose: Pose) -> Drawn {
+  Drawn { creature, drawing: in_place(creature, pose), feet: pose.feet() }
+}
+
+fn everyone_drawn(field: Field) -> List<Drawn> {
+  var all = List<Drawn>()
+  for creature in field.village.creatures {
+    if creature.is_up() {
+      all.push(whole(creature, creature.pose()))
+    } else if creature.risen >= 0 {
+      all.push(Drawn { creature, drawing: half_risen(creature), feet: none })
+    }
+  }
+
+  now = field.village.now
+  for pair in field.village.meetings {
+    for (twin, pose) in pair.stances(now) {
+      if have_yet_to_lie_down(pair, now) {
+        all.push(whole(twin, pose))
+      } else {
+        all.push(Drawn {
+          creature: twin,
+          drawing: half_lain(in_place(twin, pose), pair, field.sheet, now),
+          feet: none,
+        })
+      }
+    }
+  }
+
+  all
+}
+
+// The top left and bottom right corners of the box round a drawing.
+fn corners_of(drawing: Sketch) -> (Point, Point) {
+  points = drawing.strokes.flat_map(stroke => stroke.points)
+  var first = points[0], last = points[0]
+  for point in points {
+    first = Point(min(first.x, point.x), min(first.y, point.y))
+    last = Point(max(last.x, point.x), max(last.y, point.y))
+  }
+
+  (first, last)
+}
+
+const names: List<Str> = ["Xu", "Zoya", "antidisestablishmentarianism", "Юля", "李明", "Zoë"]
+
+// Looks at a phone's field now and then, as it gets stones, rides and names that have twins.
+fn visit(seed: u32, look: fn(Field)) {
+  var rng = random.new(seed), field = Field(phone_sheet, seed)
+  for _ in 0..4 {
+    name = names[rng.below(names.size)]
+    sentence = if rng.below(3) == 0 { "{name} hens carry twelve cows" } else { name }
+    for is_mirrored in [false, true] { field.dictate(sentence, is_mirrored: is_mirrored) }
+    for _ in 0..12 {
+      if rng.below(12) == 0 { _ = field.drop_stone(field.cell_ahead()) }
+      for _ in 0..rng.below(200) { field.tick() }
+      look(field)
+    }
+  }
+}
+
+test "whoever is drawn has the ring on the drawing, and is found by pointing there" (seed: u32) {
+  set_time_limit(120s)
+  visit(seed, field => {
+    for drawn in everyone_drawn(field) {
+      heart = heart_in(field, drawn.creature) else panic("whoever is drawn can be traced")
+      expect not drawn.drawing.strokes.is_empty()
+      (first, last) = corners_of(drawn.drawing)
+
+      // A hen is a little below the ring's centre, and a crow can fly above it. One that's half a
+      // word has no exact middle, since its strokes set off one after another.
+      (across, down) = if drawn.feet is none { (10.0, 10.0) } else { (5.0, 7.0) }
+      expect first.x - across <= heart.x <= last.x + across
+      expect first.y - down <= heart.y <= last.y + down
+      if drawn.feet is some(feet) {
+        expect heart.distance(feet.moved(0.0, -12.0)) < 0.001
+        expect creature_at(field.village, field.sheet, first.toward(last, 0.5)) is not none
+      }
+
+      // Two can be at the very same spot.
+      expect heart_in(field, creature_at(field.village, field.sheet, heart)) == heart
+    }
+  })
+}
+
+// The middles of those who are traced as the crosshair goes along a line of stops, a key at a time.
+fn traced_along(field: Field, half_row: Int, step: Int) -> List<Point> {
+  var crosshair = Crosshair(field).moved(-99 * step, -99, field).moved(0, half_row, field)
+  var traced = List<Point>()
+  for _ in 0..=field.sheet.columns + 2 * field.village.meetings.size {
+    found = creature_at(field.village, field.sheet, crosshair.target(field))
+    if heart_in(field, found) is some(heart) { traced.push(heart) }
+    crosshair = crosshair.moved(step, 0, field)
+  }
+
+  traced
+}
+
+test "the arrow keys trace every standing twin as they pass its middle, from either side" (
+  seed: u32,
+) {
+  set_time_limit(120s)
+  visit(seed, field => {
+    now = field.village.now
+    for pair in field.village.meetings.filter(twins => have_yet_to_lie_down(twins, now)) {
+      for (_, pose) in pair.stances(now) {
+        middle = middle_of(pose)
+        if middle.y < field.scroll() { continue }
+        half_row = ((middle.y - field.scroll() - 12.0) / 19.0).round_half_ceiling().to_int_clamped()
+        for step in [1, -1] { expect traced_along(field, half_row, step).has(middle) }
+      }
+    }
+  })
+}
+
+// Has a crowd of hens live both ways on a phone, and pauses once some twins who pass a test have
+// stepped apart.
 fn paused_at_twins(will_do: fn(Replica, Meeting) -> Bool) -> (Replica, Meeting) {
   var page = Replica.open(390, 800)
   for is_mirrored in [false, true] { _ = page.dictate("twelve hens", is_mirrored: is_mirrored) }
@@ -26,6 +152,19 @@ fn paused_at_twins(will_do: fn(Replica, Meeting) -> Bool) -> (Replica, Meeting) 
   }
 }
 
+// Whether a standing twin has the ring round it, and is in the middle of the detail.
+fn is_singled_out(page: Replica, twin: Creature, pair: Meeting) -> Bool {
+  middle = standing_middle(twin, pair)
+  var ring = Sketch {}
+  ring.ring((middle.x, middle.y), 21.0)
+  is_mostly(ring, point => page.color_at(point), color => color.r > 150)
+    and is_mostly(
+      standing(twin, pair),
+      point => page.detail_color_at(point, middle),
+      color => is_like(color, ink_of(twin)),
+    )
+}
+
 fn expect_traced(page: Replica, twin: Creature, pair: Meeting) {
   wait(250ms)
   expect name_and_doing(page.tab)[0].ends_with("living {twin.way().name}")
@@ -33,7 +172,8 @@ fn expect_traced(page: Replica, twin: Creature, pair: Meeting) {
   expect is_singled_out(page, twin, pair)
 }
 
-test "a tap on either of two twins who met one above the other traces it, and drops no stone" {
+test "a tap on either of two twins who met one above the other traces it, and drops no stone"
+    with test_tabs, Seeds = KnownSeed {} {
   set_time_limit(5m)
   (page, pair) = paused_at_twins(
     (_, twins) => (twins.one.pose().place.x - twins.other.pose().place.x).abs() < 4.0
@@ -57,7 +197,8 @@ fn passer_by(page: Replica, pair: Meeting) -> Creature? {
   })
 }
 
-test "a twin and a passer-by are told apart, and the mouse, a finger and the keys all find the twin" {
+test "a twin and a passer-by are told apart, and the mouse, a finger and the keys all find the twin"
+    with test_tabs, Seeds = KnownSeed {} {
   set_time_limit(5m)
   (page, pair) = paused_at_twins((replica, twins) => passer_by(replica, twins) is not none)
   passer = passer_by(page, pair) else panic("someone is passing")

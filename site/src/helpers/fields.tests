@@ -2,8 +2,10 @@
 import ../rules/captions
 import ../rules/creature { Creature }
 import ../rules/field { Field }
-import ../rules/sheet { Sheet }
-import ../rules/sighting { Sighting }
+import ../rules/sheet { Point, Sheet }
+import ../rules/sighting { Sighting, find_creature }
+
+pub const phone_sheet = Sheet { columns: 36, rows: 13 }
 
 // A field that has a sentence in its first furrow or its second, and nobody else to come by.
 pub fn field_of(sentence: Str, row: Int = 0, columns: Int = 129) -> Field {
@@ -33,4 +35,9 @@ pub fn doings(crowd: [Creature], text: Str) -> List<Text> {
   }
 
   said
+}
+
+// Where the page has a creature's ring, if it's still about.
+pub fn heart_in(field: Field, creature: Creature?) -> Point? {
+  find_creature(field.village, field.sheet, try creature?.id)?.heart
 }

@@ -1,7 +1,12 @@
+// The words that are pencilled in ahead of the ox.
 import test_tabs { wait }
-import ../helpers/pixels { is_pencilled }
-import ../helpers/replica { KnownSeed, Replica }
-import ../parish { Seeds }
+import ./helpers/pixels { is_pencilled }
+import ./helpers/replica { KnownSeed, Replica }
+import ./parish { Seeds }
+import ./rules/field { Field }
+import ./rules/ox { Sown }
+
+with test_tabs, Seeds = KnownSeed {}
 
 // What the ox goes on to plough on this sheet, if it's left alone.
 fn words_to_come(field: Field) -> List<Sown> {
@@ -13,8 +18,7 @@ fn words_to_come(field: Field) -> List<Sown> {
   words
 }
 
-test "after each of five rolls, the words to come are pencilled down to the last row"
-    with test_tabs, Seeds = KnownSeed {} {
+test "after each of five rolls, the words to come are pencilled down to the last row" {
   set_time_limit(120s)
   is_disturbed = each(false, true)
   var page = Replica.open(390, 800)
