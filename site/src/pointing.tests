@@ -1,13 +1,17 @@
 // Pointing, by mouse, finger and arrow keys. Random visits check it against what the painter draws,
 // and the tests after those try it on the page.
 import random
-import test_tabs { wait }
+import test_tabs { BrowserTab, TestColor, wait }
 import ./art/sketch { Sketch }
+import ./helpers/cells { click_cell, has_stone, pixel, steer_to }
 import ./helpers/fields { heart_in, phone_sheet }
 import ./helpers/pixels { ink_of, is_like, is_mostly }
 import ./helpers/places { have_yet_to_lie_down, middle_of, standing, standing_middle }
 import ./helpers/replica { KnownSeed, Replica }
-import ./helpers/tabs { field_canvas, name_and_doing, news, steer_from_corner }
+import ./helpers/tabs {
+  caption, field_canvas, name_and_doing, name_and_origin, news, open_page, sentence_box,
+  steer_from_corner,
+}
 import ./paint/drawings { half_lain, half_risen, in_place }
 import ./parish { Seeds }
 import ./rules/creature { Creature }
@@ -134,6 +138,105 @@ test "the arrow keys trace every standing twin as they pass its middle, from eit
       }
     }
   })
+}
+
+// The detail turns to a typed word's creature by itself, so this gives pointing something to do.
+fn look_away(tab: BrowserTab) {
+  tab.click("Another")
+  expect not caption(tab)[0].contains("shroud")
+}
+
+test "pointing at a word traces its creature, and lights the word in its furrow's ink"
+    with test_tabs {
+  set_time_limit(120s)
+  tab = open_page()
+  tab.type(sentence_box, "Z".repeat(28))
+  tab.click("Plough it")
+  wait(12s)
+  expect caption(tab)[0] == "A shroud, living forward"
+  look_away(tab)
+
+  // The word begins within a dozen columns of the 22nd, so it covers this one.
+  (x, y) = pixel(9, 45)
+  tab.point_at(field_canvas, x, y + 10.0)
+  wait(500ms)
+  expect name_and_origin(tab)
+    == ["A shroud, living forward", "From “{"z".repeat(28)}” in furrow 9, ploughed left to right."]
+  expect tab.color_at(field_canvas, x, y + 1.0) == TestColor { r: 0xdc, g: 0xef, b: 0xff, a: 255 }
+}
+
+test "after a stone, the same word is mirrored and its creature lives backward" with test_tabs {
+  set_time_limit(120s)
+  tab = open_page()
+  click_cell(tab, 9, 45)
+  tab.type(sentence_box, "Z".repeat(28))
+  tab.click("Plough it")
+  wait(14s)
+  look_away(tab)
+
+  (x, y) = pixel(10, 40)
+
+  // A mirrored Z's diagonal starts at the top left of its column.
+  expect tab.color_at(field_canvas, x - 2.0, y + 5.0).a
+    > tab.color_at(field_canvas, x + 1.0, y + 5.0).a + 80
+  tab.point_at(field_canvas, x, y + 10.0)
+  wait(500ms)
+  expect name_and_origin(tab) == [
+    "A shroud, living backward",
+    "From “{"z".repeat(28)}” in furrow 10, ploughed right to left.",
+  ]
+  expect tab.is_visible("following the ox, with its back turned")
+  expect tab.color_at(field_canvas, x, y + 1.0) == TestColor { r: 0xff, g: 0xb7, b: 0x84, a: 255 }
+
+  // The label's dark letters are mirrored too.
+  expect tab.color_at(field_canvas, x - 2.0, y + 5.0).r + 100
+    < tab.color_at(field_canvas, x + 1.0, y + 5.0).r
+}
+
+test "the keyboard traces what the mouse does, and reaches every side of the sheet" with test_tabs {
+  set_time_limit(5m)
+  tab = open_page()
+  tab.click("Pause")
+
+  // Each of these is on a noun whose creatures haven't all lain down.
+  for (furrow, column) in [(1, 50), (2, 23)] {
+    (x, y) = pixel(furrow, column)
+    tab.point_at(field_canvas, x, y + 7.0)
+    pointed = name_and_origin(tab)
+    tab.click("Another")
+    expect name_and_origin(tab) != pointed
+    steer_to(tab, furrow, column)
+    expect name_and_origin(tab) == pointed
+  }
+
+  // The crosshair stops at the last furrow and the last column.
+  for (furrow, column) in [(9, 140), (20, 0)] {
+    steer_to(tab, furrow, column)
+    tab.press("space")
+    wait(1s)
+    expect has_stone(tab, min(furrow, 16), min(column, 128))
+  }
+
+  tab.press("escape")
+  tab.press("enter")
+  expect news(tab).starts_with("The ox will turn early in furrow 9,")
+}
+
+test "a finger traces a word, and drops a stone on bare ground" with test_tabs {
+  set_time_limit(120s)
+  tab = open_page()
+  tab.type(sentence_box, "Z".repeat(28))
+  tab.click("Plough it")
+  wait(9s)
+  look_away(tab)
+
+  (x, y) = pixel(9, 45)
+  tab.finger_down(field_canvas, x, y + 10.0)
+  tab.finger_up()
+  expect caption(tab)[0] == "A shroud, living forward" and not news(tab).contains("turn early")
+  tab.finger_down(field_canvas, x, pixel(13, 45).1)
+  tab.finger_up()
+  expect news(tab).contains("turn early in furrow 13")
 }
 
 // Has a crowd of hens live both ways on a phone, and pauses once some twins who pass a test have
