@@ -1,5 +1,6 @@
 // The page as a whole: how it opens, its pace, and its changes of size.
 import test_tabs { becomes_true, css, wait }
+import ./helpers/replica { KnownSeed }
 import ./helpers/tabs { caption, census, field_canvas, news, open_page, sentence_box }
 
 with test_tabs
@@ -12,6 +13,22 @@ test "the page opens on a village, and the ox turns at the end of its furrow" {
   expect tab.texts(css(".legend .shrouded")) == ["{census(tab)[2]} shrouded in all"]
   wait(16s)
   expect tab.name_of(field_canvas) == "A white ox ploughs furrow 10, right to left."
+}
+
+test "a known sheet opens on the same furrow and the same village, and says how to begin"
+    with Seeds = KnownSeed {} {
+  set_time_limit(120s)
+  (width, height, furrow, figures) = each(
+    (320, 640, 5, [11, 12, 0, 0]),
+    (390, 800, 7, [21, 21, 0, 0]),
+    (1358, 790, 9, [93, 90, 5, 38]),
+  )
+
+  tab = open_page(width: width, height: height, has_reduced_motion: true)
+  expect news(tab)
+    == "Click the field to drop a stone. The ox will turn early, and every later word will shift."
+  expect tab.name_of(field_canvas) == "A white ox ploughs furrow {furrow}, left to right."
+  expect census(tab) == figures
 }
 
 test "a mirrored furrow adds only to those who live backward" {

@@ -2,14 +2,15 @@
 import test_tabs { BrowserTab, becomes_true, wait }
 import ./art/sketch { Sketch }
 import ./helpers/cells { click_cell }
-import ./helpers/fields { heart_in }
+import ./helpers/fields { everyone, heart_in }
 import ./helpers/pixels { is_mostly }
 import ./helpers/replica { KnownSeed, Replica }
 import ./helpers/tabs {
-  caption, detail_color, field_canvas, name_and_origin, open_page, sentence_box,
+  caption, census, detail_color, field_canvas, name_and_origin, open_page, sentence_box,
 }
 import ./paint/drawings { half_risen }
 import ./parish { Seeds }
+import ./rules/captions
 
 with test_tabs
 
@@ -33,6 +34,25 @@ test "during a pause, Another goes on to new creatures" {
 
   // Those of one brood have the same caption.
   expect shown.size >= 5
+}
+
+test "the detail says when nobody is about, and turns to the next noun by itself"
+    with Seeds = KnownSeed {} {
+  set_time_limit(120s)
+  var page = Replica.open(320, 640)
+  _ = page.dictate("nothing ".repeat(60))
+  page.tab.click("Hurry")
+  while not everyone(page.field).is_empty() { page.next_frame() }
+
+  expect census(page.tab) == [0, 0, 0, 0]
+  expect caption(page.tab) == ["Nobody is about", "The next noun will put that right."]
+  page.tab.click("Another")
+  expect caption(page.tab) == ["Nobody is about", "The next noun will put that right."]
+
+  while everyone(page.field).is_empty() { page.next_frame() }
+  newborn = everyone(page.field)[0]
+  expect newborn.kind() is not none and not newborn.origin.word.is_typed
+  expect name_and_origin(page.tab) == [captions.name(newborn), captions.origin(newborn)]
 }
 
 // The detail draws its subject at full strength and dims the rest, so this finds how far the

@@ -1,8 +1,8 @@
-// "Mirror it" on the page, which has just opened with the ox in furrow 9.
+// "Mirror it" on the page. At 1358 by 790, that opens with the ox in furrow 9.
 import test_tabs { wait }
 import ./helpers/pixels { is_in_copper, is_pencilled }
 import ./helpers/replica { KnownSeed, Replica }
-import ./helpers/tabs { name_and_origin, news, sentence_box }
+import ./helpers/tabs { caption, news, sentence_box }
 import ./helpers/words { texts }
 import ./parish { Seeds }
 import ./rules/ox { Sown }
@@ -47,7 +47,7 @@ test "nine mirrored geese wait for furrow 10, rise in copper, and chase the pars
   expect players.map(player => player.way()) == List.filled(10, Way.backward)
   for player in players { expect is_in_copper(page, player) }
   expect page.caption_of("GEESE") == ["A goose, living backward", "chasing the parson, in reverse"]
-  expect name_and_origin(page.tab)[1] == "From “geese” in furrow 10, ploughed right to left."
+  expect caption(page.tab)[2] == "From “geese” in furrow 10, ploughed right to left."
 }
 
 test "three crows that are mirrored as furrow 10 begins are the ox's next words" {
@@ -117,4 +117,20 @@ test "a stone brings a mirrored fox forward, and each word slides from its own p
   expect ways_of(edit page, "FOX") == [Way.backward]
   expect news(page.tab) == "The ox turned early in furrow 9."
   expect page.caption_of("FOX")[0] == "A fox, living backward"
+}
+
+test "on a phone, a ploughed oak lives forward and a mirrored clock backward" {
+  set_time_limit(120s)
+  var page = Replica.open(390, 800)
+  _ = page.dictate("an oak")
+  _ = page.dictate("a clock", is_mirrored: true)
+  page.tab.click("Go on")
+
+  page.run_until_up("OAK")
+  expect page.caption_of("OAK") == ["An oak, living forward", "dropping its leaves"]
+  expect caption(page.tab)[2] == "From “oak” in furrow 7, ploughed left to right."
+
+  page.run_until_up("CLOCK")
+  expect page.caption_of("CLOCK") == ["A clock, living backward", "taking back the time"]
+  expect caption(page.tab)[2] == "From “clock” in furrow 8, ploughed right to left."
 }

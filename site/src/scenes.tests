@@ -4,6 +4,7 @@ import ./art/lettering { lettered }
 import ./helpers/pixels { chalk, copper, shows, straw }
 import ./helpers/places { middle_of }
 import ./helpers/replica { KnownSeed, Replica }
+import ./helpers/tabs { caption }
 import ./paint/drawings { in_place }
 import ./paint/furrows { word_corner }
 import ./parish { Seeds }
@@ -96,4 +97,19 @@ test "a stone on the pencilled PARSON has him run backward toward the geese" {
   expect page.caption_of("GEESE") == ["A goose, living forward", "chasing the parson"]
   expect page.caption_of("PARSON")
     == ["A parson, living backward", "chased by the geese, in reverse"]
+}
+
+test "a chase that waits behind a mirrored clock is played in reverse, and drops the parson's “'s”" {
+  set_time_limit(120s)
+  var page = Replica.open(390, 800)
+  _ = page.dictate("an oak")
+  _ = page.dictate("a clock", is_mirrored: true)
+  expect page.dictate("the dog chases the parson's hen")
+    == "The ox has your sentence. Up will come 1 dog, 1 parson and 1 hen. Watch for a chase."
+
+  page.tab.click("Go on")
+  page.run_until_playing("DOG")
+  expect page.caption_of("DOG")[1] == "chasing the parson, in reverse"
+  expect page.caption_of("PARSON'S")[1] == "chased by the dog, in reverse"
+  expect caption(page.tab)[2] == "From “parson” in furrow 8, ploughed right to left."
 }

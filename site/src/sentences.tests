@@ -57,6 +57,19 @@ test "a sentence that's refused is explained, and left to be mended" {
   expect tab.value(sentence_box) == "a".repeat(29)
 }
 
+test "a full stop counts toward a word's 28 letters" {
+  set_time_limit(120s)
+  tab = open_page()
+  tab.type(sentence_box, "antidisestablishmentarianism.")
+  tab.click("Plough it")
+  expect news(tab) == "The ox can't plough a word of more than 28 letters."
+  expect tab.value(sentence_box) == "antidisestablishmentarianism."
+
+  tab.type(sentence_box, "antidisestablishmentarianism")
+  tab.click("Plough it")
+  expect news(tab) == "The ox has your sentence. Up will come 1 shroud."
+}
+
 test "Mirror it empties the box, and says what will live backward, if anything" {
   set_time_limit(120s)
   tab = open_page()

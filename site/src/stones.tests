@@ -2,7 +2,9 @@
 import random
 import test_tabs { BrowserTab, becomes_true, wait }
 import ./helpers/cells { click_cell, has_stone, steer_to }
+import ./helpers/replica { KnownSeed }
 import ./helpers/tabs { field_canvas, news, open_page, sentence_box }
+import ./parish { Seeds }
 
 with test_tabs
 
@@ -55,6 +57,17 @@ test "the arrow keys aim a stone" {
   expect news(tab).starts_with("The ox will turn early in furrow 13,")
   wait(1s)
   expect has_stone(tab, 13, 61)
+}
+
+test "the crosshair starts ahead of the ox, and arrows do nothing with Ctrl or Alt"
+    with Seeds = KnownSeed {} {
+  set_time_limit(120s)
+  (key, furrow) = each(("down", 11), ("ctrl+down", 9), ("alt+down", 9))
+  tab = open_page(has_reduced_motion: true)
+  tab.focus(field_canvas)
+  for _ in 0..4 { tab.press(key) }
+  tab.press("enter")
+  expect news(tab).starts_with("The ox will turn early in furrow {furrow},")
 }
 
 test "stones hurry the ox to the bottom, the sheet rolls, and clicks land on the new furrows" {

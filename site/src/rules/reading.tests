@@ -40,6 +40,12 @@ test "a stop counts on the side of the word where it stands" {
   expect said_of("five owls.Then crows") == "3 crows and 1 shroud."
 }
 
+test "three full stops are a stop, but an ellipsis isn't, and they don't part two words" {
+  expect said_of("five… crows") == "5 crows."
+  expect said_of("five... crows") == "3 crows."
+  expect said_of("crows...sheep") == "1 shroud."
+}
+
 test "after one, a plural raises three, though a sheep can be alone" {
   expect said_of("one day the crows came") == "3 crows and 1 shroud."
   expect said_of("a fluffy sheep") == "1 sheep and 1 shroud."
