@@ -16,9 +16,9 @@ import ./paint/drawings { half_lain, half_risen, in_place }
 import ./parish { Seeds }
 import ./rules/creature { Creature }
 import ./rules/crosshair { Crosshair }
-import ./rules/errand { Pose }
 import ./rules/field { Field }
 import ./rules/meeting { Meeting }
+import ./rules/pose { Pose }
 import ./rules/sheet { Point }
 import ./rules/sighting { creature_at, standing_hearts }
 

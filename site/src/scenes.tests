@@ -8,8 +8,8 @@ import ./helpers/tabs { caption }
 import ./paint/drawings { in_place }
 import ./paint/furrows { word_corner }
 import ./parish { Seeds }
-import ./rules/errand { Pose }
 import ./rules/ox { Sown }
+import ./rules/pose { Pose }
 import ./rules/sheet { Cell, Point, ground }
 
 with test_tabs, Seeds = KnownSeed {}

@@ -14,10 +14,10 @@ import ./paint/drawings { half_lain, in_place, lain_corner }
 import ./paint/lens { margin }
 import ./parish { Seeds }
 import ./rules/creature { Creature }
-import ./rules/errand { Pose }
 import ./rules/field { Field, ticks_a_stride }
 import ./rules/meeting { Meeting, lying_ticks, regarding_ticks }
 import ./rules/ox { Sown }
+import ./rules/pose { Pose }
 import ./rules/reading { read_sentence }
 import ./rules/sheet { Cell, Point, Sheet, ground }
 

@@ -1,5 +1,5 @@
 // The drawing of each kind of creature.
-import ../rules/errand { Pose }
+import ../rules/pose { Pose }
 import ../rules/vocabulary { Kind }
 import ./beasts
 import ./birds

@@ -1,4 +1,4 @@
-import ../rules/errand { Act, cycle }
+import ../rules/pose { Act, cycle }
 import ../rules/sheet { Point }
 
 fn drawn(kind: Kind?, act: Act, beat: Int) -> Sketch {

@@ -1,5 +1,6 @@
 // What a drawing needs to know about a pose. Nothing in this folder knows which way time runs.
-import ../rules/errand { Act, Pose, cycle, work_frames }
+import ../rules/errand { work_frames }
+import ../rules/pose { Act, Pose, cycle }
 import ./sketch { ramp, wave }
 
 // `phase` goes from 0 to 1 through the gait, or through the work.

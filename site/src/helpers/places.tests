@@ -3,8 +3,8 @@
 import ../art/sketch { Sketch }
 import ../paint/drawings { in_place }
 import ../rules/creature { Creature }
-import ../rules/errand { Pose, Side }
 import ../rules/meeting { Meeting, regarding_ticks }
+import ../rules/pose { Pose, Side }
 import ../rules/sheet { Point }
 
 // The middle of anyone who's whole, and in this pose.

@@ -5,8 +5,8 @@ import ../art/lettering { dotted, letter_height }
 import ../art/morph { morph }
 import ../art/sketch { Sketch, mix }
 import ../rules/creature { Creature, lifetime, rising_ticks }
-import ../rules/errand { Pose }
 import ../rules/meeting { Meeting, lain_scale }
+import ../rules/pose { Pose }
 import ../rules/sheet { Cell, Point, Sheet, ground }
 import ./furrows { word_corner }
 

@@ -3,8 +3,8 @@ import unicode
 import ../art/figures { figure }
 import ../art/sketch { mix, ramp }
 import ../rules/creature { Creature }
-import ../rules/errand { Pose }
 import ../rules/meeting { Meeting, lain_scale }
+import ../rules/pose { Pose }
 import ../rules/sheet { Sheet }
 import ../rules/sighting { Sighting }
 import ../rules/village { Village }

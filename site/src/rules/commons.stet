@@ -2,6 +2,7 @@
 import random { Rng }
 import ./errand { Errand, Plot, Route, full_progress, is_wound_for, starting_progress }
 import ./habits { Chore }
+import ./pose { Side }
 import ./sheet { Cell, Point, column_width }
 import ./vocabulary { Kind }
 import ./way { Way }
@@ -103,7 +104,7 @@ fn Commons.stake(edit self, chore: Chore, way: Way, pasture: Pasture, now: Int) 
   if not pasture.has(cell) or @staked.has(cell) { return none }
 
   @staked.push(cell)
-  side: errand.Side = if @rng.chance(0.5) { :left } else { :right }
+  side: Side = if @rng.chance(0.5) { :left } else { :right }
   place = cell.middle().moved(-side.sign * column_width, 0.0)
   Plot { chore, place, side, progress: starting_progress(way), staked_at: now }
 }

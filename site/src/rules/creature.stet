@@ -1,6 +1,7 @@
 // Something that has risen from a word.
-import ./errand { Errand, Pose, Side, cycle, is_wound_for }
+import ./errand { Errand, is_wound_for }
 import ./ox { Sown }
+import ./pose { Pose, Side, cycle }
 import ./sheet { Point }
 import ./staging { Part }
 import ./stint { Script, Stint }

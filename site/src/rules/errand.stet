@@ -4,25 +4,15 @@
 // last to the first, and its pose and the state of its plot both come from the frame alone. That's
 // why its crows fly tail first, and why what it does is exactly an undoing.
 import ./habits { Chore }
+import ./pose { Act, Pose, Side, cycle }
 import ./sheet { Point, ground, row_height }
 import ./way { Way }
 
-// Every gait repeats after this many frames, and every walk is a whole number of repeats.
-pub const cycle = 96
 pub const work_frames = 2 * cycle
 
 // A plot can start to change before its worker arrives, as when someone dies.
 pub const prelude = cycle
 pub const full_progress = prelude + work_frames
-
-pub table Side | sign: F64 {
-  left         | -1.0
-  right        | 1.0
-}
-
-pub fn Side.of(across: F64) -> Side {
-  if across < 0.0 { :left } else { :right }
-}
 
 // The worker stands at `place`, and the wheat, the lamp or the grave is on one side of it.
 pub data Plot {
@@ -40,22 +30,6 @@ pub fn starting_progress(way: Way) -> Int {
 }
 
 pub fn Plot.is_ready_for(self, way: Way) -> Bool { @progress == starting_progress(way) }
-
-pub type Act = walking | working | carrying | standing | running
-
-// `beat` counts the frames of the work, or else of the gait. `lift` goes from 0 at either end of a
-// walk to 1 in the middle, for those that fly. One who leaps or is carried is `height` above
-// `place`.
-pub data Pose {
-  place: Point,
-  facing: Side,
-  act: Act,
-  beat: Int = 0,
-  lift: F64 = 0.0,
-  height: F64 = 0.0,
-}
-
-pub fn Pose.feet(self) -> Point { @place.moved(0.0, -@height) }
 
 pub data Film { start: Point, site: Point, end: Point, plot: Plot?, coming: u16, going: u16 }
   where coming >= prelude

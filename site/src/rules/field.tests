@@ -2,7 +2,8 @@ import random
 import ../helpers/fields { born_of }
 import ./captions { forecast }
 import ./creature { Creature }
-import ./errand { Side, full_progress }
+import ./errand { full_progress }
+import ./pose { Side }
 import ./reading { read_sentence, read_typed }
 import ./way { Way }
 

@@ -1,8 +1,8 @@
 // When a creature meets its backward twin, both stop, regard each other, and lie down as a word.
 import unicode
 import ./creature { Creature, rising_ticks }
-import ./errand { Pose, Side }
 import ./ox { Sown }
+import ./pose { Pose, Side }
 import ./reading { bare }
 import ./sheet { Cell, Point, Sheet, column_width, ground, row_height }
 

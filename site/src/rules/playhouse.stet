@@ -1,8 +1,8 @@
 // The scenes that are under way: who's in each, when it's played, and when it ends.
 import ./commons { Pasture }
 import ./creature { Creature }
-import ./errand { cycle }
 import ./ox { Sown }
+import ./pose { cycle }
 import ./reading
 import ./sheet { Cell }
 import ./staging { Part, Staging, Troupe }

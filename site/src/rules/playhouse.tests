@@ -2,6 +2,7 @@ import random
 import ../helpers/fields { born_of, doings, everyone, field_of }
 import ./captions
 import ./field { Field, ticks_a_second }
+import ./pose { Pose }
 import ./reading { bare }
 import ./sheet { Sheet }
 import ./sighting { Sighting }
@@ -79,7 +80,7 @@ test "a mirrored ride is a forward ride from its last moment to its first" {
     expect doings(crowd, "COWS") == ["carried by the hen, in reverse"]
     for rank, creature in crowd {
       pose = rode[rode.size - 1 - index][rank].pose()
-      expect creature.pose() == errand.Pose { ..pose, place: pose.place.moved(0.0, 38.0) }
+      expect creature.pose() == Pose { ..pose, place: pose.place.moved(0.0, 38.0) }
     }
   }
 }

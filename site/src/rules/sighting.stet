@@ -1,7 +1,8 @@
 // Picking one creature out of the crowd.
 import ./creature { Creature, rising_ticks }
-import ./errand { Pose, work_frames }
+import ./errand { work_frames }
 import ./meeting { Meeting, gently }
+import ./pose { Pose }
 import ./sheet { Point, Sheet, column_width }
 import ./village { Village }
 

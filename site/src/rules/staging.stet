@@ -1,7 +1,7 @@
 // The four scenes. As with an errand, there's only the forward film, which goes from left to right,
 // and a player's pose comes from its part and the frame alone.
-import ./errand { Act, Pose, Side, cycle }
 import ./habits { stature }
+import ./pose { Act, Pose, Side, cycle }
 import ./sheet { Point, ground }
 import ./vocabulary { Brood, Kind, Verb }
 

@@ -1,6 +1,6 @@
 // What a player does in place of an errand. A stint is a film too, and a backward player is given
 // its frames from the last to the first.
-import ./errand { Pose, Side, cycle }
+import ./pose { Pose, Side, cycle }
 import ./sheet { Cell, Point, ground }
 import ./staging { Part }
 import ./way { Way }

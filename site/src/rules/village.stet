@@ -1,12 +1,12 @@
 // The words in the ground, and everyone who has risen from them.
 import ./commons { Commons, Pasture }
 import ./creature { Course, Creature, has_lived_once, lifetime, rising_ticks, step_toward }
-import ./errand { Pose }
 import ./meeting {
   Meeting, are_mirror_words, do_meet, find_pair, lying_ticks, nobody_meets, regarding_ticks,
 }
 import ./ox { Sown }
 import ./playhouse { Call, Playhouse }
+import ./pose { Pose }
 import ./sheet { Cell, Point, Sheet }
 import ./stint { Script, Stint, is_grounded }
 import ./vocabulary { largest_brood }
