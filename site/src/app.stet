@@ -1,9 +1,9 @@
 // The Backward Furrow. This file has the field's canvas, its frame loop, its pointer and its keys.
 import browser
 import ./detail
+import ./paint/frame { paint_frame }
 import ./paint/pen { Pen }
-import ./paint/pencil { paint_aim, paint_crosshair }
-import ./paint/scene { paint_scene }
+import ./paint/pencil { paint_crosshair, paint_landing }
 import ./paint/tracing { paint_trace }
 import ./parish { RandomSeeds, Seeds }
 import ./rules/crosshair { Crosshair }
@@ -18,7 +18,7 @@ const longest_frame_ms = 250.0
 // Where the mouse is over the canvas, in pixels.
 var pointer: Point? = none
 
-var aim: Crosshair? = none
+var crosshair: Crosshair? = none
 
 fn animate(canvas: HTMLCanvasElement) {
   var field_pen = Pen(canvas.get_context("2d") else return)
@@ -27,7 +27,7 @@ fn animate(canvas: HTMLCanvasElement) {
     now = await Window.next_frame()
     is_new_sheet = parish.fit_canvas(F64(canvas.client_width), F64(canvas.client_height))
     if is_new_sheet {
-      @aim = none
+      @crosshair = none
       detail.watch_next()
     }
 
@@ -39,14 +39,14 @@ fn animate(canvas: HTMLCanvasElement) {
 
 fn paint(edit field_pen: Pen) {
   field_pen.begin(parish.camera.on_canvas(Point(0.0, 0.0)), parish.camera.scale())
-  paint_scene(edit field_pen, parish.world, parish.survey, parish.latest_stone)
+  paint_frame(edit field_pen, parish.world, parish.survey, parish.latest_stone)
   if detail.subject is some(seen) { paint_trace(edit field_pen, parish.world.village, seen) }
 
-  if @aim is some(aim) {
-    paint_aim(edit field_pen, parish.world, aim.place(parish.world))
-    paint_crosshair(field_pen, aim.target(parish.world))
+  if @crosshair is some(crosshair) {
+    paint_landing(edit field_pen, parish.world, crosshair.place(parish.world))
+    paint_crosshair(field_pen, crosshair.target(parish.world))
   } else if @pointer is some(pixel) {
-    paint_aim(edit field_pen, parish.world, parish.camera.in_field(pixel))
+    paint_landing(edit field_pen, parish.world, parish.camera.in_field(pixel))
   }
 }
 
@@ -55,7 +55,7 @@ fn hover(event: PointerEvent) {
 
   pixel = Point(event.x, event.y)
   @pointer = pixel
-  @aim = none
+  @crosshair = none
   _ = detail.watch_at(parish.camera.in_field(pixel))
 }
 
@@ -78,14 +78,14 @@ fn steer(event: KeyEvent) {
   }
 
   event.prevent_default()
-  moved = (@aim else Crosshair(parish.world)).moved(across, down, parish.world)
-  @aim = moved
+  moved = (@crosshair else Crosshair(parish.world)).moved(across, down, parish.world)
+  @crosshair = moved
   _ = detail.watch_at(moved.target(parish.world))
 }
 
 fn drop_stone_by_key() {
-  if @aim is some(aim) {
-    parish.drop_stone(aim.place(parish.world))
+  if @crosshair is some(crosshair) {
+    parish.drop_stone(crosshair.place(parish.world))
   } else {
     parish.drop_stone_ahead()
   }
@@ -106,8 +106,8 @@ view Page() {
       on.keydown={steer(event)}
       on.keydown.enter={drop_stone_by_key()}
       on.keydown.space.prevent={drop_stone_by_key()}
-      on.keydown.escape={@aim = none}
-      on.blur={@aim = none}
+      on.keydown.escape={@crosshair = none}
+      on.blur={@crosshair = none}
       on.pointermove={hover(event)}
       on.pointerleave={@pointer = none}
       on.mount={await animate(element)}

@@ -1,8 +1,8 @@
 // The enlarged view of one creature. It shows whoever is pointed at, and otherwise makes a tour.
 import browser
 import icons { Icon }
+import ./paint/frame { paint_frame, single_out }
 import ./paint/pen { Pen }
-import ./paint/scene { paint_scene, single_out }
 import ./parish
 import ./rules/captions
 import ./rules/creature { Creature }
@@ -73,7 +73,7 @@ fn animate(canvas: HTMLCanvasElement) {
 fn paint(edit detail_pen: Pen, middle: Point) {
   focus = @subject?.heart else parish.world.ox.place_ago(3.0)
   detail_pen.begin(middle.moved(-focus.x * magnification, -focus.y * magnification), magnification)
-  paint_scene(edit detail_pen, parish.world, parish.survey, parish.latest_stone)
+  paint_frame(edit detail_pen, parish.world, parish.survey, parish.latest_stone)
   if @subject is some(seen) { single_out(edit detail_pen, parish.world, seen.creature) }
 }
 

@@ -77,9 +77,9 @@ fn paint_ripple(pen: Pen, cell: Cell, spread: F64) {
   pen.draw(ripple)
 }
 
-// Shows where a stone would come to rest, if it were dropped from under the pointer.
-pub fn paint_aim(edit pen: Pen, field: Field, pointer: Point) {
-  cell = field.ox.plough.landing(Cell.at(pointer), field.last_row()) else return
+// Shows where a stone would come to rest, if it were dropped from this point.
+pub fn paint_landing(edit pen: Pen, field: Field, from: Point) {
+  cell = field.ox.plough.landing(Cell.at(from), field.last_row()) else return
   pen.dip(:white, opacity: 0.55)
   pen.go_to(cell.middle())
   pen.stamp("a stone", stone)

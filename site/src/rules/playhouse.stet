@@ -63,12 +63,17 @@ pub fn Playhouse.hear(edit self, sown: Sown) -> Int? {
 }
 
 // Ends the scenes that are over, and calls the players of those that are due to be played.
-pub fn Playhouse.direct(edit self, crowd: [Creature], kept_row: Int, field: Pasture) -> List<Call> {
+pub fn Playhouse.direct(
+  edit self,
+  crowd: [Creature],
+  kept_row: Int,
+  pasture: Pasture,
+) -> List<Call> {
   @scenes.retain(scene => scene.goes_on(crowd, kept_row))
 
   var calls = List<Call>()
   for edit scene in @scenes {
-    if scene.next_call(crowd, field) is some(call) {
+    if scene.next_call(crowd, pasture) is some(call) {
       calls.push(call)
       scene.calls += 1
     }
@@ -102,7 +107,7 @@ fn Scene.is_ready(self, crowd: [Creature]) -> Bool {
 }
 
 // Those who are left close ranks for each playing.
-fn Scene.next_call(self, crowd: [Creature], field: Pasture) -> Call? {
+fn Scene.next_call(self, crowd: [Creature], pasture: Pasture) -> Call? {
   // The parts are for the scene's own two nouns, and the verb says which are the doers.
   claim if result is some(call) {
     @cue is some(verb)
@@ -122,7 +127,7 @@ fn Scene.next_call(self, crowd: [Creature], field: Pasture) -> Call? {
 
   (doer_word, other_word) = if is_passive { (closer, @opener) } else { (@opener, closer) }
   (doers, others) = (ids_from(doer_word, crowd), ids_from(other_word, crowd))
-  (row, stage) = (cue.start.row, field.around(cue.start))
+  (row, stage) = (cue.start.row, pasture.around(cue.start))
   staging = Staging {
     verb,
     cue: cue.serial,

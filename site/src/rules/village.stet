@@ -67,7 +67,7 @@ pub fn Village.sow(edit self, sown: Sown) {
 }
 
 // Raises whatever is in the word that the ploughshare finishes at this stride.
-pub fn Village.sprout(edit self, stride: Int, field: Pasture) {
+pub fn Village.sprout(edit self, stride: Int, pasture: Pasture) {
   spec elders = old @creatures.size
 
   // A ripe word raises its whole brood, and nobody else is raised or disturbed.
@@ -97,7 +97,7 @@ pub fn Village.sprout(edit self, stride: Int, field: Pasture) {
     course: Course = match sown.word.sense {
       :noun(_, _) if scene is some(id) => :acting(Stint(id, Script.waiting_at(pose), sown.way()))
       :noun(kind, _) =>
-        :errand(@commons.errand_for(kind, sown.way(), here, field.around(sown.start), @now))
+        :errand(@commons.errand_for(kind, sown.way(), here, pasture.around(sown.start), @now))
       else => :following(pose)
     }
 
@@ -187,7 +187,7 @@ spec fn has_stepped(before: Creature, after: Creature, station: Point) -> Bool {
 
 // Everyone lives for a tick, apart from those whose words are above `kept_row`, who sink back into
 // them. `station` gives each place in the ox's procession.
-pub fn Village.tick(edit self, kept_row: Int, field: Pasture, station: fn(Int) -> Point) {
+pub fn Village.tick(edit self, kept_row: Int, pasture: Pasture, station: fn(Int) -> Point) {
   claim are_a_tick_on(old @creatures, @creatures, kept_row)
   claim have_followed(old @creatures, @creatures, kept_row, station)
   claim identical(self, Village {
@@ -202,7 +202,7 @@ pub fn Village.tick(edit self, kept_row: Int, field: Pasture, station: fn(Int) -
 
   @now += 1
   @commons.forget_neglected(@now)
-  calls = @playhouse.direct(@creatures, kept_row, field)
+  calls = @playhouse.direct(@creatures, kept_row, pasture)
   var followers = 0
   for at, edit creature in @creatures {
     invariant every index in 0..at {
@@ -227,7 +227,7 @@ pub fn Village.tick(edit self, kept_row: Int, field: Pasture, station: fn(Int) -
       creature.rise()
     } else {
       if not stays_in_scene(edit creature, @playhouse, calls) {
-        find_work(edit creature, edit @commons, field, @now)
+        find_work(edit creature, edit @commons, pasture, @now)
       }
 
       creature.live(station(followers))
@@ -258,15 +258,15 @@ fn stays_in_scene(edit creature: Creature, playhouse: Playhouse, calls: [Call]) 
   true
 }
 
-fn find_work(edit creature: Creature, edit commons: Commons, field: Pasture, now: Int) {
+fn find_work(edit creature: Creature, edit commons: Commons, pasture: Pasture, now: Int) {
   claim identical(creature.origin, old creature.origin)
 
   kind = creature.kind() else return
   if creature.course is :errand(last) and not last.is_over(creature.way()) { return }
 
   give_up_plot(creature, edit commons, now)
-  pasture = field.around(creature.origin.start)
-  creature.begin(commons.errand_for(kind, creature.way(), creature.pose().place, pasture, now))
+  nearby = pasture.around(creature.origin.start)
+  creature.begin(commons.errand_for(kind, creature.way(), creature.pose().place, nearby, now))
 }
 
 fn give_up_plot(creature: Creature, edit commons: Commons, now: Int) {

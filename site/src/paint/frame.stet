@@ -7,7 +7,7 @@ import ./ground
 import ./pen { Pen }
 import ./pencil { Fall, Survey }
 
-pub fn paint_scene(edit pen: Pen, field: Field, survey: Survey, latest_stone: Fall?) {
+pub fn paint_frame(edit pen: Pen, field: Field, survey: Survey, latest_stone: Fall?) {
   furrows.paint_ruling(edit pen, field)
   pencil.paint_plan(edit pen, field, survey)
   pencil.paint_stones(edit pen, field.ox.plough.stones, latest_stone)
@@ -20,7 +20,7 @@ pub fn paint_scene(edit pen: Pen, field: Field, survey: Survey, latest_stone: Fa
   furrows.paint_team(edit pen, field)
 }
 
-// Dims a scene that has been painted, apart from one creature, with its plot or its twin.
+// Dims a frame that has been painted, apart from one creature, with its plot or its twin.
 pub fn single_out(edit pen: Pen, field: Field, subject: Creature) {
   village = field.village
   pen.fade()
