@@ -1,6 +1,6 @@
 // A draughtsman's single-stroke capitals.
 import unicode
-import ../rules/sheet { column_width }
+import ../rules/sheet { column_width, letter_height }
 import ./sketch { Sketch }
 
 // Each stroke is a run of x and y digits, on a grid 6 wide and 8 tall. A ~ makes it a curve.
@@ -51,8 +51,6 @@ table strokes_of(letter: Str) -> Str? {
   "-"  => "1454"
   else => none
 }
-
-pub const letter_height = 9.0
 
 pub fn can_letter(letter: Str) -> Bool { strokes_of(letter) is not none }
 

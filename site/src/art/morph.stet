@@ -1,5 +1,6 @@
 // Bends one drawing into another.
-import ./sketch { Sketch, Stroke, ramp }
+import ../rules/easing { ramp }
+import ./sketch { Sketch, Stroke }
 
 // Each stroke sets off a little after the one before, so that a word unravels from one end.
 pub fn morph(from: Sketch, to: Sketch, share: F64) -> Sketch {

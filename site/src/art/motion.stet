@@ -1,7 +1,8 @@
 // What a drawing needs to know about a pose. Nothing in this folder knows which way time runs.
+import ../rules/easing { ramp }
 import ../rules/errand { work_frames }
 import ../rules/pose { Act, Pose, cycle }
-import ./sketch { ramp, wave }
+import ./sketch { wave }
 
 // `phase` goes from 0 to 1 through the gait, or through the work.
 pub data Motion { act: Act, phase: F64, lift: F64 }

@@ -1,6 +1,7 @@
 // The villagers. They share one body, and differ in their hats, their tools and how they bend.
+import ../rules/easing { ramp }
 import ./motion { Motion }
-import ./sketch { Sketch, Spot, mix, ramp, wave }
+import ./sketch { Sketch, Spot, mix, wave }
 
 type Dress = breeches | gown
 type Hat = bare | straw | tall | cap | veil | bun | shovel

@@ -1,6 +1,7 @@
 // The animals' plots, and what they carry off from them.
 import math { pi }
-import ./sketch { Sketch, mix, ramp, turn_of }
+import ../rules/easing { ramp }
+import ./sketch { Sketch, mix, turn_of }
 
 pub fn turnip() -> Sketch {
   var sketch = Sketch {}

@@ -1,10 +1,11 @@
 // The wheat, the lamps, the graves and the rest. Each is drawn to the right of where its worker
 // stands, and `work` goes from 0 to 1 as it's done.
 import math { pi, tau }
+import ../rules/easing { ramp }
 import ../rules/errand { prelude, work_frames }
 import ../rules/habits { Chore }
 import ./pickings
-import ./sketch { Sketch, mix, ramp, turn_of, wave }
+import ./sketch { Sketch, mix, turn_of, wave }
 
 pub fn share_done(progress: Int) -> F64 { max(F64(progress - prelude) / F64(work_frames), 0.0) }
 

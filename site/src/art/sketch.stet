@@ -1,6 +1,7 @@
 // A line drawing, as plain points. Letters and creatures are both sketches, which is what lets one
 // bend into the other. Figures stand at (0, 0) and face right, and y grows downward.
 import math { tau }
+import ../rules/easing { ramp }
 import ../rules/sheet { Point }
 
 // A solid stroke is closed, and hides what's behind it.
@@ -89,12 +90,6 @@ fn smoothed(points: [Point]) -> List<Point> {
 
 fn spline(a: F64, b: F64, c: F64, d: F64, t: F64) -> F64 {
   b + 0.5 * t * (c - a + t * (2.0 * a - 5.0 * b + 4.0 * c - d + t * (3.0 * (b - c) + d - a)))
-}
-
-// Rises smoothly from 0 to 1 as the value goes from one mark to the other.
-pub fn ramp(value: F64, from: F64, to: F64) -> F64 {
-  share = ((value - from) / (to - from)).clamp(0.0, 1.0)
-  share * share * (3.0 - 2.0 * share)
 }
 
 pub fn mix(from: F64, to: F64, share: F64) -> F64 { from + (to - from) * share }

@@ -1,13 +1,13 @@
 // What each creature looks like in its place on the field, as plain points.
 import unicode
 import ../art/figures { figure }
-import ../art/lettering { dotted, letter_height }
+import ../art/lettering { dotted }
 import ../art/morph { morph }
 import ../art/sketch { Sketch, mix }
 import ../rules/creature { Creature, lifetime, rising_ticks }
 import ../rules/meeting { Meeting, lain_scale }
 import ../rules/pose { Pose }
-import ../rules/sheet { Cell, Point, Sheet, ground }
+import ../rules/sheet { Cell, Point, Sheet, ground, letter_height }
 import ./furrows { word_corner }
 
 pub fn size_of(creature: Creature) -> F64 { mix(0.8, 1.04, F64(creature.age) / F64(lifetime)) }

@@ -1,8 +1,9 @@
 // Paints the creatures as they rise, live, meet and lie down.
 import unicode
 import ../art/figures { figure }
-import ../art/sketch { mix, ramp }
+import ../art/sketch { mix }
 import ../rules/creature { Creature }
+import ../rules/easing { ramp }
 import ../rules/meeting { Meeting, lain_scale }
 import ../rules/pose { Pose }
 import ../rules/sheet { Sheet }

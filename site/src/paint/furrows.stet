@@ -1,13 +1,13 @@
 // Paints the blueprint, the words in its furrows, and the ox that cuts them.
 import browser
 import unicode
-import ../art/lettering { can_letter, letter_height, lettered }
+import ../art/lettering { can_letter, lettered }
 import ../art/sketch { Sketch }
 import ../art/team
 import ../rules/field { Field }
 import ../rules/ox { Sown, share_lag }
 import ../rules/reading
-import ../rules/sheet { Point, column_width, ground, row_height }
+import ../rules/sheet { Point, column_width, ground, letter_height, row_height }
 import ../rules/way { Way }
 import ./pen { Ink, Pen }
 

@@ -1,8 +1,9 @@
 // Paints the plots, both those that lie idle and those that are being worked.
 import ../art/plots { lamplight, lantern_at, plot_sketch, share_done }
-import ../art/sketch { mix, ramp }
+import ../art/sketch { mix }
 import ../rules/commons { fading_ticks, wasted_at }
 import ../rules/creature { Creature }
+import ../rules/easing { ramp }
 import ../rules/errand { Plot, full_progress }
 import ../rules/village { Village }
 import ./pen { Pen }

@@ -1,5 +1,6 @@
 // Paints what lies ahead of the ox: the words to come, in faint pencil, and the stones.
-import ../art/sketch { Sketch, mix, ramp }
+import ../art/sketch { Sketch, mix }
+import ../rules/easing { ramp }
 import ../rules/field { Field }
 import ../rules/ox { Sown }
 import ../rules/sheet { Cell, Point }

@@ -43,7 +43,7 @@ pub fn paint_trace(edit pen: Pen, village: Village, seen: Sighting) {
 
 // A line from a creature's word, which stops this far short of its heart.
 fn leader(creature: Creature, heart: Point, short_by: F64) -> Sketch {
-  word = creature.origin.middle().moved(0.0, 7.0)
+  word = creature.origin.letters_middle()
   tip = heart.toward(word, short_by / max(heart.distance(word), short_by))
   var sketch = Sketch {}
   sketch.line([(word.x, word.y), (tip.x, tip.y)])

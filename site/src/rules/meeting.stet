@@ -1,6 +1,7 @@
 // When a creature meets its backward twin, both stop, regard each other, and lie down as a word.
 import unicode
 import ./creature { Creature, rising_ticks }
+import ./easing { ramp }
 import ./ox { Sown }
 import ./pose { Pose, Side }
 import ./reading { bare }
@@ -96,13 +97,7 @@ pub fn Meeting.has(self, id: Int) -> Bool { @one.id == id or @other.id == id }
 pub fn Meeting.place(self) -> Point { @one.pose().place.toward(@other.pose().place, 0.5) }
 
 // How far they are, from 0 to 1, through coming to a stand on the ground.
-fn Meeting.settled(self, now: Int) -> F64 { gently(F64(now - @met_at) / settling_ticks) }
-
-// How far a movement that starts and stops gently has got, after this share of its time.
-pub fn gently(time: F64) -> F64 {
-  share = time.clamp(0.0, 1.0)
-  share * share * (3.0 - 2.0 * share)
-}
+fn Meeting.settled(self, now: Int) -> F64 { ramp(F64(now - @met_at), 0.0, settling_ticks) }
 
 // Each twin, and the pose that it's seen in. Its own `pose` is still the one that it was stopped
 // in.

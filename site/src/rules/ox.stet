@@ -2,7 +2,7 @@
 import ./plough { Plough, strides_to_turn }
 import ./reading { Word, longest_word, read_sentence, read_typed }
 import ./record { Record }
-import ./sheet { Cell, Columns, Point, column_width }
+import ./sheet { Cell, Columns, Point, column_width, soil_depth }
 import ./way { Way }
 
 // The ploughshare is this many strides behind the ox's nose, and letters appear where it passes.
@@ -26,9 +26,13 @@ pub fn Sown.is_same_word(self, other: Sown) -> Bool {
 
 pub fn Sown.way(self) -> Way { Way.of_row(@start.row) }
 
+// The point of the ground line that's above the middle of the word.
 pub fn Sown.middle(self) -> Point {
   @start.middle().moved(F64(@way().sign * (@word.width - 1)) * column_width / 2.0, 0.0)
 }
+
+// The middle of the strip of soil that its letters are cut in.
+pub fn Sown.letters_middle(self) -> Point { @middle().moved(0.0, soil_depth / 2.0) }
 
 // The stride at which the ploughshare has cut the last letter.
 pub fn Sown.ripe_at(self) -> Int { @begun_at + share_lag + @word.width }

@@ -3,6 +3,11 @@
 // about a pixel.
 pub const column_width = 10.0
 pub const row_height = 38.0
+pub const letter_height = 9.0
+
+// A row has open air above its ground line, where things stand, and its letters in the soil below.
+const air_height = 24.0
+pub const soil_depth = row_height - air_height
 
 pub const fewest_columns = 30
 pub const most_columns = 140
@@ -36,8 +41,7 @@ pub fn Point.toward(self, other: Point, share: F64) -> Point {
 
 pub data Cell { row: Int, column: Int }
 
-// A row has open air above this line, where things stand, and its letters in the soil below.
-pub fn ground(row: Int) -> F64 { F64(row) * row_height + 24.0 }
+pub fn ground(row: Int) -> F64 { F64(row) * row_height + air_height }
 
 pub fn Cell.middle(self) -> Point { Point((F64(@column) + 0.5) * column_width, ground(@row)) }
 

@@ -1,9 +1,10 @@
 // Picking one creature out of the crowd.
 import ./creature { Creature, rising_ticks }
+import ./easing { ramp }
 import ./errand { work_frames }
-import ./meeting { Meeting, gently }
+import ./meeting { Meeting }
 import ./pose { Pose }
-import ./sheet { Point, Sheet, column_width }
+import ./sheet { Point, Sheet, column_width, soil_depth }
 import ./village { Village }
 
 const pointing_reach = 15.0
@@ -17,10 +18,10 @@ pub fn Sighting.new(creature: Creature) -> Sighting {
   heart = heart_of(creature.pose())
   if creature.is_up() { return Sighting { creature, heart } }
 
-  letters = creature.origin.middle().moved(0.0, 7.0)
+  letters = creature.origin.letters_middle()
   Sighting {
     creature,
-    heart: letters.toward(heart, gently(F64(creature.risen) / F64(rising_ticks))),
+    heart: letters.toward(heart, ramp(F64(creature.risen), 0.0, F64(rising_ticks))),
   }
 }
 
@@ -30,7 +31,7 @@ fn heart_of(pose: Pose) -> Point { pose.feet().moved(0.0, -12.0) }
 fn sight_twins(pair: Meeting, sheet: Sheet, now: Int) -> List<Sighting> {
   pair.stances(now).map(((twin, pose)) => Sighting {
     creature: twin,
-    heart: heart_of(pose).toward(pair.word_middle(sheet), gently(pair.lying(now))),
+    heart: heart_of(pose).toward(pair.word_middle(sheet), ramp(pair.lying(now), 0.0, 1.0)),
     has_met_twin: true,
   })
 }
@@ -60,7 +61,7 @@ pub fn creature_at(village: Village, sheet: Sheet, point: Point) -> Creature? {
   crowd.first_where(seen => {
     middle = seen.creature.origin.middle()
     (point.x - middle.x).abs() <= F64(seen.creature.origin.word.width) * column_width / 2.0
-      and 0.0 <= point.y - middle.y <= 14.0
+      and 0.0 <= point.y - middle.y <= soil_depth
   })?.creature
 }
 
