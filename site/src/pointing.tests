@@ -21,6 +21,7 @@ import ./rules/meeting { Meeting }
 import ./rules/pose { Pose }
 import ./rules/sheet { Point }
 import ./rules/sighting { creature_at, standing_hearts }
+import ./rules/twins_shown { stances }
 
 // What the painter draws for a creature. `feet` is none while it's half word and half drawing.
 data Drawn { creature: Creature, drawing: Sketch, feet: Point? }
@@ -41,7 +42,7 @@ fn everyone_drawn(field: Field) -> List<Drawn> {
 
   now = field.village.now
   for pair in field.village.meetings {
-    for (twin, pose) in pair.stances(now) {
+    for (twin, pose) in stances(pair, now) {
       if have_yet_to_lie_down(pair, now) {
         all.push(whole(twin, pose))
       } else {
@@ -130,7 +131,7 @@ test "the arrow keys trace every standing twin as they pass its middle, from eit
   visit(seed, field => {
     now = field.village.now
     for pair in field.village.meetings.filter(twins => have_yet_to_lie_down(twins, now)) {
-      for (_, pose) in pair.stances(now) {
+      for (_, pose) in stances(pair, now) {
         middle = middle_of(pose)
         if middle.y < field.scroll() { continue }
         half_row = ((middle.y - field.scroll() - 12.0) / 19.0).round_half_ceiling().to_int_clamped()

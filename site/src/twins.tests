@@ -10,7 +10,7 @@ import ./helpers/fields { heart_in, phone_sheet }
 import ./helpers/pixels { green, ink_of, is_like, is_mostly, shows }
 import ./helpers/places { have_yet_to_lie_down, standing }
 import ./helpers/replica { KnownSeed, Replica }
-import ./paint/drawings { half_lain, in_place, lain_corner }
+import ./paint/drawings { half_lain, in_place }
 import ./paint/lens { margin }
 import ./parish { Seeds }
 import ./rules/creature { Creature }
@@ -20,6 +20,7 @@ import ./rules/ox { Sown }
 import ./rules/pose { Pose }
 import ./rules/reading { read_sentence }
 import ./rules/sheet { Cell, Point, Sheet, ground }
+import ./rules/twins_shown { lain_corner, share_lain, stances }
 
 const narrowest = Sheet { columns: 30, rows: 8 }
 
@@ -177,10 +178,10 @@ test "in every frame, twins or their word can be seen, on the field and in the d
   page.next_frame()
 
   while heart_in(page.field, pair.one) is some(heart) {
-    (now, lying) = (page.field.village.now, pair.lying(page.field.village.now))
+    (now, lying) = (page.field.village.now, share_lain(pair, page.field.village.now))
     for is_detail in [false, true] {
       // A phone's detail has room for just the one who's traced.
-      twins = pair.stances(now).filter(((twin, _)) => not is_detail or twin.id == pair.one.id)
+      twins = stances(pair, now).filter(((twin, _)) => not is_detail or twin.id == pair.one.id)
 
       // Only twins with Latin letters to bend into may be seen as no more than a tangle. The ox
       // goes by, and its glow tints them.

@@ -1,8 +1,12 @@
-// For setting up a field, and finding creatures in it.
+// For setting up a field or a creature, and finding creatures in a field.
 import ../rules/captions
-import ../rules/creature { Creature }
+import ../rules/creature { Course, Creature, rising_ticks }
+import ../rules/errand { Errand, Route }
 import ../rules/field { Field }
-import ../rules/sheet { Point, Sheet }
+import ../rules/ox { Sown }
+import ../rules/pose { Pose }
+import ../rules/reading { read_sentence }
+import ../rules/sheet { Cell, Point, Sheet, ground }
 import ../rules/sighting { Sighting, find_creature }
 
 pub const phone_sheet = Sheet { columns: 36, rows: 13 }
@@ -14,6 +18,28 @@ pub fn field_of(sentence: Str, row: Int = 0, columns: Int = 129) -> Field {
   field.dictate(sentence)
   field.dictate("nothing ".repeat(70))
   field
+}
+
+// A creature with no field, who stands here after rising for so many ticks from a word in this row.
+pub fn risen(
+  text: Str,
+  row: Int,
+  x: F64,
+  y: F64 = ground(0),
+  ticks: Int = rising_ticks,
+) -> Creature {
+  word = read_sentence(text)[0]
+  (origin, here) =
+    (Sown { serial: 1, word, start: Cell { row, column: 0 }, begun_at: 0 }, Point(x, y))
+  course: Course = if word.sense == :unknown {
+    :following(Pose { place: here, facing: :right, act: :walking })
+  } else {
+    :errand(Errand(origin.way(), Route { here, site: here, onward: here }, none, 1.0))
+  }
+
+  var made = Creature(1, origin, course)
+  for _ in 0..ticks { made.rise() }
+  made
 }
 
 // Those who are about, and the twins who have stopped.

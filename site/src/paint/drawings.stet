@@ -7,7 +7,8 @@ import ../art/sketch { Sketch, mix }
 import ../rules/creature { Creature, lifetime, rising_ticks }
 import ../rules/meeting { Meeting, lain_scale }
 import ../rules/pose { Pose }
-import ../rules/sheet { Cell, Point, Sheet, ground, letter_height }
+import ../rules/sheet { Sheet }
+import ../rules/twins_shown { lain_corner, share_lain }
 import ./furrows { word_corner }
 
 pub fn size_of(creature: Creature) -> F64 { mix(0.8, 1.04, F64(creature.age) / F64(lifetime)) }
@@ -25,12 +26,5 @@ pub fn half_risen(creature: Creature) -> Sketch {
 
 pub fn half_lain(twin: Sketch, pair: Meeting, sheet: Sheet, now: Int) -> Sketch {
   word = dotted(unicode.upper(pair.word())).scaled(lain_scale, lain_scale)
-  morph(twin, word.moved_to(lain_corner(pair, sheet)), pair.lying(now))
-}
-
-// The word lies on top of the ground, clear of the words in the furrows.
-pub fn lain_corner(pair: Meeting, sheet: Sheet) -> Point {
-  (left, _) = pair.word_span(sheet)
-  top = ground(Cell.at(pair.place()).row) - letter_height * lain_scale - 1.5
-  Point(left, top)
+  morph(twin, word.moved_to(lain_corner(pair, sheet)), share_lain(pair, now))
 }

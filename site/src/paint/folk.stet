@@ -8,8 +8,9 @@ import ../rules/meeting { Meeting, lain_scale }
 import ../rules/pose { Pose }
 import ../rules/sheet { Sheet }
 import ../rules/sighting { Sighting }
+import ../rules/twins_shown { are_standing, lain_corner, share_lain, stances }
 import ../rules/village { Village }
-import ./drawings { half_lain, half_risen, in_place, lain_corner, size_of }
+import ./drawings { half_lain, half_risen, in_place, size_of }
 import ./furrows { fill_gaps, paint_text }
 import ./pen { Ink, Pen }
 
@@ -41,13 +42,13 @@ fn paint_figure(edit pen: Pen, creature: Creature, pose: Pose) {
 }
 
 pub fn paint_meeting(edit pen: Pen, pair: Meeting, sheet: Sheet, now: Int) {
-  lying = pair.lying(now)
+  lying = share_lain(pair, now)
   brightness = ramp(F64(now - pair.met_at), 0.0, 30.0) - ramp(lying, 0.5, 1.0)
   pen.glow(pair.place().moved(0.0, -12.0), 60.0, "140 255 205", 0.45 * brightness)
 
-  for (twin, pose) in pair.stances(now) {
+  for (twin, pose) in stances(pair, now) {
     pen.dip(if lying > 0.6 { :mint } else { Ink.of(twin.way()) }, width: 1.1)
-    if lying <= 0.0 {
+    if are_standing(pair, now) {
       paint_figure(edit pen, twin, pose)
     } else {
       pen.go_home()
@@ -56,7 +57,7 @@ pub fn paint_meeting(edit pen: Pen, pair: Meeting, sheet: Sheet, now: Int) {
   }
 
   // Letters that the twins can't bend into come up before the twins have lost their shape.
-  if lying > 0.0 {
+  if not are_standing(pair, now) {
     pen.dip(:mint, opacity: ramp(lying, 0.0, 0.35), fill: :mint)
     pen.go_to(lain_corner(pair, sheet), across: lain_scale, down: lain_scale)
     fill_gaps(pen, unicode.upper(pair.word()))

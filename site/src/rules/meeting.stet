@@ -1,15 +1,13 @@
 // When a creature meets its backward twin, both stop, regard each other, and lie down as a word.
+// This has who meets, and which word they become. twins_shown.stet has how that looks.
 import unicode
 import ./creature { Creature, rising_ticks }
-import ./easing { ramp }
 import ./ox { Sown }
-import ./pose { Pose, Side }
 import ./reading { bare }
-import ./sheet { Cell, Point, Sheet, column_width, ground, row_height }
+import ./sheet { Cell, Point, Sheet, column_width, row_height }
 
 pub const regarding_ticks = 150
 pub const lying_ticks = 110
-const settling_ticks = 25.0
 
 // The word that twins become is smaller than those in the furrows.
 pub const lain_scale = 0.66
@@ -89,41 +87,13 @@ pub spec fn nobody_meets(creatures: [Creature]) -> Bool {
   }
 }
 
-// Two who have left the village's life, and never move again.
+// Two who have left the village's life. Each is kept just as it was stopped, though they're shown
+// stepping apart and lying down.
 pub data Meeting { one: Creature, other: Creature, met_at: Int }
 
 pub fn Meeting.has(self, id: Int) -> Bool { @one.id == id or @other.id == id }
 
 pub fn Meeting.place(self) -> Point { @one.pose().place.toward(@other.pose().place, 0.5) }
-
-// How far they are, from 0 to 1, through coming to a stand on the ground.
-fn Meeting.settled(self, now: Int) -> F64 { ramp(F64(now - @met_at), 0.0, settling_ticks) }
-
-// Each twin, and the pose that it's seen in. Its own `pose` is still the one that it was stopped
-// in.
-pub fn Meeting.stances(self, now: Int) -> List<(Creature, Pose)> {
-  side = Side.of(@one.pose().place.x - @other.pose().place.x).sign
-  [
-    (@one, regarding(@one.pose(), @place(), side, @settled(now))),
-    (@other, regarding(@other.pose(), @place(), -side, @settled(now))),
-  ]
-}
-
-// A twin settles at arm's length, on one side of the middle, and faces the other.
-fn regarding(pose: Pose, middle: Point, side: F64, settled: F64) -> Pose {
-  Pose {
-    place: pose.place.toward(middle.moved(side * 17.0, 0.0), settled),
-    facing: Side.of(-side),
-    act: :standing,
-    lift: pose.lift * (1.0 - settled),
-    height: pose.height * (1.0 - settled),
-  }
-}
-
-// How far they are through lying down. It's negative until they begin, and 1 when they're a word.
-pub fn Meeting.lying(self, now: Int) -> F64 {
-  F64(now - @met_at - regarding_ticks) / F64(lying_ticks)
-}
 
 pub fn Meeting.has_lain_down(self, now: Int) -> Bool {
   now >= @met_at + regarding_ticks + lying_ticks
@@ -137,12 +107,6 @@ pub fn Meeting.word_span(self, sheet: Sheet) -> (F64, F64) {
   width = F64(unicode.grapheme_count(@word())) * lain_letter_width
   left = (@place().x - width / 2.0).clamp(0.0, sheet.width() - width)
   (left, left + width)
-}
-
-// The middle of its letters, which lie just above the ground.
-pub fn Meeting.word_middle(self, sheet: Sheet) -> Point {
-  (left, right) = @word_span(sheet)
-  Point((left + right) / 2.0, ground(Cell.at(@place()).row) - 4.5)
 }
 
 // Two words in one place couldn't be read, so the later takes the place of the earlier.

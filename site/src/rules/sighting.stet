@@ -5,6 +5,7 @@ import ./errand { work_frames }
 import ./meeting { Meeting }
 import ./pose { Pose }
 import ./sheet { Point, Sheet, column_width, soil_depth }
+import ./twins_shown { are_standing, lain_middle, share_lain, stances }
 import ./village { Village }
 
 const pointing_reach = 15.0
@@ -29,17 +30,17 @@ fn heart_of(pose: Pose) -> Point { pose.feet().moved(0.0, -12.0) }
 
 // Twins who are lying down are part of the way to the letters of their word.
 fn sight_twins(pair: Meeting, sheet: Sheet, now: Int) -> List<Sighting> {
-  pair.stances(now).map(((twin, pose)) => Sighting {
+  stances(pair, now).map(((twin, pose)) => Sighting {
     creature: twin,
-    heart: heart_of(pose).toward(pair.word_middle(sheet), ramp(pair.lying(now), 0.0, 1.0)),
+    heart: heart_of(pose).toward(lain_middle(pair, sheet), ramp(share_lain(pair, now), 0.0, 1.0)),
     has_met_twin: true,
   })
 }
 
 // The hearts of the twins who have yet to start lying down.
 pub fn standing_hearts(village: Village) -> List<Point> {
-  standing = village.meetings.filter(pair => pair.lying(village.now) <= 0.0)
-  standing.flat_map(pair => pair.stances(village.now).map(((_, pose)) => heart_of(pose)))
+  standing = village.meetings.filter(pair => are_standing(pair, village.now))
+  standing.flat_map(pair => stances(pair, village.now).map(((_, pose)) => heart_of(pose)))
 }
 
 pub fn find_creature(village: Village, sheet: Sheet, id: Int) -> Sighting? {
