@@ -1,4 +1,5 @@
 // The whole field: the ox, the village, and the sheet that rolls up as the furrows go down it.
+// This file has what runs, with its claims. Their spec functions are all in proofs/field.stet.
 import ./commons { Pasture }
 import ./creature { Creature, rising_ticks }
 import ./meeting { lying_ticks, nobody_meets, regarding_ticks }
@@ -59,10 +60,6 @@ pub type Field {
   claim every sown in @village.words {
     sown.ripe_at() <= @ox.strides or sown.start.row >= @village.top
   }
-
-spec fn lives_as_asked(creature: Creature) -> Bool {
-  not creature.origin.word.is_mirrored or creature.way() == :backward
-}
 
 pub fn Field.new(sheet: Sheet, seed: Int) -> Field {
   Field { sheet, ox: Ox(sheet.columns, seed), village: Village(seed) }
@@ -158,50 +155,6 @@ fn Field.is_ox_waiting(self) -> Bool {
   })
 }
 
-// Whether the only word to have left the ox's lists, if any, is now in the ground, and yet to
-// ripen.
-spec fn has_sown_next(before: Ox, after: Ox, village: Village) -> Bool {
-  if after.strides == before.strides { return have_same_words(after, before) }
-  if after.sown_count == before.sown_count { return has_cut(before, after, []) }
-  any sown in village.words {
-    sown.serial == after.sown_count
-      and sown.ripe_at() > after.strides
-      and has_cut(before, after, [sown.word])
-  }
-}
-
-// Whether a word that has just ripened has raised its brood, in a row that isn't sinking, and
-// nobody else has been born.
-spec fn has_sprouted(before: Field, after: Field) -> Bool {
-  crowd = after.village.creatures
-  born = after.village.born_count - before.village.born_count
-  (born == 0
-      or any sown in after.village.words { before.ox.strides < sown.ripe_at() <= after.ox.strides })
-    and every sown in after.village.words {
-      if before.ox.strides < sown.ripe_at() <= after.ox.strides {
-        born == brood_of(sown)
-          and sown.start.row >= after.kept_row()
-          and born <= crowd.size
-          and every index in crowd.size - born..crowd.size { crowd[index].origin == sown }
-      }
-    }
-}
-
-// Whether no stone has appeared, and none has gone that's still on the sheet.
-spec fn keeps_stones(before: Field, after: Field) -> Bool {
-  (former, stones) = (before.ox.plough.stones, after.ox.plough.stones)
-  (every stone in stones { former.has(stone) })
-    and (every stone in former { stone.row < after.village.top or stones.has(stone) })
-}
-
-spec fn are_typed_up(village: Village, from_row: Int, to_row: Int) -> Bool {
-  every creature in village.creatures {
-    if creature.origin.word.is_typed and from_row <= creature.origin.start.row < to_row {
-      creature.risen == rising_ticks
-    }
-  }
-}
-
 pub fn Field.tick(edit self) {
   // Each word goes from the ox's lists into the ground, and raises its brood once it's ripe.
   claim has_sown_next(old @ox, @ox, @village)
@@ -270,25 +223,6 @@ pub fn Field.tick(edit self) {
   prove have_twins_moved_up(old @village, @village, kept_row)
   if not @is_ox_waiting() { @plough_on() }
   if @village.top < kept_row { @roll_on() }
-}
-
-// Every wait ends. The page never calls this, which is here for its claims.
-pub fn run_to_next_stride(edit field: Field) {
-  claim terminates
-  claim field.ox.strides != old field.ox.strides
-
-  // It takes under seven seconds, and a stride's time for each pair of twins who are standing.
-  claim field.village.now - old field.village.now
-    < 7 * ticks_a_second + ticks_a_stride * (old field).village.meetings.size
-
-  (since, strides) = (field.village.now, field.ox.strides)
-  due = since + longest_delay + rising_ticks + ticks_a_stride * field.village.meetings.size
-  while field.ox.strides == strides {
-    invariant field.ox.strides != strides or is_on_course(field, since, due)
-    decreases due + 2 * ticks_a_stride - field.village.now
-
-    wait_a_tick(edit field, since, due)
-  }
 }
 
 // A tick has these four steps. Their claims are what `tick` needs to know of each.
