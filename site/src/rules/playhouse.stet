@@ -6,6 +6,7 @@ import ./pose { cycle }
 import ./reading
 import ./sheet { Cell }
 import ./staging { Part, Staging, Troupe }
+import ./stint { Script, is_grounded }
 import ./vocabulary { Brood }
 
 const playings = 3
@@ -22,7 +23,7 @@ data Scene { opener: Sown, cue: Sown? = none, closer: Sown? = none, calls: Int =
 pub data Call { scene: Int, staging: Staging, doers: List<Int>, others: List<Int>, walking: u16 }
   where walking > 0
 
-pub fn Call.part_for(self, creature: Creature) -> Part? {
+fn Call.part_for(self, creature: Creature) -> Part? {
   noun = creature.origin.serial
   if noun == @staging.doers.noun {
     return Part { staging: @staging, party: :doers, rank: try @doers.find(creature.id) }
@@ -36,7 +37,7 @@ pub type Playhouse { scenes: List<Scene> = [] }
 
 pub fn Playhouse.new() -> Playhouse { Playhouse {} }
 
-pub fn Playhouse.is_showing(self, scene: Int) -> Bool {
+fn Playhouse.is_showing(self, scene: Int) -> Bool {
   @scenes.any(other => other.opener.serial == scene)
 }
 
@@ -80,6 +81,29 @@ pub fn Playhouse.direct(
   }
 
   calls
+}
+
+// Whether a creature is still a player, and so isn't free to work. One whose scene has ended is
+// held until it's back on the ground.
+pub fn Playhouse.is_holding(self, creature: Creature) -> Bool {
+  :acting(stint) = creature.course else return false
+  @is_showing(stint.scene) or not is_grounded(stint.pose())
+}
+
+// Gives a player its next script, if one is due.
+pub fn Playhouse.hand_script(self, edit player: Creature, calls: [Call]) {
+  :acting(stint) = player.course else panic("only a player is given a script")
+  way = player.way()
+  if not @is_showing(stint.scene) {
+    if stint.script is not :alight(_, _) or stint.is_over(way) {
+      player.act(Script.alighting(way, stint.pose()))
+    }
+  } else if calls.first_where(due => due.scene == stint.scene) is some(call)
+      and call.part_for(player) is some(part) {
+    player.act(Script.playing(part, way, stint.pose(), call.walking))
+  } else if stint.is_over(way) {
+    player.act(Script.waiting_at(stint.pose()))
+  }
 }
 
 fn Scene.goes_on(self, crowd: [Creature], kept_row: Int) -> Bool {

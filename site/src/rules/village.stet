@@ -6,10 +6,10 @@ import ./meeting {
   Meeting, are_mirror_words, do_meet, find_pair, lying_ticks, nobody_meets, regarding_ticks,
 }
 import ./ox { Sown }
-import ./playhouse { Call, Playhouse }
+import ./playhouse { Playhouse }
 import ./pose { Pose }
 import ./sheet { Cell, Point, Sheet }
-import ./stint { Script, Stint, is_grounded }
+import ./stint { Script, Stint }
 import ./vocabulary { largest_brood }
 
 part proofs/village
@@ -146,7 +146,9 @@ pub fn Village.tick(edit self, kept_row: Int, pasture: Pasture, station: fn(Int)
     } else if not creature.is_up() {
       creature.rise()
     } else {
-      if not stays_in_scene(edit creature, @playhouse, calls) {
+      if @playhouse.is_holding(creature) {
+        @playhouse.hand_script(edit creature, calls)
+      } else {
         find_work(edit creature, edit @commons, pasture, @now)
       }
 
@@ -157,25 +159,6 @@ pub fn Village.tick(edit self, kept_row: Int, pasture: Pasture, station: fn(Int)
 
   proof survivors_pair_up(old @creatures, @creatures, kept_row)
   @creatures.retain(creature => creature.risen >= 0 or creature.origin.start.row >= kept_row)
-}
-
-// Gives a player its next script, if one is due. Returns false for anyone who's free to work.
-fn stays_in_scene(edit creature: Creature, playhouse: Playhouse, calls: [Call]) -> Bool {
-  :acting(stint) = creature.course else return false
-  (way, here) = (creature.way(), stint.pose())
-  if not playhouse.is_showing(stint.scene) {
-    if is_grounded(here) { return false }
-    if stint.script is not :alight(_, _) or stint.is_over(way) {
-      creature.act(Script.alighting(way, here))
-    }
-  } else if calls.first_where(due => due.scene == stint.scene) is some(call)
-      and call.part_for(creature) is some(part) {
-    creature.act(Script.playing(part, way, here, call.walking))
-  } else if stint.is_over(way) {
-    creature.act(Script.waiting_at(here))
-  }
-
-  true
 }
 
 fn find_work(edit creature: Creature, edit commons: Commons, pasture: Pasture, now: Int) {
