@@ -62,11 +62,8 @@ pub fn fit_canvas(width: F64, height: F64) -> Bool {
   true
 }
 
-// The ox has been at work a while, so that there's a village to see at once.
 fn lay_new_sheet() {
-  sheet = sheet_for(@camera.width, @camera.height)
-  var fresh = Field(sheet, Seeds.next())
-  while fresh.ox.plough.row < sheet.rows / 4 * 2 or fresh.ox.plough.line < 16 { fresh.tick() }
+  var fresh = Field.under_way(sheet_for(@camera.width, @camera.height), Seeds.next())
   fresh.take_over_dictation(@world)
   @world = fresh
   @latest_stone = none

@@ -35,9 +35,8 @@ pub fn Replica.open(width: Int, height: Int) -> Replica {
 
   canvas = tab.bounding_box(field_canvas)
   sheet = sheet_for(canvas.width, canvas.height)
-  var opening = Field(sheet, seed)
-  while opening.ox.plough.row < sheet.rows / 4 * 2 or opening.ox.plough.line < 16 { opening.tick() }
-  Replica { tab, field: opening, lens: Lens { sheet, width: canvas.width, height: canvas.height } }
+  lens = Lens { sheet, width: canvas.width, height: canvas.height }
+  Replica { tab, field: Field.under_way(sheet, seed), lens }
 }
 
 // Lets a quarter of a second pass, on a page that isn't paused.

@@ -23,6 +23,15 @@ const fallow_rows = 3
 // The procession goes in single file for this many places, and then a second file starts.
 const file_length = 40
 
+// The page opens with the ox this many columns along, so that its plough has come round the turn.
+const opening_line = 16
+
+// A stone that isn't aimed lands this many cells ahead, so that it's seen to fall and to shift the
+// words before the ox gets there. Any nearer a side than `side_columns`, and it would hardly change
+// the turn.
+const unaimed_lead = 12
+const side_columns = 3
+
 pub type Field {
   pub readonly sheet: Sheet,
   pub readonly ox: Ox,
@@ -63,6 +72,16 @@ pub type Field {
 
 pub fn Field.new(sheet: Sheet, seed: Int) -> Field {
   Field { sheet, ox: Ox(sheet.columns, seed), village: Village(seed) }
+}
+
+// The field as the page opens on it. The ox has been at work a while, so that there's a village to
+// see at once. It's about half way down, in a furrow that runs left to right and is easily read.
+pub fn Field.under_way(sheet: Sheet, seed: Int) -> Field {
+  middle_row = sheet.rows / 2
+  opening_row = middle_row - middle_row % 2
+  var field = Field(sheet, seed)
+  while field.ox.plough.row < opening_row or field.ox.plough.line < opening_line { field.tick() }
+  field
 }
 
 pub fn Field.last_row(self) -> Int { @village.top + @sheet.rows - 1 }
@@ -122,8 +141,8 @@ pub fn Field.drop_stone(edit self, dropped: Cell) -> Cell? {
 
 // A cell that the ox will come to soon, for a stone that's dropped without being aimed.
 pub fn Field.cell_ahead(self) -> Cell {
-  cell = @ox.plough.cell_ahead(12)
-  if 3 <= cell.column < @sheet.columns - 3 {
+  cell = @ox.plough.cell_ahead(unaimed_lead)
+  if side_columns <= cell.column < @sheet.columns - side_columns {
     cell
   } else {
     Cell { row: cell.row + 1, column: @sheet.columns / 2 }

@@ -29,6 +29,13 @@ test "a noun sprouts when its last letter is cut, and its furrow decides its way
     == List.filled(5, Way.backward)
 }
 
+test "the page's field opens about half way down, as the ox gets well into a forward furrow" {
+  (rows, row) = each((8, 4), (11, 4), (13, 6), (16, 8), (23, 10), (24, 12))
+  field = Field.under_way(Sheet { columns: each(30, 140), rows }, 1)
+  expect (field.ox.plough.row, field.ox.plough.line) == (row, 16)
+  expect field.village.now == field.ox.strides * ticks_a_stride
+}
+
 test "a stone makes the same crows come up backward" {
   var field = small_field()
   _ = field.drop_stone(Cell { row: 0, column: 24 })

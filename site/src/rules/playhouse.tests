@@ -216,10 +216,8 @@ test "twelve dogs and twelve hares keep within a phone's sides, wherever their v
 test "with nothing typed, the record has each of the four scenes played within ten minutes" {
   set_time_limit(120s)
   seed = each(0..4)
-  var field = Field(Sheet { columns: 129, rows: 16 }, seed), played = Set<vocabulary.Verb>()
-
-  // This is where the page opens.
-  while field.ox.plough.row < 8 or field.ox.plough.line < 16 { field.tick() }
+  var field = Field.under_way(Sheet { columns: 129, rows: 16 }, seed)
+  var played = Set<vocabulary.Verb>()
   since = field.village.now
   while played.size < 4 {
     expect field.village.now - since < 600 * ticks_a_second
