@@ -18,6 +18,9 @@ const chosen_ticks = 1500
 // The last ticks of a stay, by when the work that it came to see is over.
 const spare_ticks = 120
 
+// For this many ticks twins are still stepping apart, so a tour that comes now misses little.
+const just_met_ticks = 30
+
 var tour = Tour()
 var watched_id = 0
 var watched_until = 0
@@ -54,7 +57,7 @@ fn continue_tour() {
   ticks_left = if @subject is none { 0 } else { @watched_until - village.now }
   if ticks_left < spare_ticks
       and village.meetings.last() is some(pair)
-      and village.now - pair.met_at < 30 {
+      and village.now - pair.met_at < just_met_ticks {
     watch(pair.one, toured_ticks)
   } else if ticks_left <= 0 {
     watch_next()

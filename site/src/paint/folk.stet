@@ -7,7 +7,7 @@ import ../rules/easing { ramp }
 import ../rules/meeting { Meeting, lain_scale }
 import ../rules/pose { Pose }
 import ../rules/sheet { Sheet }
-import ../rules/sighting { Sighting }
+import ../rules/sighting { heart_of }
 import ../rules/twins_shown { are_standing, lain_corner, share_lain, stances }
 import ../rules/village { Village }
 import ./drawings { half_lain, half_risen, in_place, size_of }
@@ -22,7 +22,9 @@ pub fn paint_folk(edit pen: Pen, village: Village, sheet: Sheet) {
 
 pub fn paint_creature(edit pen: Pen, creature: Creature) {
   pose = creature.pose()
-  place = if creature.is_up() { pose.feet() } else { Sighting(creature).heart }
+
+  // A shroud that's sinking into its word can be drawn many furrows from its own feet.
+  place = if creature.is_up() { pose.feet() } else { heart_of(creature) }
   if creature.risen < 0 or not pen.can_see(place) { return }
 
   pen.dip(Ink.of(creature.way()))

@@ -4,7 +4,7 @@ import math { tau }
 import ../art/sketch { Sketch }
 import ../rules/creature { Creature }
 import ../rules/sheet { Point, column_width }
-import ../rules/sighting { Sighting }
+import ../rules/sighting { Sighting, heart_of }
 import ../rules/village { Village }
 import ./furrows { paint_text, word_corner }
 import ./pen { Ink, Pen }
@@ -18,7 +18,7 @@ pub fn paint_trace(edit pen: Pen, village: Village, seen: Sighting) {
   pen.dip(ink, opacity: 0.22)
   for sibling in village.creatures {
     if sibling.origin.serial == subject.origin.serial {
-      pen.draw(leader(sibling, Sighting(sibling).heart, 8.0))
+      pen.draw(leader(sibling, heart_of(sibling), 8.0))
     }
   }
 

@@ -14,25 +14,26 @@ const pointing_reach = 15.0
 // by it.
 pub data Sighting { creature: Creature, heart: Point, has_met_twin: Bool = false }
 
-// One who's rising or sinking is part of the way from the letters of its word.
 pub fn Sighting.new(creature: Creature) -> Sighting {
-  heart = heart_of(creature.pose())
-  if creature.is_up() { return Sighting { creature, heart } }
-
-  letters = creature.origin.letters_middle()
-  Sighting {
-    creature,
-    heart: letters.toward(heart, ramp(F64(creature.risen), 0.0, F64(rising_ticks))),
-  }
+  Sighting { creature, heart: heart_of(creature) }
 }
 
-fn heart_of(pose: Pose) -> Point { pose.feet().moved(0.0, -12.0) }
+// One who's rising or sinking is part of the way from the letters of its word.
+pub fn heart_of(creature: Creature) -> Point {
+  heart = heart_in_pose(creature.pose())
+  if creature.is_up() { return heart }
+
+  creature.origin.letters_middle().toward(heart, ramp(F64(creature.risen), 0.0, F64(rising_ticks)))
+}
+
+fn heart_in_pose(pose: Pose) -> Point { pose.feet().moved(0.0, -12.0) }
 
 // Twins who are lying down are part of the way to the letters of their word.
 fn sight_twins(pair: Meeting, sheet: Sheet, now: Int) -> List<Sighting> {
   stances(pair, now).map(((twin, pose)) => Sighting {
     creature: twin,
-    heart: heart_of(pose).toward(lain_middle(pair, sheet), ramp(share_lain(pair, now), 0.0, 1.0)),
+    heart: heart_in_pose(pose)
+      .toward(lain_middle(pair, sheet), ramp(share_lain(pair, now), 0.0, 1.0)),
     has_met_twin: true,
   })
 }
@@ -40,7 +41,7 @@ fn sight_twins(pair: Meeting, sheet: Sheet, now: Int) -> List<Sighting> {
 // The hearts of the twins who have yet to start lying down.
 pub fn standing_hearts(village: Village) -> List<Point> {
   standing = village.meetings.filter(pair => are_standing(pair, village.now))
-  standing.flat_map(pair => stances(pair, village.now).map(((_, pose)) => heart_of(pose)))
+  standing.flat_map(pair => stances(pair, village.now).map(((_, pose)) => heart_in_pose(pose)))
 }
 
 pub fn find_creature(village: Village, sheet: Sheet, id: Int) -> Sighting? {
@@ -71,6 +72,10 @@ pub type Tour { shown: List<Int> = [] }
 
 pub fn Tour.new() -> Tour { Tour {} }
 
+// Someone who's this many frames from work is best to watch. There's time to see the plot before it
+// changes, and all of the work still fits in the detail's stay.
+const ideal_wait = 130
+
 // Everyone is shown before anyone is shown again. Of those left, it picks someone who's about to
 // start work, and if possible is of another kind than the last one, and lives the other way.
 pub fn Tour.next(edit self, village: Village, last: Creature?) -> Creature? {
@@ -78,7 +83,7 @@ pub fn Tour.next(edit self, village: Village, last: Creature?) -> Creature? {
     shown_at = @shown.find(creature.id) else -1
     is_alike =
       last is some(seen) and (seen.way() == creature.way() or seen.kind() == creature.kind())
-    (creature.id == last?.id, shown_at, is_alike, (frames_until_work(creature) - 130).abs())
+    (creature.id == last?.id, shown_at, is_alike, (frames_until_work(creature) - ideal_wait).abs())
   })
 
   @shown.retain(id => id != chosen.id and village.creatures.any(creature => creature.id == id))
